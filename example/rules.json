@@ -1,0 +1,14 @@
+{
+  "quests": {
+    "rats": { "title": "Rats in the Cellar", "gives": ["gold", "iron_key"] },
+    "ferry": { "title": "The Ferryman's Favor", "unlocks": ["marsh"] },
+    "dragon": { "title": "The Marsh Dragon", "gives": ["gold", "ember_sword"], "unlocks": ["peak"] }
+  },
+  "flags": {
+    "marsh": { "title": "The marsh" },
+    "peak": { "title": "The peak" },
+    "mill_chest": { "title": "The chest in the mill", "gives": ["gold"] },
+    "vault": { "title": "The vault door", "takes": ["iron_key"] }
+  },
+  "common_items": ["gold"]
+}

@@ -1,0 +1,27 @@
+// The example game's rules, and short ways to write its saves.
+import json
+import ./rules { Rules }
+import ./save { Count, Inventory, Quests, Save, World }
+
+pub const rules_json: [u8] = embed "../example/rules.json"
+
+pub fn game_rules() -> Rules { rules.parse(rules_json) }
+
+// Each argument is a list of words. An item that's named twice has a count of two.
+pub fn save_of(done: Str = "", items: Str = "", flags: Str = "", volume: Int = 5) -> Save {
+  var counts = Map<Text, Count>()
+  for item in items.words() { counts.get_or_insert(item, 0) += 1 }
+
+  Save {
+    quests: Quests { done: word_set(done) },
+    inventory: Inventory { items: counts },
+    world: World { flags: word_set(flags) },
+    preferences: Map.of_pairs([("volume", json.encode_raw(volume))]),
+  }
+}
+
+fn word_set(words: Str) -> Set<Text> {
+  var set = Set<Text>()
+  for word in words.words() { set.add(word) }
+  set
+}
