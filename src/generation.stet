@@ -1,0 +1,98 @@
+// One generation of a save: what's written to its file, and what can still be read from it.
+import json { Json }
+import ./frames { Frame }
+import ./save { Ledger, Preferences, Quests, Save, World }
+
+// Generations are put in order by their numbers, since a player can change the clock.
+pub type Number = Int where it >= 1
+
+// A section keeps the time at which the game saved it, even in a rebuilt generation.
+pub data Dated<T> { saved_at: Moment, contents: T }
+
+pub Dated<T: Json> is Json
+
+pub data Generation {
+  quests: Dated<Quests>,
+  ledger: Dated<Ledger>,
+  world: Dated<World>,
+  preferences: Dated<Preferences>,
+}
+
+// The sections of a generation that are still intact.
+pub data Remains {
+  quests: Dated<Quests>? = none,
+  ledger: Dated<Ledger>? = none,
+  world: Dated<World>? = none,
+  preferences: Dated<Preferences>? = none,
+}
+
+table Part    | tag: u8 {
+  quests      | 'Q'
+  ledger      | 'I'
+  world       | 'W'
+  preferences | 'P'
+}
+
+// A section has a good checksum, but this version of the program can't read it. That isn't damage,
+// so it's no reason to take the player's progress back.
+pub data UnknownFormat { number: Number }
+
+pub fn Generation.of(save: Save, saved_at: Moment) -> Generation {
+  Generation {
+    quests: Dated { saved_at, contents: save.quests },
+    ledger: Dated { saved_at, contents: save.ledger() },
+    world: Dated { saved_at, contents: save.world },
+    preferences: Dated { saved_at, contents: save.preferences },
+  }
+}
+
+pub fn Generation.save(self) -> Save {
+  Save {
+    quests: @quests.contents,
+    inventory: @ledger.contents.inventory,
+    world: @world.contents,
+    preferences: @preferences.contents,
+  }
+}
+
+// Returns none if any section is damaged.
+pub fn Remains.whole(self) -> Generation? {
+  Generation {
+    quests: try @quests,
+    ledger: try @ledger,
+    world: try @world,
+    preferences: try @preferences,
+  }
+}
+
+pub fn Generation.encode(self, number: Number) -> List<u8> {
+  frames.encode(u64(number), [
+    frame_of(:quests, @quests),
+    frame_of(:ledger, @ledger),
+    frame_of(:world, @world),
+    frame_of(:preferences, @preferences),
+  ])
+}
+
+fn frame_of<T: Json>(part: Part, value: T) -> Frame {
+  Frame { tag: part.tag, payload: json.encode(value).into_bytes() }
+}
+
+pub fn decode(number: Number, file: [u8]) -> Remains {
+  var remains = Remains {}
+  for frame in frames.intact(u64(number), file) {
+    part = Part.all.first_where(each => each.tag == frame.tag) else fail UnknownFormat { number }
+    remains.fill(part, frame.payload) catch _ { fail UnknownFormat { number } }
+  }
+
+  remains
+}
+
+fn Remains.fill(edit self, part: Part, payload: [u8]) {
+  match part {
+    :quests => @quests = json.decode_saved<Dated<Quests>>(payload)
+    :ledger => @ledger = json.decode_saved<Dated<Ledger>>(payload)
+    :world => @world = json.decode_saved<Dated<World>>(payload)
+    :preferences => @preferences = json.decode_saved<Dated<Preferences>>(payload)
+  }
+}

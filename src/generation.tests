@@ -1,0 +1,46 @@
+import ./samples { save_of }
+
+const noon = Moment.from_seconds(1_799_409_600)
+
+fn read_back(source: Str) -> Text? {
+  file = Generation.of(save.parse(source), noon).encode(3)
+  json.encode((try decode(3, file).whole()).save())
+}
+
+fn save_with_member(value: Str) -> Text {
+  `{"quests":{"done":[],"a":@},"inventory":{"items":{},"a":@},`.replace("@", value)
+    + `"world":{"flags":[],"a":@},"preferences":{"a":@}}`.replace("@", value)
+}
+
+test "whatever the game may put in a section reads back" (sample: json.Sample) {
+  source = save_with_member(sample.tree().json())
+  expect read_back(source) == source
+}
+
+test "a save that's nested as deeply as is accepted reads back" {
+  var accepted = 0
+  for depth in 1..300 {
+    source = save_with_member("[".repeat(depth) + "]".repeat(depth))
+    _ = save.parse(source) catch _ { break }
+    expect read_back(source) == source
+    accepted = depth
+  }
+
+  expect accepted >= 90
+}
+
+test "a wiped block costs one section" {
+  whole = Generation.of(save_of(done: "rats", items: "gold"), noon)
+  var file = whole.encode(3)
+  file[frames.block_size..2 * frames.block_size].fill(0)
+
+  remains = decode(3, file)
+  expect remains.whole() is none
+  expect remains
+    == Remains { quests: whole.quests, world: whole.world, preferences: whole.preferences }
+}
+
+test "an intact section in an unknown format isn't taken for damage" {
+  file = frames.encode(3, [Frame { tag: each(u8('Q'), u8('Z')), payload: "[2]".bytes }])
+  expect decode(3, file) fails UnknownFormat { number: 3 }
+}
