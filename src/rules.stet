@@ -28,7 +28,7 @@ pub data Violation { kind: EventKind, id: Text, fault: Fault }
 
 Violation is Shown {
   fn text(self) -> LogLine {
-    event: LogLine = "{@kind.name} {@id}"
+    event: LogLine = "{@kind.noun} {@id}"
     match @fault {
       :paid_early => "{event} hasn't happened, but the inventory was paid for it"
       :unpaid => "{event} has happened, but the inventory wasn't paid for it"

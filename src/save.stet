@@ -24,7 +24,10 @@ pub World is Json
 pub Save is Json
 
 // The two kinds of event that can pay a player.
-pub type EventKind = quest | flag
+pub table EventKind | noun: LogLine {
+  quest             | "quest"
+  flag              | "flag"
+}
 
 // An inventory, with receipts for the quests and flags whose items have gone into it or out of it.
 // The items alone can't show that, since gold from a quest looks like any other, and gets spent.

@@ -1,0 +1,83 @@
+// These tests run the real main on a simulated machine.
+import server/scenarios { CommandResult, main_host, read_file, run_command, write_file }
+import ./frames { Frame }
+import ./samples { rules_json, save_of }
+import ./save { Save }
+
+const save_command = "save slot --rules rules.json"
+const load_command = "load slot --rules rules.json"
+
+fn with_tool(scene: fn()) {
+  scenarios.run(main, autostart: false, files: [("rules.json", rules_json)], scene)
+}
+
+fn play(saved: Save) {
+  expect run_command(save_command, input: json.encode(saved)) == CommandResult {}
+}
+
+fn loaded_save() -> Save {
+  result = run_command(load_command)
+  expect result.exit_code == 0
+  json.parse(result.stdout).at("save").decode<Save>()
+}
+
+fn path_of(number: Int) -> Text { "slot/{number.zero_pad(6)}.save" }
+
+fn slot_files() -> Map<Text, List<u8>> {
+  main_host().edit_disk(disk => disk.files.filter((path, _) => path.starts_with("slot/")))
+}
+
+fn stopped(exit_code: Int, message: Str) -> CommandResult {
+  CommandResult { exit_code, stderr: "salvage: {message}\n" }
+}
+
+test "the newest save loads, even if the clock has gone back" with scenarios {
+  with_tool(() => {
+    play(save_of())
+    scenarios.move_clock(-48h)
+    play(save_of(done: "rats", items: "gold"))
+    expect loaded_save() == save_of(done: "rats", items: "gold")
+  })
+}
+
+test "five generations are kept, and other files are left alone" with scenarios {
+  with_tool(() => {
+    write_file("slot/1.save", "mine")
+    for volume in 1..=8 { play(save_of(volume: volume)) }
+    expect slot_files().keys().sorted() == [4, 5, 6, 7, 8].map(n => path_of(n)) + ["slot/1.save"]
+    expect read_file("slot/1.save") == "mine"
+  })
+}
+
+test "a save that's cut short or breaks the rules is refused" with scenarios {
+  with_tool(() => {
+    play(save_of())
+    before = slot_files()
+    expect run_command(save_command, input: `{"quests":{"done":[]`).exit_code == 1
+    expect run_command(save_command, input: json.encode(save_of(done: "ferry"))) == stopped(
+      1,
+      "that save breaks the rules: quest ferry has happened, but the world lacks its unlock marsh",
+    )
+    expect slot_files() == before
+  })
+}
+
+test "each other reason to stop has its exit code" with scenarios {
+  with_tool(() => {
+    expect run_command("load slot").exit_code == 2
+    expect run_command("load slot --rules x")
+      == stopped(2, `can't read the rules: "x": no such file or folder`)
+    expect run_command("load rules.json --rules rules.json").exit_code == 3
+
+    expect run_command(load_command) == stopped(4, "there's no save yet")
+    write_file("slot/notes.txt", "")
+    expect run_command(load_command) == stopped(4, "there's no save yet")
+
+    write_file(path_of(1), frames.encode(1, [Frame { tag: 'Z', payload: [] }]))
+    expect run_command(load_command)
+      == stopped(6, "generation 1 needs a newer version of this program")
+
+    write_file(path_of(Int.max_value()), "")
+    expect run_command(save_command, input: json.encode(save_of())).exit_code == 3
+  })
+}

@@ -1,0 +1,75 @@
+// A player's folder, which has a file for each generation. A file is never changed once it's there.
+import io
+import system
+import ./generation { Generation, Number, Remains }
+
+const generations_kept = 5
+
+// The folder stays locked for as long as its Store lives, so runs take turns.
+pub type Store {
+  folder: io.Folder,
+  _lock: io.Lock,
+  pub readonly numbers: List<Number>,  // newest first
+}
+
+// Returns none if there's no such folder.
+pub fn open(path: Path) -> Store? {
+  lock_and_list(io.Folder.open_to_edit(path) catch io.Error { reason: :missing, .. } {
+    return none
+  })
+}
+
+pub fn open_or_create(path: Path) -> Store { lock_and_list(io.Folder.open_or_create(path)) }
+
+fn lock_and_list(take folder: io.Folder) -> Store {
+  lock = folder.lock()
+  var numbers = folder.list_names().filter_map(name => number_of(name))
+  numbers.sort_by(number => -number)
+  Store { folder, _lock: lock, numbers }
+}
+
+fn file_name(number: Number) -> Text { "{number.zero_pad(6)}.save" }
+
+// Any other file in the folder isn't ours, and is left alone.
+fn number_of(name: Str) -> Number? {
+  number = try Number.of(try (try name.strip_suffix(".save")).to_int())
+  if name == file_name(number) { number } else { none }
+}
+
+test number_of {
+  "000012.save"     => 12
+  "1234567.save"    => 1234567
+  "12.save"         => none
+  "000000.save"     => none
+  "+00012.save"     => none
+  "000012.save.bak" => none
+}
+
+pub fn Store.read(self, number: Number) -> Remains {
+  generation.decode(number, @folder.read(file_name(number)))
+}
+
+// A run that was killed may have named a generation without making that name durable.
+pub fn Store.sync(self) { @folder.sync() }
+
+// Adds a generation, which is durable when this returns, and then removes the oldest.
+pub fn Store.add(take self, added: Generation) -> Number {
+  number = match @numbers.first() {
+    some(newest) => newest.checked_add(1) else fail @folder.error(file_name(newest), :too_large)
+    none => 1
+  }
+
+  @write(number, added)
+  for older in @numbers[min(generations_kept - 1, @numbers.size)..] {
+    // The save has succeeded whatever happens here, and the next one will try again.
+    @remove(older) catch e { Log.line("salvage: an old generation wasn't removed: {e}") }
+  }
+
+  number
+}
+
+fn Store.write(self, number: Number, added: Generation) {
+  @folder.save_new(file_name(number), added.encode(number))
+}
+
+fn Store.remove(self, number: Number) { @folder.remove(file_name(number)) }
