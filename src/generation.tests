@@ -1,6 +1,4 @@
-import ./samples { save_of }
-
-const noon = Moment.from_seconds(1_799_409_600)
+import ./samples { noon, save_of }
 
 fn read_back(source: Str) -> Text? {
   file = Generation.of(save.parse(source), noon).encode(3)

@@ -1,5 +1,6 @@
 // The example game's rules, and short ways to write its saves.
 import json
+import ./generation { Generation, Remains }
 import ./rules { Rules }
 import ./save { Count, Inventory, Quests, Save, World }
 
@@ -24,4 +25,18 @@ fn word_set(words: Str) -> Set<Text> {
   var set = Set<Text>()
   for word in words.words() { set.add(word) }
   set
+}
+
+pub const noon = Moment.from_seconds(1_799_409_600)
+
+// What's left of a save that was made `minute` minutes after noon. `damaged` has the first letter
+// of each section that's gone: q for quests, i for inventory, w for world and p for preferences.
+pub fn remains_of(saved: Save, minute: Int, damaged: Str = "") -> Remains {
+  whole = Generation.of(saved, noon + 1m * minute)
+  Remains {
+    quests: if damaged.has('q') { none } else { whole.quests },
+    ledger: if damaged.has('i') { none } else { whole.ledger },
+    world: if damaged.has('w') { none } else { whole.world },
+    preferences: if damaged.has('p') { none } else { whole.preferences },
+  }
 }

@@ -1,0 +1,117 @@
+// Builds a whole generation from what's left of several. Each `history` is newest first.
+import ./generation { Dated, Generation, Remains }
+import ./rules { Rules, is_consistent }
+import ./save { Inventory, Preferences, Quests, Save, World }
+
+// The positions in a history that the progress sections come from.
+data Choice { quests: Size, ledger: Size, world: Size }
+
+// The sections at these positions are intact, and keep the rules together.
+spec fn passes(rules: Rules, history: [Remains], q: Int, l: Int, w: Int) -> Bool {
+  0 <= q < history.size
+    and 0 <= l < history.size
+    and 0 <= w < history.size
+    and history[q].quests is some(quests)
+    and history[l].ledger is some(ledger)
+    and history[w].world is some(world)
+    and is_consistent(rules, quests.contents, ledger.contents, world.contents)
+}
+
+// Newer quests count for most, then a newer inventory, and then a newer world.
+spec fn is_newer(q: Int, l: Int, w: Int, than: Choice) -> Bool {
+  q < than.quests
+    or (q == than.quests and (l < than.ledger or (l == than.ledger and w < than.world)))
+}
+
+spec fn is_taken_from(history: [Remains], choice: Choice, whole: Generation) -> Bool {
+  (history.get(choice.quests)?.quests is some(quests) and identical(whole.quests, quests))
+    and (history.get(choice.ledger)?.ledger is some(ledger) and identical(whole.ledger, ledger))
+    and (history.get(choice.world)?.world is some(world) and identical(whole.world, world))
+}
+
+pub spec fn keeps_rules(rules: Rules, whole: Generation) -> Bool {
+  is_consistent(rules, whole.quests.contents, whole.ledger.contents, whole.world.contents)
+}
+
+pub spec fn has_newest_preferences(history: [Remains], whole: Generation) -> Bool {
+  every i in 0..history.size {
+    if history[i].preferences is some(intact)
+        and every newer in 0..i { history[newer].preferences is none } {
+      identical(whole.preferences, intact)
+    }
+  }
+}
+
+fn newest_choice(rules: Rules, history: [Remains]) -> Choice? {
+  claim if result is some(choice) {
+    passes(rules, history, choice.quests, choice.ledger, choice.world)
+  }
+
+  claim every q in 0..history.size {
+    every l in 0..history.size {
+      every w in 0..history.size {
+        if passes(rules, history, q, l, w) {
+          result is some(choice) and not is_newer(q, l, w, choice)
+        }
+      }
+    }
+  }
+
+  for q in 0..history.size {
+    quests = history[q].quests else continue
+    for l in 0..history.size {
+      ledger = history[l].ledger else continue
+      for w in 0..history.size {
+        world = history[w].world else continue
+        if rules.violation(quests.contents, ledger.contents, world.contents) is none {
+          return Choice { quests: q, ledger: l, world: w }
+        }
+      }
+    }
+  }
+
+  none
+}
+
+// Returns the most recent progress that keeps the rules, with the newest intact preferences.
+pub fn salvage(rules: Rules, history: [Remains], now: Moment) -> Generation? {
+  claim if result is some(whole) {
+    keeps_rules(rules, whole) and has_newest_preferences(history, whole)
+  }
+
+  claim match newest_choice(rules, history) {
+    some(choice) => result is some(whole) and is_taken_from(history, choice, whole)
+    none => result is none
+  }
+
+  choice = try newest_choice(rules, history)
+  Generation {
+    quests: history[choice.quests].quests else panic("the chosen quests are intact"),
+    ledger: history[choice.ledger].ledger else panic("the chosen inventory is intact"),
+    world: history[choice.world].world else panic("the chosen world is intact"),
+    preferences: newest_preferences(history, now),
+  }
+}
+
+// Returns a game with no progress, and the newest intact preferences.
+pub fn start_over(history: [Remains], now: Moment) -> Generation {
+  claim every rules: Rules { keeps_rules(rules, result) }
+  claim has_newest_preferences(history, result)
+
+  blank = Save {
+    quests: Quests { done: Set() },
+    inventory: Inventory { items: Map() },
+    world: World { flags: Set() },
+    preferences: Map(),
+  }
+
+  Generation { ..Generation.of(blank, now), preferences: newest_preferences(history, now) }
+}
+
+fn newest_preferences(history: [Remains], now: Moment) -> Dated<Preferences> {
+  for remains in history {
+    if remains.preferences is some(intact) { return intact }
+  }
+
+  Dated { saved_at: now, contents: Map() }
+}
