@@ -4,6 +4,7 @@ import io
 import json
 import system
 import ./generation { Generation, UnknownFormat }
+import ./loader { LoadError }
 import ./rules { Rules }
 import ./save
 import ./store
@@ -18,7 +19,8 @@ data SaveOptions {
 }
 
 data LoadOptions {
-  rules: cli.File,  // the studio's consistency rules
+  rules: cli.File,   // the studio's consistency rules
+  start_over: Bool,  // if no progress can be recovered, begin again with just the preferences
 }
 
 Command is cli.Cli
@@ -53,18 +55,11 @@ fn run_save(folder: Path, options: SaveOptions) {
     fail Failure { exit: :refused, message: "that save breaks the rules: {violation}" }
   }
 
-  _ = store.open_or_create(folder).add(Generation.of(given, Clock.now()))
+  store.open_or_create(folder).add(Generation.of(given, Clock.now()))
 }
 
 fn run_load(folder: Path, options: LoadOptions) {
-  _ = read_rules(options.rules)
-  no_save = Failure { exit: :no_save, message: "there's no save yet" }
-  saves = store.open(folder) else fail no_save
-  newest = saves.numbers.first() else fail no_save
-  loaded = saves.read(newest).whole()
-    else fail Failure { exit: :unrecovered, message: "the newest save is damaged" }
-
-  saves.sync()
+  loaded = loader.load(folder, read_rules(options.rules), options.start_over)
   io.write_stdout(json.object().put("save", loaded.save()).finish() + "\n")
 }
 
@@ -84,6 +79,13 @@ fn main() -> u8 {
   run(command) catch e {
     return match e {
       Failure(failure) => report(failure.exit, failure.message)
+      LoadError(:no_save) => report(:no_save, "there's no save yet")
+      LoadError(:unrecoverable) => {
+        report(
+          :unrecovered,
+          "no progress can be recovered, and nothing was changed (see --start-over)",
+        )
+      }
       io.Error(error) => report(:io_failed, "{error}")
       UnknownFormat(unknown) => {
         report(:newer_format, "generation {unknown.number} needs a newer version of this program")

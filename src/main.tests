@@ -1,5 +1,7 @@
 // These tests run the real main on a simulated machine.
-import server/scenarios { CommandResult, main_host, read_file, run_command, write_file }
+import server/scenarios {
+  CommandResult, main_host, read_file, read_file_bytes, run_command, write_file,
+}
 import ./frames { Frame }
 import ./samples { rules_json, save_of }
 import ./save { Save }
@@ -25,6 +27,19 @@ fn path_of(number: Int) -> Text { "slot/{number.zero_pad(6)}.save" }
 
 fn slot_files() -> Map<Text, List<u8>> {
   main_host().edit_disk(disk => disk.files.filter((path, _) => path.starts_with("slot/")))
+}
+
+// Wipes the block that each named section starts in: q, i, w or p. A sample's sections take one
+// each.
+fn damage(number: Int, sections: Str) {
+  var file = read_file_bytes(path_of(number)) else panic("that generation exists")
+  for block, letter in "qiwp".bytes {
+    if sections.has(letter) {
+      file[block * frames.block_size..][..frames.block_size].fill(0)
+    }
+  }
+
+  write_file(path_of(number), file)
 }
 
 fn stopped(exit_code: Int, message: Str) -> CommandResult {
@@ -79,5 +94,52 @@ test "each other reason to stop has its exit code" with scenarios {
 
     write_file(path_of(Int.max_value()), "")
     expect run_command(save_command, input: json.encode(save_of())).exit_code == 3
+  })
+}
+
+test "a damaged save is rebuilt once, as a new generation beside the original" with scenarios {
+  with_tool(() => {
+    play(save_of(items: "apple"))
+    play(save_of(done: "rats", items: "apple gold iron_key", volume: 9))
+    damage(2, "i")
+    before = slot_files()
+
+    expect loaded_save() == save_of(items: "apple", volume: 9)
+    expect loaded_save() == save_of(items: "apple", volume: 9)
+    expect slot_files().filter((path, _) => path != path_of(3)) == before
+    expect slot_files().has(path_of(3))
+  })
+}
+
+test "progress is only given up when the game asks, and the preferences are kept" with scenarios {
+  with_tool(() => {
+    play(save_of(done: "rats", items: "gold", volume: 9))
+    damage(1, "i")
+    before = slot_files()
+
+    expect run_command(load_command)
+      == stopped(5, "no progress can be recovered, and nothing was changed (see --start-over)")
+    expect slot_files() == before
+
+    expect run_command("{load_command} --start-over").exit_code == 0
+    expect loaded_save() == save_of(volume: 9)
+  })
+}
+
+test "--start-over does nothing to progress that can be recovered" with scenarios {
+  with_tool(() => {
+    play(save_of(items: "apple"))
+    play(save_of(items: "pear"))
+    damage(2, "qiwp")
+    expect run_command("{load_command} --start-over").exit_code == 0
+    expect loaded_save() == save_of(items: "apple")
+  })
+}
+
+test "an undamaged save loads even if an update has changed the rules" with scenarios {
+  with_tool(() => {
+    play(save_of(done: "rats"))
+    write_file("rules.json", `{"quests":{"rats":{"unlocks":["sewers"]}}}`)
+    expect loaded_save() == save_of(done: "rats")
   })
 }

@@ -53,7 +53,7 @@ pub fn Store.read(self, number: Number) -> Remains {
 pub fn Store.sync(self) { @folder.sync() }
 
 // Adds a generation, which is durable when this returns, and then removes the oldest.
-pub fn Store.add(take self, added: Generation) -> Number {
+pub fn Store.add(take self, added: Generation) {
   number = match @numbers.first() {
     some(newest) => newest.checked_add(1) else fail @folder.error(file_name(newest), :too_large)
     none => 1
@@ -64,8 +64,6 @@ pub fn Store.add(take self, added: Generation) -> Number {
     // The save has succeeded whatever happens here, and the next one will try again.
     @remove(older) catch e { Log.line("salvage: an old generation wasn't removed: {e}") }
   }
-
-  number
 }
 
 fn Store.write(self, number: Number, added: Generation) {
