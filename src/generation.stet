@@ -1,13 +1,15 @@
 // One generation of a save: what's written to its file, and what can still be read from it.
 import json { Json }
 import ./frames { Frame }
+import ./losses { Loss }
 import ./save { Ledger, Preferences, Quests, Save, World }
 
 // Generations are put in order by their numbers, since a player can change the clock.
 pub type Number = Int where it >= 1
 
-// A section keeps the time at which the game saved it, even in a rebuilt generation.
-pub data Dated<T> { saved_at: Moment, contents: T }
+// A section keeps the time at which the game saved it, even in a rebuilt generation. A blank
+// one, which stands in for a section that couldn't be recovered, has no time.
+pub data Dated<T> { saved_at: Moment?, contents: T }
 
 pub Dated<T: Json> is Json
 
@@ -16,6 +18,8 @@ pub data Generation {
   ledger: Dated<Ledger>,
   world: Dated<World>,
   preferences: Dated<Preferences>,
+  // What a rebuild lost. It's saved so that a crash can't keep the player from being told.
+  losses: List<Loss> = [],
 }
 
 // The sections of a generation that are still intact.
@@ -24,6 +28,7 @@ pub data Remains {
   ledger: Dated<Ledger>? = none,
   world: Dated<World>? = none,
   preferences: Dated<Preferences>? = none,
+  losses: List<Loss> = [],
 }
 
 table Part    | tag: u8 {
@@ -31,13 +36,14 @@ table Part    | tag: u8 {
   ledger      | 'I'
   world       | 'W'
   preferences | 'P'
+  losses      | 'L'
 }
 
 // A section has a good checksum, but this version of the program can't read it. That isn't damage,
 // so it's no reason to take the player's progress back.
 pub data UnknownFormat { number: Number }
 
-pub fn Generation.of(save: Save, saved_at: Moment) -> Generation {
+pub fn Generation.of(save: Save, saved_at: Moment?) -> Generation {
   Generation {
     quests: Dated { saved_at, contents: save.quests },
     ledger: Dated { saved_at, contents: save.ledger() },
@@ -62,16 +68,19 @@ pub fn Remains.whole(self) -> Generation? {
     ledger: try @ledger,
     world: try @world,
     preferences: try @preferences,
+    losses: @losses,
   }
 }
 
 pub fn Generation.encode(self, number: Number) -> List<u8> {
-  frames.encode(u64(number), [
+  var parts: List<Frame> = [
     frame_of(:quests, @quests),
     frame_of(:ledger, @ledger),
     frame_of(:world, @world),
     frame_of(:preferences, @preferences),
-  ])
+  ]
+  if not @losses.is_empty() { parts.push(frame_of(:losses, @losses)) }
+  frames.encode(u64(number), parts)
 }
 
 fn frame_of<T: Json>(part: Part, value: T) -> Frame {
@@ -94,5 +103,6 @@ fn Remains.fill(edit self, part: Part, payload: [u8]) {
     :ledger => @ledger = json.decode_saved<Dated<Ledger>>(payload)
     :world => @world = json.decode_saved<Dated<World>>(payload)
     :preferences => @preferences = json.decode_saved<Dated<Preferences>>(payload)
+    :losses => @losses = json.decode_saved<List<Loss>>(payload)
   }
 }

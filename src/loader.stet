@@ -1,5 +1,6 @@
 // Loads the newest save, and rebuilds it first if it's damaged.
 import ./generation { Generation }
+import ./losses
 import ./rebuild
 import ./rules { Rules }
 import ./store
@@ -17,12 +18,12 @@ pub fn load(folder: Path, rules: Rules, may_start_over: Bool) -> Generation {
   }
 
   history = [newest] + saves.numbers[1..].map(number => saves.read(number))
-  now = Clock.now()
-  rebuilt = rebuild.salvage(rules, history, now) else {
+  var rebuilt = rebuild.salvage(rules, history) else {
     if not may_start_over { fail LoadError.unrecoverable }
-    rebuild.start_over(history, now)
+    rebuild.start_over(history)
   }
 
+  rebuilt.losses = losses.of(history, rebuilt)
   saves.add(rebuilt)
   rebuilt
 }

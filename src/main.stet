@@ -60,7 +60,8 @@ fn run_save(folder: Path, options: SaveOptions) {
 
 fn run_load(folder: Path, options: LoadOptions) {
   loaded = loader.load(folder, read_rules(options.rules), options.start_over)
-  io.write_stdout(json.object().put("save", loaded.save()).finish() + "\n")
+  output = json.object().put("save", loaded.save()).put("lost", loaded.losses)
+  io.write_stdout(output.finish() + "\n")
 }
 
 fn run(command: Command) {

@@ -3,6 +3,7 @@ import server/scenarios {
   CommandResult, main_host, read_file, read_file_bytes, run_command, write_file,
 }
 import ./frames { Frame }
+import ./losses { Loss, Undone }
 import ./samples { rules_json, save_of }
 import ./save { Save }
 
@@ -21,6 +22,10 @@ fn loaded_save() -> Save {
   result = run_command(load_command)
   expect result.exit_code == 0
   json.parse(result.stdout).at("save").decode<Save>()
+}
+
+fn loaded_losses() -> List<Loss> {
+  json.parse(run_command(load_command).stdout).at("lost").decode<List<Loss>>()
 }
 
 fn path_of(number: Int) -> Text { "slot/{number.zero_pad(6)}.save" }
@@ -141,5 +146,20 @@ test "an undamaged save loads even if an update has changed the rules" with scen
     play(save_of(done: "rats"))
     write_file("rules.json", `{"quests":{"rats":{"unlocks":["sewers"]}}}`)
     expect loaded_save() == save_of(done: "rats")
+  })
+}
+
+test "losses are repeated at each load, until the game saves again" with scenarios {
+  with_tool(() => {
+    play(save_of())
+    play(save_of(done: "rats", items: "gold"))
+    damage(2, "i")
+
+    first = loaded_losses()
+    expect first.has(:quest(Undone { id: "rats" }))
+    expect loaded_losses() == first
+
+    play(save_of(items: "apple"))
+    expect loaded_losses().is_empty()
   })
 }

@@ -74,7 +74,7 @@ fn newest_choice(rules: Rules, history: [Remains]) -> Choice? {
 }
 
 // Returns the most recent progress that keeps the rules, with the newest intact preferences.
-pub fn salvage(rules: Rules, history: [Remains], now: Moment) -> Generation? {
+pub fn salvage(rules: Rules, history: [Remains]) -> Generation? {
   claim if result is some(whole) {
     keeps_rules(rules, whole) and has_newest_preferences(history, whole)
   }
@@ -89,12 +89,12 @@ pub fn salvage(rules: Rules, history: [Remains], now: Moment) -> Generation? {
     quests: history[choice.quests].quests else panic("the chosen quests are intact"),
     ledger: history[choice.ledger].ledger else panic("the chosen inventory is intact"),
     world: history[choice.world].world else panic("the chosen world is intact"),
-    preferences: newest_preferences(history, now),
+    preferences: newest_preferences(history),
   }
 }
 
 // Returns a game with no progress, and the newest intact preferences.
-pub fn start_over(history: [Remains], now: Moment) -> Generation {
+pub fn start_over(history: [Remains]) -> Generation {
   claim every rules: Rules { keeps_rules(rules, result) }
   claim has_newest_preferences(history, result)
 
@@ -105,13 +105,13 @@ pub fn start_over(history: [Remains], now: Moment) -> Generation {
     preferences: Map(),
   }
 
-  Generation { ..Generation.of(blank, now), preferences: newest_preferences(history, now) }
+  Generation { ..Generation.of(blank, none), preferences: newest_preferences(history) }
 }
 
-fn newest_preferences(history: [Remains], now: Moment) -> Dated<Preferences> {
+fn newest_preferences(history: [Remains]) -> Dated<Preferences> {
   for remains in history {
     if remains.preferences is some(intact) { return intact }
   }
 
-  Dated { saved_at: now, contents: Map() }
+  Dated { saved_at: none, contents: Map() }
 }

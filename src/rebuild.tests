@@ -1,6 +1,6 @@
-import ./samples { game_rules, noon, remains_of, save_of }
+import ./samples { game_rules, remains_of, save_of }
 
-fn salvaged(history: [Remains]) -> Save? { (try salvage(game_rules(), history, noon)).save() }
+fn salvaged(history: [Remains]) -> Save? { (try salvage(game_rules(), history)).save() }
 
 test "a damaged inventory takes a quest that paid back with it, but not the preferences" {
   history = [
@@ -40,6 +40,6 @@ test "with nothing that fits together, only starting over is left" {
   ]
   expect salvaged(history) is none
   expect salvaged([]) is none
-  expect start_over(history, noon).save() == save_of(volume: 9)
-  expect start_over([], noon).save().preferences.is_empty()
+  expect start_over(history).save() == save_of(volume: 9)
+  expect start_over([]).save().preferences.is_empty()
 }

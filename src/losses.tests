@@ -1,0 +1,54 @@
+import ./rebuild
+import ./samples { game_rules, noon, remains_of, save_of }
+import ./save { Save }
+
+fn lost_from(history: [Remains]) -> List<Loss> {
+  of(history, rebuild.salvage(game_rules(), history) else rebuild.start_over(history))
+}
+
+fn back(section: Section, minute: Int) -> Fallback {
+  Fallback { section, back_to: noon + 1m * minute }
+}
+
+fn rich() -> Save {
+  save_of(done: "rats", items: "gold gold gold iron_key", flags: "mill_chest")
+}
+
+test "receipts name the lost quests and flags, even when their own sections are gone" {
+  history = [remains_of(rich(), 2, damaged: "qw"), remains_of(save_of(items: "gold apple"), 1)]
+  expect lost_from(history) == [
+    :damaged(back(:quests, 1)),
+    :rolled_back(back(:inventory, 1)),
+    :damaged(back(:world, 1)),
+    :quest(Undone { id: "rats" }),
+    :flag(Undone { id: "mill_chest" }),
+    :item(Shortfall { id: "gold", had: 3, has: 1 }),
+    :item(Shortfall { id: "iron_key", had: 1, has: 0 }),
+  ]
+}
+
+test "damage to the preferences costs no progress" {
+  history = [remains_of(rich(), 2, damaged: "p"), remains_of(save_of(items: "apple"), 1)]
+  expect lost_from(history) == [:damaged(back(:preferences, 1))]
+}
+
+test "an older section that's the same as the newest is no loss" {
+  history = [remains_of(save_of(done: "rats"), 2, damaged: "q"), remains_of(save_of(), 1)]
+  expect lost_from(history) == [:damaged(back(:quests, 1)), :quest(Undone { id: "rats" })]
+}
+
+test "a section that starts out blank has no time" {
+  expect lost_from([remains_of(save_of(done: "rats"), 1, damaged: "ip")]) == [
+    :rolled_back(Fallback { section: :quests, back_to: none }),
+    :damaged(Fallback { section: :inventory, back_to: none }),
+    :damaged(Fallback { section: :preferences, back_to: none }),
+    :quest(Undone { id: "rats" }),
+  ]
+}
+
+test "a rebuilt save that's damaged in turn passes its losses on, once each" {
+  older: List<Remains> = [remains_of(rich(), 2, damaged: "i"), remains_of(save_of(), 1)]
+  first = lost_from(older)
+  rebuilt = Remains { ..remains_of(save_of(), 1, damaged: "ip"), losses: first }
+  expect lost_from([rebuilt] + older) == first + [:damaged(back(:preferences, 2))]
+}
