@@ -10,5 +10,6 @@
     "mill_chest": { "title": "The chest in the mill", "gives": ["gold"] },
     "vault": { "title": "The vault door", "takes": ["iron_key"] }
   },
-  "common_items": ["gold"]
+  "common_items": ["gold"],
+  "item_titles": { "gold": "Gold", "iron_key": "Iron key", "ember_sword": "Ember sword" }
 }

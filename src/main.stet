@@ -5,6 +5,7 @@ import json
 import system
 import ./generation { Generation, UnknownFormat }
 import ./loader { LoadError }
+import ./notice
 import ./rules { Rules }
 import ./save
 import ./store
@@ -59,8 +60,12 @@ fn run_save(folder: Path, options: SaveOptions) {
 }
 
 fn run_load(folder: Path, options: LoadOptions) {
-  loaded = loader.load(folder, read_rules(options.rules), options.start_over)
-  output = json.object().put("save", loaded.save()).put("lost", loaded.losses)
+  studio = read_rules(options.rules)
+  loaded = loader.load(folder, studio, options.start_over)
+  lines = notice.lines(studio, loaded.losses)
+  for line in lines { io.print_error(line) }
+
+  output = json.object().put("save", loaded.save()).put("lost", loaded.losses).put("notice", lines)
   io.write_stdout(output.finish() + "\n")
 }
 

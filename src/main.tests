@@ -163,3 +163,19 @@ test "losses are repeated at each load, until the game saves again" with scenari
     expect loaded_losses().is_empty()
   })
 }
+
+test "the player's notice is in the output, and on standard error" with scenarios {
+  with_tool(() => {
+    play(save_of())
+    expect run_command(load_command) == CommandResult {
+      stdout: `{"save":` + json.encode(save_of()) + `,"lost":[],"notice":[]}` + "\n",
+    }
+
+    play(save_of(done: "rats", items: "gold"))
+    damage(2, "q")
+    result = run_command(load_command)
+    expect result.stderr.contains("Quest to finish again: Rats in the Cellar\n")
+    expect json.parse(result.stdout).at("notice").decode<List<Text>>().join("\n") + "\n"
+      == result.stderr
+  })
+}

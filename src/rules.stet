@@ -13,7 +13,12 @@ pub data Event {
 pub type Events = Map<Text, Event>
 
 // An item that an event gives can only come from that event, unless it's one of the common items.
-pub data Rules { quests: Events, flags: Events = Map(), common_items: Set<Text> = Set() }
+pub data Rules {
+  quests: Events,
+  flags: Events = Map(),
+  common_items: Set<Text> = Set(),
+  item_titles: Map<Text, Text> = Map(),
+}
 
 pub Rules is Json
 
