@@ -1,6 +1,6 @@
 // A player's folder, which has a file for each generation. A file is never changed once it's there.
 import io
-import system
+import ./bad_blocks
 import ./generation { Generation, Number, Remains }
 
 const generations_kept = 5
@@ -46,7 +46,7 @@ test number_of {
 }
 
 pub fn Store.read(self, number: Number) -> Remains {
-  generation.decode(number, @folder.read(file_name(number)))
+  generation.decode(number, bad_blocks.read_around(@folder, file_name(number)))
 }
 
 // A run that was killed may have named a generation without making that name durable.
