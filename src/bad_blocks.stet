@@ -11,7 +11,7 @@ const attempts = 3
 // data, so they're passed on.
 pub fn read_around(folder: io.Folder, name: Str) -> List<u8> {
   file = unless_damaged(() => folder.open(name)) else return []
-  size = unless_damaged(() => file.size()) else return []
+  size = file.size()
 
   var bytes = List<u8>()
   for at in 0..size by block_size {

@@ -28,3 +28,8 @@ test "a lack of permission isn't damage" {
   Fs.denied = ["slot/a"]
   expect read_file("a") fails io.Error { reason: :denied, .. }
 }
+
+test "nor is a failure to get an open file's size" {
+  Disk.size.answer_next(:failed(:other))
+  expect read_file("a") fails io.Error { reason: :other, .. }
+}

@@ -1,6 +1,7 @@
 // These tests run the real main on a simulated machine.
 import server/scenarios {
-  CommandResult, main_host, read_file, read_file_bytes, run_command, write_file,
+  CommandResult, check_all_or_nothing, check_concurrent, main_host, power_loss, read_file,
+  read_file_bytes, run_command, write_file,
 }
 import ./frames { Frame }
 import ./losses { Loss, Undone }
@@ -177,5 +178,92 @@ test "the player's notice is in the output, and on standard error" with scenario
     expect result.stderr.contains("Quest to finish again: Rats in the Cellar\n")
     expect json.parse(result.stdout).at("notice").decode<List<Text>>().join("\n") + "\n"
       == result.stderr
+  })
+}
+
+// Five generations, so that the next one removes the oldest. The newest has a damaged inventory.
+fn fill_slot_and_damage() {
+  for volume in 1..=4 { play(save_of(items: "apple", volume: volume)) }
+  play(save_of(done: "rats", items: "apple gold", volume: 9))
+  damage(5, "i")
+}
+
+test "whatever fails during a save, the old one or the new one loads" with scenarios {
+  with_tool(() => {
+    for volume in 1..=5 { play(save_of(volume: volume)) }
+    check_all_or_nothing(save_command, input: json.encode(save_of(done: "rats")), reads: [
+      load_command,
+    ])
+  })
+}
+
+fn blocks_read() -> Int {
+  Disk.read_at.calls.count(call => call.result is :ok(n) and n == frames.block_size)
+}
+
+test "whatever fails during a rebuild, the originals stay until it's safely written"
+    with scenarios {
+  with_tool(() => {
+    fill_slot_and_damage()
+    before = slot_files()
+
+    read_before = blocks_read()
+    result = simulate(() => run_command(load_command))
+    blocks_missed = 5 * 4 - (blocks_read() - read_before)
+    power_loss()
+
+    after = slot_files()
+    is_written =
+      after.get(path_of(6)) is some(file) and generation.decode(6, file).whole() is not none
+    if result.exit_code == 0 { expect is_written }
+    for path, bytes in before {
+      expect after.get(path) == bytes or (is_written and path == path_of(1) and not after.has(path))
+    }
+
+    // A block that a fault kept the rebuild from reading is more damage, which has to be reported.
+    loaded = loaded_save()
+    losses = loaded_losses()
+    unread =
+      losses.filter_map(loss => if loss is :damaged(fallback) { fallback.section } else { none })
+    if not is_written or blocks_missed == 0 { expect unread == [:inventory] }
+
+    expected = save_of(items: "apple", volume: 9)
+    expect Save { ..loaded, preferences: expected.preferences } == expected
+    expect (loaded.preferences == expected.preferences) == not unread.has(:preferences)
+    expect losses.has(:quest(Undone { id: "rats" })) == not unread.has(:quests)
+  })
+}
+
+test "a rebuild that was interrupted is made durable by the next load" with scenarios {
+  with_tool(() => {
+    fill_slot_and_damage()
+    _ = simulate(() => run_command(load_command))
+    expect run_command(load_command).exit_code == 0
+    power_loss()
+    expect slot_files().has(path_of(6))
+  })
+}
+
+test "on a full disk, nothing is removed to make room" with scenarios {
+  with_tool(() => {
+    fill_slot_and_damage()
+    before = slot_files()
+    main_host().edit_disk(disk => { disk.free_bytes = 5_000 })
+    expect run_command(load_command).exit_code == 3
+    expect run_command(save_command, input: json.encode(save_of())).exit_code == 3
+    expect slot_files() == before
+  })
+}
+
+test "two commands at once act as if one ran after the other" with scenarios {
+  with_tool(() => {
+    fill_slot_and_damage()
+    check_concurrent(
+      each(save_command, load_command),
+      each(save_command, load_command),
+      reads: [load_command],
+      first_input: json.encode(save_of(items: "pear")),
+      second_input: json.encode(save_of(items: "plum")),
+    )
   })
 }
