@@ -8,6 +8,12 @@ import ./store
 pub type LoadError = no_save | unrecoverable
 
 pub fn load(folder: Path, rules: Rules, may_start_over: Bool) -> Generation {
+  // The game gets either a generation that was read whole, or a rebuilt one that keeps the rules.
+  claim if succeeds {
+    rebuild.keeps_rules(rules, result)
+      or any generation.Remains.whole(_) returned some(whole) { identical(result, whole) }
+  }
+
   saves = store.open(folder) else fail LoadError.no_save
   newest = saves.read(saves.numbers.first() else fail LoadError.no_save)
 

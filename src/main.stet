@@ -6,9 +6,31 @@ import system
 import ./generation { Generation, UnknownFormat }
 import ./loader { LoadError }
 import ./notice
+import ./rebuild
 import ./rules { Rules }
 import ./save
 import ./store
+
+// Whatever is written keeps the studio's rules, whether the game saved it or it was rebuilt.
+claim before store.Store.write(_, _, added) {
+  any read_rules(_) returned studio { rebuild.keeps_rules(studio, added) }
+}
+
+// A generation is removed only once a later one is durable.
+claim before store.Store.remove(_, removed) {
+  any store.Store.write(_, written, _) returned _ { removed < written }
+}
+
+// Files aren't changed in any other way.
+claim never uses files except [
+  files.read,
+  io.Folder.open_to_edit,
+  io.Folder.open_or_create,
+  io.Folder.lock,
+  io.Folder.sync,
+  store.Store.write,
+  store.Store.remove,
+]
 
 // Keeps generations of a game's save, and rebuilds a damaged one from their intact sections.
 type Command =

@@ -11,6 +11,7 @@ pub type Store {
   _lock: io.Lock,
   pub readonly numbers: List<Number>,  // newest first
 }
+  claim every number in @numbers { number <= @numbers[0] }
 
 // Returns none if there's no such folder.
 pub fn open(path: Path) -> Store? {
@@ -67,6 +68,9 @@ pub fn Store.add(take self, added: Generation) {
 }
 
 fn Store.write(self, number: Number, added: Generation) {
+  claim if succeeds { io.Folder.save_new(durable: true) returned _ }
+  claim never uses files except [io.Folder.save_new]
+
   @folder.save_new(file_name(number), added.encode(number))
 }
 
