@@ -1,0 +1,139 @@
+// Plays the example game through the real main, with damage between sessions, beside a plain model.
+// The model knows nothing of rules or receipts. It counts the player's coins, keys and swords.
+import json
+import server/scenarios { read_file_bytes, run_command, write_file }
+import ./main as tool
+import ./samples { rules_json, save_of }
+import ./save { Save }
+
+data Log { rats: Bool = false, ferry: Bool = false, dragon: Bool = false }
+data Bag { gold: Int = 0, candles: Int = 0, keys: Int = 0, swords: Int = 0 }
+data Land { marsh: Bool = false, peak: Bool = false, chest: Bool = false, vault: Bool = false }
+data Game { log: Log = Log {}, bag: Bag = Bag {}, land: Land = Land {}, volume: Int? = 0 }
+
+type Move = rats | ferry | dragon | chest | vault | buy_candle | turn_up
+
+fn Game.play(edit self, move: Move) {
+  match move {
+    :rats => if not @log.rats {
+      (@log.rats, @bag.gold, @bag.keys) = (true, @bag.gold + 1, @bag.keys + 1)
+    }
+    :ferry => (@log.ferry, @land.marsh) = (true, true)
+    :dragon => if not @log.dragon {
+      (@log.dragon, @land.peak) = (true, true)
+      (@bag.gold, @bag.swords) = (@bag.gold + 2, @bag.swords + 1)
+    }
+    :chest => if not @land.chest { (@land.chest, @bag.gold) = (true, @bag.gold + 4) }
+    :vault => if @bag.keys > 0 { (@land.vault, @bag.keys) = (true, @bag.keys - 1) }
+    :buy_candle => if @bag.gold > 0 {
+      (@bag.gold, @bag.candles) = (@bag.gold - 1, @bag.candles + 1)
+    }
+    :turn_up => @volume = (@volume else 0) + 1
+  }
+}
+
+fn count(happened: Bool) -> Int {
+  if happened { 1 } else { 0 }
+}
+
+// The player has all that they've earned, and nothing more.
+fn is_fair(log: Log, bag: Bag, land: Land) -> Bool {
+  bag.gold + bag.candles == count(log.rats) + 2 * count(log.dragon) + 4 * count(land.chest)
+    and bag.keys + count(land.vault) == count(log.rats)
+    and bag.swords == count(log.dragon)
+    and (land.marsh or not log.ferry)
+    and (land.peak or not log.dragon)
+}
+
+fn word(name: Str, happened: Bool) -> Text { "{name} ".repeat(count(happened)) }
+
+fn Game.to_save(self) -> Save {
+  var saved = save_of(
+    done: word("rats", @log.rats) + word("ferry", @log.ferry) + word("dragon", @log.dragon),
+    items: "gold ".repeat(@bag.gold)
+      + "candle ".repeat(@bag.candles)
+      + "iron_key ".repeat(@bag.keys)
+      + "ember_sword ".repeat(@bag.swords),
+    flags: word("marsh", @land.marsh)
+      + word("peak", @land.peak)
+      + word("mill_chest", @land.chest)
+      + word("vault", @land.vault),
+    volume: @volume else 0,
+  )
+  if @volume is none { saved.preferences.clear() }
+  saved
+}
+
+// The sections, in the order of their blocks.
+type Block = log | bag | land | volume
+data Slot { number: Int, game: Game, damaged: List<Block> = [] }
+
+// `slots` is newest first, so the first fair combination is the most recent.
+fn model_load(slots: [Slot]) -> Game? {
+  volume = slots.first_where(slot => not slot.damaged.has(:volume))?.game.volume
+  for a in slots.filter(slot => not slot.damaged.has(:log)) {
+    for b in slots.filter(slot => not slot.damaged.has(:bag)) {
+      for c in slots.filter(slot => not slot.damaged.has(:land)) {
+        if is_fair(a.game.log, b.game.bag, c.game.land) {
+          return Game { log: a.game.log, bag: b.game.bag, land: c.game.land, volume }
+        }
+      }
+    }
+  }
+
+  none
+}
+
+fn add_slot(edit slots: List<Slot>, game: Game) {
+  slots.insert(0, Slot { number: (slots.first()?.number else 0) + 1, game })
+  slots.truncate(5)
+}
+
+fn damage(edit slot: Slot, block: Block) {
+  path = "slot/{slot.number.zero_pad(6)}.save"
+  var file = read_file_bytes(path) else panic("the model's generations are all on the disk")
+  file[Int(block) * 4096 + 40] = 0
+  write_file(path, file)
+  slot.damaged.push(block)
+}
+
+// The player saves after each move. Then some recent sections are damaged, and the game restarts.
+data Session { moves: Moves, damage: Damage }
+type Moves = List<Move> where 1 <= it.size <= 4
+type Age = Int where 0 <= it <= 2
+type Damage = List<(Age, Block)> where it.size <= 5
+type Sessions = List<Session> where 1 <= it.size <= 4
+
+test "a playthrough agrees with the model" (sessions: Sessions) with scenarios {
+  scenarios.run(tool.main, autostart: false, files: [("rules.json", rules_json)], () => {
+    var game = Game {}, slots = List<Slot>()
+    for session in sessions {
+      for move in session.moves {
+        game.play(move)
+        saved = run_command("save slot --rules rules.json", input: json.encode(game.to_save()))
+        expect saved.exit_code == 0
+        add_slot(edit slots, game)
+      }
+
+      for (age, block) in session.damage { damage(edit slots[age % slots.size], block) }
+
+      result = run_command("load slot --rules rules.json")
+      game = model_load(slots) else {
+        expect result.exit_code == 5
+        return
+      }
+
+      output = json.parse(result.stdout)
+      expect output.at("save").decode<Save>() == game.to_save()
+
+      was_damaged = not slots[0].damaged.is_empty()
+      expect result.stderr.is_empty() == not was_damaged
+      if not slots[0].damaged.has(:log) or not slots[0].damaged.has(:bag) {
+        lost_dragon = slots[0].game.log.dragon and not game.log.dragon
+        expect result.stderr.contains("The Marsh Dragon") == lost_dragon
+      }
+
+      if was_damaged { add_slot(edit slots, game) }
+    }
+  })
+}
