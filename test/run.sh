@@ -1,0 +1,62 @@
+#!/bin/sh
+# Tries the built program, $PROGRAM, on a real disk. It runs in an empty folder.
+set -eu
+
+echo '{"quests": {"rats": {"title": "Rats", "gives": ["gold"]}}, "common_items": ["gold"]}' > rules
+
+# Prints a save with these quests, this much gold and this volume.
+game() {
+  printf '{"quests":{"done":[%s]},"inventory":{"items":{"gold":%s}},' "$1" "$2"
+  printf '"world":{"flags":[]},"preferences":{"volume":%s}}' "$3"
+}
+
+save() { "$PROGRAM" save "$1" --rules rules; }
+load() { "$PROGRAM" load "$1" --rules rules > out 2> err; }
+stop() { echo "$1"; exit 1; }
+expect_text() { grep -qF -- "$2" "$1" || stop "expected '$2' in $1, but got: $(head -c 500 "$1")"; }
+
+# A file that a power cut left short loses the sections past the cut.
+game '' 1 5 | save slot
+game '"rats"' 11 9 | save slot
+truncate -s 4100 slot/000002.save
+cp slot/000002.save original
+load slot
+expect_text out "$(game '' 1 5)"
+expect_text err 'Quest to finish again: Rats'
+cmp original slot/000002.save
+test -f slot/000003.save
+
+# A save waits for whoever has the folder's lock.
+code=0
+game '' 2 5 | flock slot timeout 1 "$PROGRAM" save slot --rules rules || code=$?
+[ "$code" = 124 ] || stop "a save didn't wait for the lock"
+
+# Each of these saves gets a generation of its own.
+for volume in $(seq 20); do game '' 1 "$volume" | save crowd & done
+wait
+[ "$(ls -A crowd | tr '\n' ' ')" = "$(seq -f '%06g.save' 16 20 | tr '\n' ' ')" ] || stop "$(ls -A crowd)"
+
+# A large game has 200,000 quests. Five generations differ only in their last one, so that each
+# combination is slow to turn down, and only the oldest inventory is left.
+quests=$(seq -f '"quest_%.0f"' -s , 200000)
+for last in 1 2 3 4 5; do game "$quests,\"last_$last\"" "$last" "$last" | save large; done
+for number in 2 3 4 5; do
+  file=large/00000$number.save
+  at=$(grep -abo '"gold"' "$file" | cut -d : -f 1)
+  printf X | dd of="$file" bs=1 seek="$at" conv=notrunc status=none
+done
+load large
+expect_text out '"last_1"]},"inventory":{"items":{"gold":1}}'
+expect_text out '"volume":5'
+expect_text err 'Quest to finish again: last_5'
+
+# A kill at any time leaves a whole save, and the next save clears away what it left.
+game "$quests" 7 7 > big
+save large < big
+for ms in $(seq 5 5 150); do
+  timeout -s KILL "${ms}e-3" "$PROGRAM" save large --rules rules < big || [ $? = 137 ]
+  load large
+  expect_text out '"volume":7}},"lost":[]'
+done 2> /dev/null
+save large < big
+[ "$(ls -A large | wc -l)" = 5 ] || stop "$(ls -A large)"
