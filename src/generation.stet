@@ -44,6 +44,8 @@ table Part    | tag: u8 {
 pub data UnknownFormat { number: Number }
 
 pub fn Generation.of(save: Save, saved_at: Moment?) -> Generation {
+  claim identical(result.save(), save) and identical(result.ledger.contents, save.ledger())
+
   Generation {
     quests: Dated { saved_at, contents: save.quests },
     ledger: Dated { saved_at, contents: save.ledger() },

@@ -11,6 +11,8 @@ import ./rules { Rules }
 import ./save
 import ./store
 
+must only panic explicitly
+
 // Whatever is written keeps the studio's rules, whether the game saved it or it was rebuilt.
 claim before store.Store.write(_, _, added) {
   any read_rules(_) returned studio { rebuild.keeps_rules(studio, added) }
