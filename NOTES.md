@@ -21,3 +21,21 @@
 5. Nothing of mine is changed or removed until the save that follows it is safely on the disk.
 6. Damaged data is never loaded as if it were good.
 7. If my progress goes back, I'm told what I lost.
+
+## Other rules that a user would notice
+- "Most recent" means the newest quests, then the newest inventory that fits, and then the newest
+  world. Generations go by their numbers, and never by the clock.
+- An unlock may outlast its quest, so an area can stay open while its quest is offered again.
+- Damaged generations count among the five, and age out like any others. Other files in the folder
+  are left alone.
+- A save that's interrupted is kept whole or not at all. If it isn't kept, the one before it loads
+  with no notice, since the game was never told that it had been saved.
+- The notice is repeated at each load until the game next saves, unless the block that holds it is
+  damaged meanwhile. It names only the losses that an intact section shows, and its times are in UTC.
+- If no preferences are intact, they come back empty.
+- A block or a file counts as damaged after three I/O errors in a row. Any other failure, such as a
+  lack of permission, stops the load.
+- If the rebuilt save can't be written, as on a full disk, the load fails and removes nothing.
+- A generation's number is inside its file, so a file that's renamed to another number reads as
+  damaged.
+- If an old generation can't be removed, the command warns and still succeeds.
