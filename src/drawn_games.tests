@@ -1,0 +1,222 @@
+// Draws a game's rules, and plays it through the real main beside a plain model. The model has no
+// receipts, and never reads the rules file. It counts what's in the player's bag.
+import json
+import server/scenarios { read_file_bytes, run_command, write_file }
+import ./main as tool
+import ./rules { Event, Rules }
+import ./samples { save_of }
+import ./save { Count, Inventory, Save }
+
+// Each pays a different power of two, so that the player's wealth shows which of them have paid.
+table Deed | is_quest: Bool | wage: Int {
+  rats     | true           | 1
+  ferry    | true           | 2
+  dragon   | true           | 4
+  chest    | false          | 8
+  gate     | false          | 16
+  vault    | false          | 32
+}
+
+type Flag = Deed where it is :chest | :gate | :vault
+type Flags = List<Flag> where it.size <= 2
+
+type Trade =
+  | nothing
+  | wage
+  | relic             // It gives an item that nothing else does.
+  | herb              // It takes a herb of its own kind, and gives nothing.
+  | relic_swap(Deed)  // It takes another deed's relic, and pays its wage.
+  | unlisted_wage     // The studio has left it out of the rules, so it unlocks nothing.
+
+data Design { trade: Trade, unlocks: Flags }
+type Designs = [Design; 6]
+
+fn Design.opens(self) -> List<Flag> {
+  if @trade is :unlisted_wage { [] } else { @unlocks }
+}
+
+// What a deed adds to the bag, or takes from it.
+fn changes(designs: Designs, deed: Deed) -> List<(Text, Int)> {
+  match designs[Int(deed)].trade {
+    :nothing => []
+    :wage | :unlisted_wage => [("gold", deed.wage)]
+    :relic => [("{deed.name}_relic", 1)]
+    :herb => [("{deed.name}_herb", -1)]
+    :relic_swap(other) => [("{other.name}_relic", -1), ("gold", deed.wage)]
+  }
+}
+
+fn rules_of(designs: Designs) -> Rules {
+  var studio = Rules { quests: Map(), common_items: Set.of(["gold"]) }
+  for deed in Deed.all {
+    design = designs[Int(deed)]
+    if design.trade is :unlisted_wage { continue }
+
+    var event = Event { unlocks: design.unlocks.map(flag => "{flag.name}") }
+    for (item, change) in changes(designs, deed) {
+      if change > 0 { event.gives.push(item) } else { event.takes.push(item) }
+    }
+
+    if deed.is_quest { studio.quests[deed.name] = event } else { studio.flags[deed.name] = event }
+  }
+
+  studio
+}
+
+type Bag = Map<Text, Int>
+
+data Game { log: Set<Deed> = Set(), bag: Bag = Map(), land: Set<Deed> = Set(), volume: Int? = none }
+
+fn add(edit bag: Bag, item: Str, change: Int) {
+  bag.get_or_insert(item, 0) += change
+  bag.retain((_, count) => count != 0)
+}
+
+// A basket has one herb of each kind.
+fn add_baskets(edit bag: Bag, baskets: Int) {
+  add(edit bag, "basket", baskets)
+  for deed in Deed.all { add(edit bag, "{deed.name}_herb", baskets) }
+}
+
+fn Game.deeds(self) -> Set<Deed> { @log.union(@land) }
+
+// Does a deed and all that it unlocks, whether or not the player can afford them.
+fn Game.force(edit self, designs: Designs, deed: Deed) {
+  if @deeds().has(deed) { return }
+
+  _ = if deed.is_quest { @log.add(deed) } else { @land.add(deed) }
+  if designs[Int(deed)].trade is :herb and not @bag.has("basket") { add_baskets(edit @bag, 1) }
+  for (item, change) in changes(designs, deed) { add(edit @bag, item, change) }
+  for flag in designs[Int(deed)].opens() { @force(designs, flag) }
+}
+
+type Move = attempt(Deed) | buy_candles | turn_up
+
+fn Game.play(edit self, designs: Designs, move: Move) {
+  match move {
+    :attempt(deed) => {
+      var after = copy self
+      after.force(designs, deed)
+      if after.bag.all((_, count) => count > 0) { self = after }
+    }
+    :buy_candles => add(edit @bag, "candle", @bag.swap_remove("gold") else 0)
+    :turn_up => @volume = (@volume else 0) + 1
+  }
+}
+
+fn Game.has_unlocks(self, designs: Designs) -> Bool {
+  @deeds().all(deed => designs[Int(deed)].opens().all(flag => @land.has(flag)))
+}
+
+// The player has all that they've earned and nothing more, and nothing that they've opened is shut.
+fn Game.is_fair(self, designs: Designs) -> Bool {
+  var earned = Bag()
+  for deed in @deeds() {
+    for (item, change) in changes(designs, deed) { add(edit earned, item, change) }
+  }
+
+  add_baskets(edit earned, @bag.get("basket") else 0)
+  candles = @bag.get("candle") else 0
+  add(edit earned, "candle", candles)
+  add(edit earned, "gold", -candles)
+
+  earned == @bag and @has_unlocks(designs)
+}
+
+fn names(deeds: Set<Deed>) -> Text { deeds.map(deed => "{deed.name}").join(" ") }
+
+fn Game.to_save(self) -> Save {
+  var saved = save_of(done: names(@log), flags: names(@land), volume: @volume else 0)
+  for item, count in @bag { saved.inventory.items[item] = count }
+  if @volume is none { saved.preferences.clear() }
+  saved
+}
+
+// The sections, in the order of their blocks.
+type Block = log | bag | land | volume
+data Slot { number: Int, game: Game, damaged: List<Block> = [] }
+
+fn intact(slots: [Slot], block: Block) -> List<Game> {
+  slots.filter(slot => not slot.damaged.has(block)).map(slot => slot.game)
+}
+
+// `slots` is newest first, so the first fair combination is the most recent.
+fn model_load(designs: Designs, slots: [Slot], may_start_over: Bool) -> Game? {
+  volume = intact(slots, :volume).first()?.volume
+  for a in intact(slots, :log) {
+    for b in intact(slots, :bag) {
+      for c in intact(slots, :land) {
+        game = Game { log: a.log, bag: b.bag, land: c.land, volume }
+        if game.is_fair(designs) { return game }
+      }
+    }
+  }
+
+  if may_start_over { Game { volume } } else { none }
+}
+
+fn add_slot(edit slots: List<Slot>, game: Game) {
+  slots.insert(0, Slot { number: (slots.first()?.number else 0) + 1, game })
+  slots.truncate(5)
+}
+
+fn damage(edit slot: Slot, block: Block) {
+  path = "slot/{slot.number.zero_pad(6)}.save"
+  var file = read_file_bytes(path) else panic("the model's generations are all on the disk")
+  file[Int(block) * 4096 + 40] = 0
+  write_file(path, file)
+  slot.damaged.push(block)
+}
+
+// The player saves after each move. Then some sections are damaged, and the game restarts. After a
+// session with no moves, the damage can fall on a save that has just been rebuilt.
+data Session { moves: Moves, damage: Damage, may_start_over: Bool }
+type Moves = List<Move> where it.size <= 3
+type Age = Int where 0 <= it <= 4
+type Damage = List<(Age, Block)> where it.size <= 5
+type Sessions = List<Session> where 1 <= it.size <= 5
+
+fn try_to_save(game: Game) -> Int {
+  run_command("save slot --rules rules.json", input: json.encode(game.to_save())).exit_code
+}
+
+// A save that lacks an unlock never gets onto the disk, where a recovery could pick it.
+fn check_unlocks_are_needed(designs: Designs, game: Game) {
+  for flag in game.land {
+    var shut = copy game
+    _ = shut.land.swap_remove(flag)
+    if not shut.has_unlocks(designs) { expect try_to_save(shut) == 1 }
+  }
+}
+
+fn check_game(designs: Designs, sessions: [Session]) {
+  scenarios.run(tool.main, autostart: false, () => {
+    write_file("rules.json", json.encode(rules_of(designs)))
+    var game = Game {}, slots = List<Slot>()
+    for session in sessions {
+      for move in if slots.is_empty() { [Move.turn_up] + session.moves } else { session.moves } {
+        game.play(designs, move)
+        expect try_to_save(game) == 0
+        add_slot(edit slots, game)
+      }
+
+      check_unlocks_are_needed(designs, game)
+      for (age, block) in session.damage { damage(edit slots[age % slots.size], block) }
+
+      option = if session.may_start_over { " --start-over" } else { "" }
+      result = run_command("load slot --rules rules.json{option}")
+      game = model_load(designs, slots, session.may_start_over) else {
+        expect result.exit_code == 5
+        return
+      }
+
+      expect json.parse(result.stdout).at("save").decode<Save>() == game.to_save()
+      if not slots[0].damaged.is_empty() { add_slot(edit slots, game) }
+    }
+  })
+}
+
+test "a drawn game gets back its most recent fair progress" (designs: Designs, sessions: Sessions)
+    with scenarios {
+  check_game(designs, sessions)
+}
