@@ -63,6 +63,11 @@ pub fn Generation.save(self) -> Save {
   }
 }
 
+pub spec fn has_own_receipts(whole: Generation) -> Bool {
+  whole.ledger.contents.settled_quests == whole.quests.contents.done
+    and whole.ledger.contents.settled_flags == whole.world.contents.flags
+}
+
 // Returns none if any section is damaged.
 pub fn Remains.whole(self) -> Generation? {
   Generation {

@@ -18,6 +18,9 @@ claim before store.Store.write(_, _, added) {
   any read_rules(_) returned studio { rebuild.keeps_rules(studio, added) }
 }
 
+// Its receipts list just its own quests and flags, so they can stand in for those sections.
+claim before store.Store.write(_, _, added) { generation.has_own_receipts(added) }
+
 // A generation is removed only once a later one is durable.
 claim before store.Store.remove(_, removed) {
   any store.Store.write(_, written, _) returned _ { removed < written }

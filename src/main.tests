@@ -165,6 +165,23 @@ test "losses are repeated at each load, until the game saves again" with scenari
   })
 }
 
+test "a quest that one rebuild kept is reported when the next one loses it" with scenarios {
+  with_tool(() => {
+    play(save_of())
+    play(save_of(done: "ferry", flags: "marsh"))
+
+    // The quest pays nothing, so it survives with an inventory from before it was done.
+    damage(2, "i")
+    expect loaded_save() == save_of(done: "ferry", flags: "marsh")
+
+    damage(2, "w")
+    damage(3, "qw")
+    expect loaded_save() == save_of()
+    expect loaded_losses().has(:quest(Undone { id: "ferry" }))
+    expect loaded_losses().has(:flag(Undone { id: "marsh" }))
+  })
+}
+
 test "the player's notice is in the output, and on standard error" with scenarios {
   with_tool(() => {
     play(save_of())

@@ -25,7 +25,9 @@ spec fn is_newer(q: Int, l: Int, w: Int, than: Choice) -> Bool {
 
 spec fn is_taken_from(history: [Remains], choice: Choice, whole: Generation) -> Bool {
   (history.get(choice.quests)?.quests is some(quests) and identical(whole.quests, quests))
-    and (history.get(choice.ledger)?.ledger is some(ledger) and identical(whole.ledger, ledger))
+    and (history.get(choice.ledger)?.ledger is some(ledger)
+      and whole.ledger.saved_at == ledger.saved_at
+      and identical(whole.ledger.contents.inventory, ledger.contents.inventory))
     and (history.get(choice.world)?.world is some(world) and identical(whole.world, world))
 }
 
@@ -75,22 +77,27 @@ fn newest_choice(rules: Rules, history: [Remains]) -> Choice? {
 
 // Returns the most recent progress that keeps the rules, with the newest intact preferences.
 pub fn salvage(rules: Rules, history: [Remains]) -> Generation? {
-  claim if result is some(whole) {
-    keeps_rules(rules, whole) and has_newest_preferences(history, whole)
+  claim if result is some(rebuilt) {
+    keeps_rules(rules, rebuilt) and has_newest_preferences(history, rebuilt)
   }
 
   claim match newest_choice(rules, history) {
-    some(choice) => result is some(whole) and is_taken_from(history, choice, whole)
+    some(choice) => result is some(rebuilt) and is_taken_from(history, choice, rebuilt)
     none => result is none
   }
 
   choice = try newest_choice(rules, history)
-  Generation {
+  var whole = Generation {
     quests: history[choice.quests].quests else panic("the chosen quests are intact"),
     ledger: history[choice.ledger].ledger else panic("the chosen inventory is intact"),
     world: history[choice.world].world else panic("the chosen world is intact"),
     preferences: newest_preferences(history),
   }
+
+  // The old receipts can differ on events that move no items. If this generation is damaged in
+  // turn, its receipts may be all that shows which quests and flags it had.
+  whole.ledger.contents = whole.save().ledger()
+  whole
 }
 
 // Returns a game with no progress, and the newest intact preferences.
