@@ -32,6 +32,8 @@
   with no notice, since the game was never told that it had been saved.
 - The notice is repeated at each load until the game next saves, unless the block that holds it is
   damaged meanwhile. It names only the losses that an intact section shows, and its times are in UTC.
+- If a rebuilt save is damaged before the game next saves, the new notice covers both rebuilds. Its
+  counts and times are those of the save that it comes with, and it leaves out what has come back.
 - If no preferences are intact, they come back empty.
 - A block or a file counts as damaged after three I/O errors in a row. Any other failure, such as a
   lack of permission, stops the load.

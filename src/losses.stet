@@ -1,7 +1,7 @@
 // Works out what a rebuilt save lacks, as far as the intact sections show.
 import json { Json }
 import ./generation { Dated, Generation, Remains }
-import ./save { Inventory, Ledger }
+import ./save { Count, Inventory, Ledger }
 
 pub type Section = quests | inventory | world | preferences
 
@@ -19,42 +19,77 @@ pub data Shortfall { id: Text, had: Int, has: Int }
 
 pub Loss is Json { tag = :member("kind") }
 
-// `history` is newest first.
+// `history` is newest first. If the newest was itself rebuilt, the player may not have seen its
+// losses yet. So those count too, and are measured again, since this rebuild may end up elsewhere.
 pub fn of(history: [Remains], rebuilt: Generation) -> List<Loss> {
   require history.size > 0
 
-  newest = history[0]
-  found = [
-    section_loss(:quests, newest.quests, rebuilt.quests),
-    section_loss(
-      :inventory,
-      newest.ledger.map(ledger => without_receipts(ledger)),
-      without_receipts(rebuilt.ledger),
-    ),
-    section_loss(:world, newest.world, rebuilt.world),
-    section_loss(:preferences, newest.preferences, rebuilt.preferences),
-  ].filter_map(loss => loss)
-    + last_known_quests(history)
-      .difference(rebuilt.quests.contents.done)
-      .map(id => Loss.quest(Undone { id }))
-    + last_known_flags(history)
-      .difference(rebuilt.world.contents.flags)
-      .map(id => Loss.flag(Undone { id }))
+  section_losses(history[0], rebuilt)
+    + lost_quests(history, rebuilt.quests.contents.done)
+    + lost_flags(history, rebuilt.world.contents.flags)
     + shortfalls(history, rebuilt.ledger.contents.inventory)
-
-  // If the newest was itself rebuilt, the player may not have seen its losses yet.
-  earlier = Set.of(newest.losses)
-  newest.losses + found.filter(loss => not earlier.has(loss))
 }
 
-fn section_loss<T: Equal>(section: Section, newest: Dated<T>?, used: Dated<T>) -> Loss? {
+fn section_losses(newest: Remains, rebuilt: Generation) -> List<Loss> {
+  inventory = newest.ledger.map(ledger => without_receipts(ledger))
+  [
+    section_loss(:quests, newest.quests, rebuilt.quests, newest.losses),
+    section_loss(:inventory, inventory, without_receipts(rebuilt.ledger), newest.losses),
+    section_loss(:world, newest.world, rebuilt.world, newest.losses),
+    section_loss(:preferences, newest.preferences, rebuilt.preferences, newest.losses),
+  ].filter_map(loss => loss)
+}
+
+fn section_loss<T: Equal>(
+  section: Section,
+  newest: Dated<T>?,
+  used: Dated<T>,
+  earlier: [Loss],
+) -> Loss? {
   fallback = Fallback { section, back_to: used.saved_at }
   intact = newest else return :damaged(fallback)
-  if intact.contents == used.contents { none } else { :rolled_back(fallback) }
+  if intact.contents != used.contents { return :rolled_back(fallback) }
+
+  for loss in earlier {
+    if loss is :damaged(was) and was.section == section { return :damaged(fallback) }
+    if loss is :rolled_back(was) and was.section == section { return :rolled_back(fallback) }
+  }
+
+  none
 }
 
 fn without_receipts(ledger: Dated<Ledger>) -> Dated<Inventory> {
   Dated { saved_at: ledger.saved_at, contents: ledger.contents.inventory }
+}
+
+fn lost_quests(history: [Remains], done: Set<Text>) -> List<Loss> {
+  var had = last_known_quests(history)
+  for loss in history[0].losses {
+    if loss is :quest(quest) { _ = had.add(quest.id) }
+  }
+
+  had.difference(done).map(id => Loss.quest(Undone { id }))
+}
+
+fn lost_flags(history: [Remains], flags: Set<Text>) -> List<Loss> {
+  var had = last_known_flags(history)
+  for loss in history[0].losses {
+    if loss is :flag(flag) { _ = had.add(flag.id) }
+  }
+
+  had.difference(flags).map(id => Loss.flag(Undone { id }))
+}
+
+fn shortfalls(history: [Remains], now_held: Inventory) -> List<Loss> {
+  var held = last_known_items(history)
+  for loss in history[0].losses {
+    if loss is :item(item) and item.had > (held.get(item.id) else 0) { held[item.id] = item.had }
+  }
+
+  held.filter_map((id, had) => {
+    has = now_held.count(id)
+    if has < had { Loss.item(Shortfall { id, had, has }) } else { none }
+  })
 }
 
 // An inventory's receipts show which quests were done, even if the quests themselves are gone.
@@ -76,10 +111,10 @@ fn last_known_flags(history: [Remains]) -> Set<Text> {
   Set()
 }
 
-fn shortfalls(history: [Remains], now_held: Inventory) -> List<Loss> {
-  ledger = history.first_where(remains => remains.ledger is not none)?.ledger else return []
-  ledger.contents.inventory.items.filter_map((id, had) => {
-    has = now_held.count(id)
-    if has < had { Loss.item(Shortfall { id, had, has }) } else { none }
-  })
+fn last_known_items(history: [Remains]) -> Map<Text, Count> {
+  for remains in history {
+    if remains.ledger is some(ledger) { return ledger.contents.inventory.items }
+  }
+
+  Map()
 }

@@ -50,5 +50,30 @@ test "a rebuilt save that's damaged in turn passes its losses on, once each" {
   older: List<Remains> = [remains_of(rich(), 2, damaged: "i"), remains_of(save_of(), 1)]
   first = lost_from(older)
   rebuilt = Remains { ..remains_of(save_of(), 1, damaged: "ip"), losses: first }
-  expect lost_from([rebuilt] + older) == first + [:damaged(back(:preferences, 2))]
+  expect lost_from([rebuilt] + older) == first[..3] + [:damaged(back(:preferences, 2))] + first[3..]
+}
+
+test "a loss that's passed on is measured against the save that it now comes with" {
+  newest = remains_of(save_of(done: "rats", items: "gold gold gold"), 3, damaged: "q")
+  two_gold = save_of(items: "gold gold")
+  oldest = remains_of(save_of(items: "gold"), 1)
+  first = lost_from([newest, remains_of(two_gold, 2), oldest])
+  expect first.has(:item(Shortfall { id: "gold", had: 3, has: 2 }))
+
+  rebuilt = Remains { ..remains_of(two_gold, 2, damaged: "i"), losses: first }
+  expect lost_from([rebuilt, newest, remains_of(two_gold, 2, damaged: "i"), oldest]) == [
+    :damaged(back(:quests, 2)),
+    :damaged(back(:inventory, 1)),
+    :quest(Undone { id: "rats" }),
+    :item(Shortfall { id: "gold", had: 3, has: 1 }),
+  ]
+}
+
+test "what a later rebuild gets back is no longer listed as lost" {
+  // The disk wouldn't return the quests at first, but it does when the rebuilt save is damaged.
+  oldest = remains_of(save_of(), 1)
+  first = lost_from([remains_of(rich(), 2, damaged: "q"), oldest])
+  rebuilt = Remains { ..remains_of(save_of(), 1, damaged: "qiw"), losses: first }
+  expect lost_from([rebuilt, remains_of(rich(), 2), oldest])
+    == [:damaged(back(:quests, 2)), :damaged(back(:inventory, 2)), :damaged(back(:world, 2))]
 }
