@@ -2,6 +2,7 @@
 // receipts, and never reads the rules file. It counts what's in the player's bag.
 import json
 import server/scenarios { read_file_bytes, run_command, write_file }
+import ./losses { Loss }
 import ./main as tool
 import ./rules { Event, Rules }
 import ./samples { save_of }
@@ -134,7 +135,9 @@ fn Game.to_save(self) -> Save {
 
 // The sections, in the order of their blocks.
 type Block = log | bag | land | volume
-data Slot { number: Int, game: Game, damaged: List<Block> = [] }
+
+// For a rebuilt save, `missed` has what the player had and has no longer.
+data Slot { number: Int, game: Game, missed: Game, damaged: List<Block> = [] }
 
 fn intact(slots: [Slot], block: Block) -> List<Game> {
   slots.filter(slot => not slot.damaged.has(block)).map(slot => slot.game)
@@ -155,8 +158,42 @@ fn model_load(designs: Designs, slots: [Slot], may_start_over: Bool) -> Game? {
   if may_start_over { Game { volume } } else { none }
 }
 
-fn add_slot(edit slots: List<Slot>, game: Game) {
-  slots.insert(0, Slot { number: (slots.first()?.number else 0) + 1, game })
+// What the loaded game lacks, of all that the player can be shown to have had. An intact bag shows
+// which deeds its save had.
+fn model_missed(slots: [Slot], loaded: Game) -> Game {
+  var had = slots[0].missed
+  known_log = slots.first_where(slot => not slot.damaged.has(:log) or not slot.damaged.has(:bag))
+  known_land = slots.first_where(slot => not slot.damaged.has(:land) or not slot.damaged.has(:bag))
+  if known_log is some(slot) { had.log.add_all(slot.game.log) }
+  if known_land is some(slot) { had.land.add_all(slot.game.land) }
+  if intact(slots, :bag).first() is some(game) {
+    for item, count in game.bag { had.bag[item] = max(count, had.bag.get(item) else 0) }
+  }
+
+  Game {
+    log: had.log.difference(loaded.log),
+    bag: had.bag.filter((item, count) => count > (loaded.bag.get(item) else 0)),
+    land: had.land.difference(loaded.land),
+  }
+}
+
+// The notice has one line for each thing that's missed, and for nothing else but whole sections.
+fn check_notice(output: json.Doc, missed: Game, loaded: Game) {
+  expected = missed.log.map(deed => "Quest to finish again: {deed.name}")
+    + missed.land.map(deed => "Reset in the world: {deed.name}")
+    + missed.bag.map((item, had) => {
+      "{item}: you had {had}, and now have {loaded.bag.get(item) else 0}"
+    })
+
+  lost = output.at("lost").decode<List<Loss>>()
+  sections = lost.count(loss => loss is :damaged(_) | :rolled_back(_))
+  notice = output.at("notice").decode<List<Text>>()
+  expect notice.size == if lost.is_empty() { 0 } else { 1 + lost.size }
+  expect notice.last_items(lost.size - sections).sorted() == expected.sorted()
+}
+
+fn add_slot(edit slots: List<Slot>, game: Game, missed: Game = Game {}) {
+  slots.insert(0, Slot { number: (slots.first()?.number else 0) + 1, game, missed })
   slots.truncate(5)
 }
 
@@ -189,7 +226,8 @@ fn check_unlocks_are_needed(designs: Designs, game: Game) {
   }
 }
 
-fn check_game(designs: Designs, sessions: [Session]) {
+test "a drawn game recovers fairly, and says what it lost" (designs: Designs, sessions: Sessions)
+    with scenarios {
   scenarios.run(tool.main, autostart: false, () => {
     write_file("rules.json", json.encode(rules_of(designs)))
     var game = Game {}, slots = List<Slot>()
@@ -210,13 +248,10 @@ fn check_game(designs: Designs, sessions: [Session]) {
         return
       }
 
-      expect json.parse(result.stdout).at("save").decode<Save>() == game.to_save()
-      if not slots[0].damaged.is_empty() { add_slot(edit slots, game) }
+      if not slots[0].damaged.is_empty() { add_slot(edit slots, game, model_missed(slots, game)) }
+      output = json.parse(result.stdout)
+      expect output.at("save").decode<Save>() == game.to_save()
+      check_notice(output, slots[0].missed, game)
     }
   })
-}
-
-test "a drawn game gets back its most recent fair progress" (designs: Designs, sessions: Sessions)
-    with scenarios {
-  check_game(designs, sessions)
 }
