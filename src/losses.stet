@@ -24,10 +24,11 @@ pub Loss is Json { tag = :member("kind") }
 pub fn of(history: [Remains], rebuilt: Generation) -> List<Loss> {
   require history.size > 0
 
-  section_losses(history[0], rebuilt)
-    + lost_quests(history, rebuilt.quests.contents.done)
-    + lost_flags(history, rebuilt.world.contents.flags)
-    + shortfalls(history, rebuilt.ledger.contents.inventory)
+  newest = history[0]
+  section_losses(newest, rebuilt)
+    + lost_quests(history, newest.losses, rebuilt.quests.contents.done)
+    + lost_flags(history, newest.losses, rebuilt.world.contents.flags)
+    + shortfalls(history, newest.losses, rebuilt.ledger.contents.inventory)
 }
 
 fn section_losses(newest: Remains, rebuilt: Generation) -> List<Loss> {
@@ -62,27 +63,27 @@ fn without_receipts(ledger: Dated<Ledger>) -> Dated<Inventory> {
   Dated { saved_at: ledger.saved_at, contents: ledger.contents.inventory }
 }
 
-fn lost_quests(history: [Remains], done: Set<Text>) -> List<Loss> {
+fn lost_quests(history: [Remains], earlier: [Loss], done: Set<Text>) -> List<Loss> {
   var had = last_known_quests(history)
-  for loss in history[0].losses {
+  for loss in earlier {
     if loss is :quest(quest) { _ = had.add(quest.id) }
   }
 
   had.difference(done).map(id => Loss.quest(Undone { id }))
 }
 
-fn lost_flags(history: [Remains], flags: Set<Text>) -> List<Loss> {
+fn lost_flags(history: [Remains], earlier: [Loss], flags: Set<Text>) -> List<Loss> {
   var had = last_known_flags(history)
-  for loss in history[0].losses {
+  for loss in earlier {
     if loss is :flag(flag) { _ = had.add(flag.id) }
   }
 
   had.difference(flags).map(id => Loss.flag(Undone { id }))
 }
 
-fn shortfalls(history: [Remains], now_held: Inventory) -> List<Loss> {
+fn shortfalls(history: [Remains], earlier: [Loss], now_held: Inventory) -> List<Loss> {
   var held = last_known_items(history)
-  for loss in history[0].losses {
+  for loss in earlier {
     if loss is :item(item) and item.had > (held.get(item.id) else 0) { held[item.id] = item.had }
   }
 
