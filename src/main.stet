@@ -26,6 +26,14 @@ claim before store.Store.remove(_, removed) {
   any store.Store.write(_, written, _) returned _ { removed < written }
 }
 
+// With that one, five later generations are left.
+claim before store.Store.remove(saves, removed) {
+  saves.numbers.count(number => number > removed) >= 4
+    and any store.Store.write(_, written, _) returned _ {
+      every number in saves.numbers { number < written }
+    }
+}
+
 // Files aren't changed in any other way.
 claim never uses files except [
   files.read,

@@ -11,7 +11,9 @@ pub type Store {
   _lock: io.Lock,
   pub readonly numbers: List<Number>,  // newest first
 }
-  claim every number in @numbers { number <= @numbers[0] }
+  claim every i in 0..@numbers.size {
+    every newer in 0..i { @numbers[newer] > @numbers[i] }
+  }
 
 // Returns none if there's no such folder.
 pub fn open(path: Path) -> Store? {
@@ -23,9 +25,23 @@ pub fn open(path: Path) -> Store? {
 pub fn open_or_create(path: Path) -> Store { lock_and_list(io.Folder.open_or_create(path)) }
 
 fn lock_and_list(take folder: io.Folder) -> Store {
+  // The numbers are those of all the generations in the folder, as it was once it was locked.
+  claim before io.Folder.list_names(_, _) { io.Folder.lock(shared: false) returned _ }
+  claim if succeeds {
+    any io.Folder.list_names(_, _) returned names {
+      (every name in names {
+        if number_of(name) is some(number) { result.numbers.has(number) }
+      })
+        and every number in result.numbers {
+          any name in names { name == file_name(number) }
+        }
+    }
+  }
+
   lock = folder.lock()
   var numbers = folder.list_names().filter_map(name => number_of(name))
   numbers.sort_by(number => -number)
+  numbers.dedup()  // A name that was listed twice would count as two of the generations kept.
   Store { folder, _lock: lock, numbers }
 }
 
@@ -69,9 +85,18 @@ pub fn Store.add(take self, added: Generation) {
 
 fn Store.write(self, number: Number, added: Generation) {
   claim if succeeds { io.Folder.save_new(durable: true) returned _ }
+  claim before io.Folder.save_new(_, name, bytes, _, _) {
+    name == file_name(number) and bytes == added.encode(number)
+  }
+
   claim never uses files except [io.Folder.save_new]
 
   @folder.save_new(file_name(number), added.encode(number))
 }
 
-fn Store.remove(self, number: Number) { @folder.remove(file_name(number)) }
+fn Store.remove(self, number: Number) {
+  claim before io.Folder.remove(_, name, _) { name == file_name(number) }
+  claim never uses files except [io.Folder.remove]
+
+  @folder.remove(file_name(number))
+}
