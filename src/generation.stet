@@ -68,8 +68,26 @@ pub spec fn has_own_receipts(whole: Generation) -> Bool {
     and whole.ledger.contents.settled_flags == whole.world.contents.flags
 }
 
+pub spec fn is_damaged(remains: Remains) -> Bool {
+  remains.quests is none
+    or remains.ledger is none
+    or remains.world is none
+    or remains.preferences is none
+}
+
+pub spec fn is_read_as(remains: Remains, whole: Generation) -> Bool {
+  (remains.quests is some(quests) and identical(whole.quests, quests))
+    and (remains.ledger is some(ledger) and identical(whole.ledger, ledger))
+    and (remains.world is some(world) and identical(whole.world, world))
+    and (remains.preferences is some(preferences) and identical(whole.preferences, preferences))
+    and whole.losses == remains.losses
+}
+
 // Returns none if any section is damaged.
 pub fn Remains.whole(self) -> Generation? {
+  claim (result is none) == is_damaged(self)
+  claim if result is some(whole) { is_read_as(self, whole) }
+
   Generation {
     quests: try @quests,
     ledger: try @ledger,

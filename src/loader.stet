@@ -1,18 +1,76 @@
 // Loads the newest save, and rebuilds it first if it's damaged.
-import ./generation { Generation }
+import ./generation { Generation, Number, Remains, is_damaged, is_read_as }
 import ./losses
-import ./rebuild
+import ./rebuild { has_newest_preferences, has_newest_progress, has_no_progress, is_recoverable }
 import ./rules { Rules }
-import ./store
+import ./store { Store }
 
 pub type LoadError = no_save | unrecoverable
 
-pub fn load(folder: Path, rules: Rules, may_start_over: Bool) -> Generation {
-  // The game gets either a generation that was read whole, or a rebuilt one that keeps the rules.
-  claim if succeeds {
-    rebuild.keeps_rules(rules, result)
-      or any generation.Remains.whole(_) returned some(whole) { identical(result, whole) }
+spec fn was_read(number: Number, remains: Remains) -> Bool {
+  any Store.read(_, asked) returned found { asked == number and identical(found, remains) }
+}
+
+// The folder's newest generation had no damage, and this is it.
+spec fn is_newest_as_read(loaded: Generation) -> Bool {
+  any store.open(_) returned some(saves) {
+    any Store.read(_, number) returned newest {
+      saves.numbers.first() == number and is_read_as(newest, loaded)
+    }
   }
+}
+
+// `history` is what was read from every generation in the folder, and the newest is damaged.
+spec fn is_damaged_history(history: [Remains]) -> Bool {
+  (history.first() is some(newest) and is_damaged(newest))
+    and any store.open(_) returned some(saves) {
+      history.size == saves.numbers.size
+        and every i in 0..history.size { was_read(saves.numbers[i], history[i]) }
+    }
+}
+
+spec fn is_recovery(
+  rules: Rules,
+  history: [Remains],
+  may_start_over: Bool,
+  rebuilt: Generation,
+) -> Bool {
+  rebuild.keeps_rules(rules, rebuilt)
+    and has_newest_preferences(history, rebuilt)
+    and if is_recoverable(rules, history) {
+      has_newest_progress(rules, history, rebuilt)
+    } else {
+      may_start_over and has_no_progress(rebuilt)
+    }
+}
+
+pub fn load(folder: Path, rules: Rules, may_start_over: Bool) -> Generation {
+  // The game gets its newest save as it was. Or, if that's damaged, it gets the best that can be
+  // made of all the generations, which has been saved.
+  claim if succeeds {
+    (is_newest_as_read(result) and Store.write never called)
+      or any read_history(_, _) returned history {
+        is_damaged_history(history)
+          and is_recovery(rules, history, may_start_over, result)
+          and any Store.write(_, _, written) returned _ { identical(written, result) }
+      }
+  }
+
+  // It only gives up when there's nothing to be had.
+  claim if fails LoadError.no_save {
+    any store.open(_) returned found {
+      found is none or (found is some(saves) and saves.numbers.size == 0)
+    }
+  }
+
+  claim if fails LoadError.unrecoverable {
+    not may_start_over and Store.write never called and any read_history(_, _) returned history {
+      is_damaged_history(history) and not is_recoverable(rules, history)
+    }
+  }
+
+  // Those claims are about this folder, and no other.
+  claim before store.open(opened) { opened == folder and store.open never called }
 
   saves = store.open(folder) else fail LoadError.no_save
   newest = saves.read(saves.numbers.first() else fail LoadError.no_save)
@@ -23,7 +81,7 @@ pub fn load(folder: Path, rules: Rules, may_start_over: Bool) -> Generation {
     return whole
   }
 
-  history = [newest] + saves.numbers[1..].map(number => saves.read(number))
+  history = read_history(saves, newest)
   var rebuilt = rebuild.salvage(rules, history) else {
     if not may_start_over { fail LoadError.unrecoverable }
     rebuild.start_over(history)
@@ -32,4 +90,23 @@ pub fn load(folder: Path, rules: Rules, may_start_over: Bool) -> Generation {
   rebuilt.losses = losses.of(history, rebuilt)
   saves.add(rebuilt)
   rebuilt
+}
+
+fn read_history(saves: Store, take newest: Remains) -> List<Remains> {
+  require saves.numbers.size > 0
+  claim if succeeds {
+    result.size == saves.numbers.size
+      and identical(result[0], old newest)
+      and every i in 1..result.size { was_read(saves.numbers[i], result[i]) }
+  }
+
+  var history: List<Remains> = [newest]
+  for at in 1..saves.numbers.size {
+    invariant history.size == at and identical(history[0], old newest)
+    invariant every i in 1..at { was_read(saves.numbers[i], history[i]) }
+
+    history.push(saves.read(saves.numbers[at]))
+  }
+
+  history
 }

@@ -117,6 +117,25 @@ test "a damaged save is rebuilt once, as a new generation beside the original" w
   })
 }
 
+test "a recovery reaches the oldest generation, for progress or for preferences" with scenarios {
+  with_tool(() => {
+    for volume in 1..=5 {
+      play(save_of(items: "apple ".repeat(volume), volume: volume))
+    }
+
+    lost = each("i", "p")
+    for number in 2..=5 { damage(number, lost) }
+
+    expect run_command("{load_command} --start-over").exit_code == 0
+    expect loaded_save()
+      == if lost == "i" {
+        save_of(items: "apple", volume: 5)
+      } else {
+        save_of(items: "apple ".repeat(5), volume: 1)
+      }
+  })
+}
+
 test "progress is only given up when the game asks, and the preferences are kept" with scenarios {
   with_tool(() => {
     play(save_of(done: "rats", items: "gold", volume: 9))

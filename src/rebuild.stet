@@ -35,6 +35,39 @@ pub spec fn keeps_rules(rules: Rules, whole: Generation) -> Bool {
   is_consistent(rules, whole.quests.contents, whole.ledger.contents, whole.world.contents)
 }
 
+// Some combination of the intact sections keeps the rules.
+pub spec fn is_recoverable(rules: Rules, history: [Remains]) -> Bool {
+  any q in 0..history.size {
+    any l in 0..history.size {
+      any w in 0..history.size { passes(rules, history, q, l, w) }
+    }
+  }
+}
+
+spec fn is_newest(rules: Rules, history: [Remains], choice: Choice) -> Bool {
+  passes(rules, history, choice.quests, choice.ledger, choice.world)
+    and every q in 0..history.size {
+      every l in 0..history.size {
+        every w in 0..history.size {
+          if passes(rules, history, q, l, w) { not is_newer(q, l, w, choice) }
+        }
+      }
+    }
+}
+
+// The save has the most recent progress that keeps the rules.
+pub spec fn has_newest_progress(rules: Rules, history: [Remains], whole: Generation) -> Bool {
+  any choice: Choice {
+    is_newest(rules, history, choice) and is_taken_from(history, choice, whole)
+  }
+}
+
+pub spec fn has_no_progress(whole: Generation) -> Bool {
+  whole.quests.contents.done.size == 0
+    and whole.ledger.contents.inventory.items.size == 0
+    and whole.world.contents.flags.size == 0
+}
+
 pub spec fn has_newest_preferences(history: [Remains], whole: Generation) -> Bool {
   every i in 0..history.size {
     if history[i].preferences is some(intact)
@@ -45,19 +78,8 @@ pub spec fn has_newest_preferences(history: [Remains], whole: Generation) -> Boo
 }
 
 fn newest_choice(rules: Rules, history: [Remains]) -> Choice? {
-  claim if result is some(choice) {
-    passes(rules, history, choice.quests, choice.ledger, choice.world)
-  }
-
-  claim every q in 0..history.size {
-    every l in 0..history.size {
-      every w in 0..history.size {
-        if passes(rules, history, q, l, w) {
-          result is some(choice) and not is_newer(q, l, w, choice)
-        }
-      }
-    }
-  }
+  claim (result is not none) == is_recoverable(rules, history)
+  claim if result is some(choice) { is_newest(rules, history, choice) }
 
   for q in 0..history.size {
     quests = history[q].quests else continue
@@ -77,13 +99,11 @@ fn newest_choice(rules: Rules, history: [Remains]) -> Choice? {
 
 // Returns the most recent progress that keeps the rules, with the newest intact preferences.
 pub fn salvage(rules: Rules, history: [Remains]) -> Generation? {
+  claim (result is not none) == is_recoverable(rules, history)
   claim if result is some(rebuilt) {
-    keeps_rules(rules, rebuilt) and has_newest_preferences(history, rebuilt)
-  }
-
-  claim match newest_choice(rules, history) {
-    some(choice) => result is some(rebuilt) and is_taken_from(history, choice, rebuilt)
-    none => result is none
+    keeps_rules(rules, rebuilt)
+      and has_newest_progress(rules, history, rebuilt)
+      and has_newest_preferences(history, rebuilt)
   }
 
   choice = try newest_choice(rules, history)
@@ -103,7 +123,7 @@ pub fn salvage(rules: Rules, history: [Remains]) -> Generation? {
 // Returns a game with no progress, and the newest intact preferences.
 pub fn start_over(history: [Remains]) -> Generation {
   claim every rules: Rules { keeps_rules(rules, result) }
-  claim has_newest_preferences(history, result)
+  claim has_no_progress(result) and has_newest_preferences(history, result)
 
   blank = Save {
     quests: Quests { done: Set() },
