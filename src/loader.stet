@@ -36,6 +36,7 @@ spec fn is_recovery(
   rebuilt: Generation,
 ) -> Bool {
   rebuild.keeps_rules(rules, rebuilt)
+    and losses.is_full_account(history, rebuilt, rebuilt.losses)
     and has_newest_preferences(history, rebuilt)
     and if is_recoverable(rules, history) {
       has_newest_progress(rules, history, rebuilt)

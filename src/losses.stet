@@ -1,4 +1,6 @@
 // Works out what a rebuilt save lacks, as far as the intact sections show.
+part loss_rules
+
 import json { Json }
 import ./generation { Dated, Generation, Remains }
 import ./save { Count, Inventory, Ledger }
@@ -23,6 +25,7 @@ pub Loss is Json { tag = :member("kind") }
 // losses yet. So those count too, and are measured again, since this rebuild may end up elsewhere.
 pub fn of(history: [Remains], rebuilt: Generation) -> List<Loss> {
   require history.size > 0
+  claim is_full_account(history, rebuilt, result)
 
   newest = history[0]
   section_losses(newest, rebuilt)
@@ -32,6 +35,13 @@ pub fn of(history: [Remains], rebuilt: Generation) -> List<Loss> {
 }
 
 fn section_losses(newest: Remains, rebuilt: Generation) -> List<Loss> {
+  claim lists_sections(newest, rebuilt, result)
+  claim every loss in result {
+    describes(rebuilt, loss)
+      and has_evidence([newest], rebuilt, loss)
+      and loss is :damaged(_) | :rolled_back(_)
+  }
+
   inventory = newest.ledger.map(ledger => without_receipts(ledger))
   [
     section_loss(:quests, newest.quests, rebuilt.quests, newest.losses),
@@ -47,6 +57,22 @@ fn section_loss<T: Equal>(
   used: Dated<T>,
   earlier: [Loss],
 ) -> Loss? {
+  claim match result {
+    some(:damaged(said)) => said == Fallback { section, back_to: used.saved_at }
+      and (newest is none
+        or (newest is some(was)
+          and was.contents == used.contents
+          and says_damaged(earlier, section)))
+    some(:rolled_back(said)) => said == Fallback { section, back_to: used.saved_at }
+      and newest is some(was)
+      and (was.contents != used.contents or says_rolled_back(earlier, section))
+    some(_) => false
+    none => newest is some(was)
+      and was.contents == used.contents
+      and not says_damaged(earlier, section)
+      and not says_rolled_back(earlier, section)
+  }
+
   fallback = Fallback { section, back_to: used.saved_at }
   intact = newest else return :damaged(fallback)
   if intact.contents != used.contents { return :rolled_back(fallback) }
@@ -64,8 +90,18 @@ fn without_receipts(ledger: Dated<Ledger>) -> Dated<Inventory> {
 }
 
 fn lost_quests(history: [Remains], earlier: [Loss], done: Set<Text>) -> List<Loss> {
+  claim every loss in result { loss is :quest(_) }
+  claim every id: Text {
+    says_quest(result, id)
+      == ((says_quest(earlier, id) or shows_quest(history, id)) and not done.has(id))
+  }
+
   var had = last_known_quests(history)
-  for loss in earlier {
+  for at, loss in earlier {
+    invariant every id: Text {
+      had.has(id) == (says_quest(earlier[..at], id) or shows_quest(history, id))
+    }
+
     if loss is :quest(quest) { _ = had.add(quest.id) }
   }
 
@@ -73,8 +109,18 @@ fn lost_quests(history: [Remains], earlier: [Loss], done: Set<Text>) -> List<Los
 }
 
 fn lost_flags(history: [Remains], earlier: [Loss], flags: Set<Text>) -> List<Loss> {
+  claim every loss in result { loss is :flag(_) }
+  claim every id: Text {
+    says_flag(result, id)
+      == ((says_flag(earlier, id) or shows_flag(history, id)) and not flags.has(id))
+  }
+
   var had = last_known_flags(history)
-  for loss in earlier {
+  for at, loss in earlier {
+    invariant every id: Text {
+      had.has(id) == (says_flag(earlier[..at], id) or shows_flag(history, id))
+    }
+
     if loss is :flag(flag) { _ = had.add(flag.id) }
   }
 
@@ -82,8 +128,36 @@ fn lost_flags(history: [Remains], earlier: [Loss], flags: Set<Text>) -> List<Los
 }
 
 fn shortfalls(history: [Remains], earlier: [Loss], now_held: Inventory) -> List<Loss> {
+  claim every loss in result {
+    loss is :item(item)
+      and item.has == now_held.count(item.id)
+      and item.has < item.had
+      and (says_items(earlier, item.id, item.had) or shows_items(history, item.id, item.had))
+  }
+
+  claim every id: Text {
+    every had: Int {
+      if (says_items(earlier, id, had) or shows_items(history, id, had))
+          and now_held.count(id) < had {
+        any loss in result { loss is :item(item) and item.id == id and item.had >= had }
+      }
+    }
+  }
+
   var held = last_known_items(history)
-  for loss in earlier {
+  for at, loss in earlier {
+    invariant every id, had in held {
+      says_items(earlier, id, had) or shows_items(history, id, had)
+    }
+
+    invariant every id: Text {
+      every had: Int {
+        if says_items(earlier[..at], id, had) or shows_items(history, id, had) {
+          had <= (held.get(id) else 0)
+        }
+      }
+    }
+
     if loss is :item(item) and item.had > (held.get(item.id) else 0) { held[item.id] = item.had }
   }
 
@@ -95,6 +169,8 @@ fn shortfalls(history: [Remains], earlier: [Loss], now_held: Inventory) -> List<
 
 // An inventory's receipts show which quests were done, even if the quests themselves are gone.
 fn last_known_quests(history: [Remains]) -> Set<Text> {
+  claim every id: Text { result.has(id) == shows_quest(history, id) }
+
   for remains in history {
     if remains.quests is some(quests) { return quests.contents.done }
     if remains.ledger is some(ledger) { return ledger.contents.settled_quests }
@@ -104,6 +180,8 @@ fn last_known_quests(history: [Remains]) -> Set<Text> {
 }
 
 fn last_known_flags(history: [Remains]) -> Set<Text> {
+  claim every id: Text { result.has(id) == shows_flag(history, id) }
+
   for remains in history {
     if remains.world is some(world) { return world.contents.flags }
     if remains.ledger is some(ledger) { return ledger.contents.settled_flags }

@@ -5,6 +5,7 @@ import json
 import system
 import ./generation { Generation, UnknownFormat }
 import ./loader { LoadError }
+import ./losses
 import ./notice
 import ./rebuild
 import ./rules { Rules }
@@ -20,6 +21,11 @@ claim before store.Store.write(_, _, added) {
 
 // Its receipts list just its own quests and flags, so they can stand in for those sections.
 claim before store.Store.write(_, _, added) { generation.has_own_receipts(added) }
+
+// Each loss that's stored with it is true of it, and so stays true each time that it's loaded.
+claim before store.Store.write(_, _, added) {
+  every loss in added.losses { losses.describes(added, loss) }
+}
 
 // A generation is removed only once a later one is durable.
 claim before store.Store.remove(_, removed) {

@@ -1,0 +1,168 @@
+// What a list of losses has to say. Only claims use this. Each `history` is newest first.
+part of losses
+
+// The list has all that was lost, and nothing else.
+pub spec fn is_full_account(history: [Remains], rebuilt: Generation, lost: [Loss]) -> Bool {
+  (every loss in lost {
+    describes(rebuilt, loss) and has_evidence(history, rebuilt, loss)
+  })
+    and lists_sections(history[0], rebuilt, lost)
+    and lists_quests(history, rebuilt, lost)
+    and lists_flags(history, rebuilt, lost)
+    and lists_items(history, rebuilt, lost)
+}
+
+// A player who looks at the save finds it as the loss says.
+pub spec fn describes(whole: Generation, loss: Loss) -> Bool {
+  match loss {
+    :damaged(fallback) | :rolled_back(fallback) => {
+      fallback.back_to == saved_at(whole, fallback.section)
+    }
+    :quest(quest) => not whole.quests.contents.done.has(quest.id)
+    :flag(flag) => not whole.world.contents.flags.has(flag.id)
+    :item(item) => item.has == count_of(whole, item.id) and item.has < item.had
+  }
+}
+
+// No loss is made up.
+spec fn has_evidence(history: [Remains], rebuilt: Generation, loss: Loss) -> Bool {
+  newest = history[0]
+  match loss {
+    :damaged(fallback) => {
+      is_unread(newest, fallback.section) or says_damaged(newest.losses, fallback.section)
+    }
+    :rolled_back(fallback) => {
+      is_replaced(newest, rebuilt, fallback.section)
+        or says_rolled_back(newest.losses, fallback.section)
+    }
+    :quest(quest) => had_quest(history, quest.id)
+    :flag(flag) => had_flag(history, flag.id)
+    :item(item) => had_items(history, item.id, item.had)
+  }
+}
+
+spec fn lists_sections(newest: Remains, rebuilt: Generation, lost: [Loss]) -> Bool {
+  every section: Section {
+    if is_unread(newest, section) {
+      says_damaged(lost, section)
+    } else if is_replaced(newest, rebuilt, section) {
+      says_rolled_back(lost, section)
+    } else if says_damaged(newest.losses, section) or says_rolled_back(newest.losses, section) {
+      says_damaged(lost, section) or says_rolled_back(lost, section)
+    }
+  }
+}
+
+spec fn lists_quests(history: [Remains], rebuilt: Generation, lost: [Loss]) -> Bool {
+  every id: Text {
+    if had_quest(history, id) { rebuilt.quests.contents.done.has(id) or says_quest(lost, id) }
+  }
+}
+
+spec fn lists_flags(history: [Remains], rebuilt: Generation, lost: [Loss]) -> Bool {
+  every id: Text {
+    if had_flag(history, id) { rebuilt.world.contents.flags.has(id) or says_flag(lost, id) }
+  }
+}
+
+spec fn lists_items(history: [Remains], rebuilt: Generation, lost: [Loss]) -> Bool {
+  every id: Text {
+    every had: Int {
+      if had_items(history, id, had) and count_of(rebuilt, id) < had {
+        any loss in lost { loss is :item(item) and item.id == id and item.had >= had }
+      }
+    }
+  }
+}
+
+// The player had what the newest intact section on the matter shows. They also had what the newest
+// generation's own list of losses names, since the game hasn't saved after that list was made.
+spec fn had_quest(history: [Remains], id: Text) -> Bool {
+  says_quest(history[0].losses, id) or shows_quest(history, id)
+}
+
+spec fn had_flag(history: [Remains], id: Text) -> Bool {
+  says_flag(history[0].losses, id) or shows_flag(history, id)
+}
+
+spec fn had_items(history: [Remains], id: Text, had: Int) -> Bool {
+  says_items(history[0].losses, id, had) or shows_items(history, id, had)
+}
+
+spec fn shows_quest(history: [Remains], id: Text) -> Bool {
+  history.first_where(each => each.quests is not none or each.ledger is not none) is some(last)
+    and match last.quests {
+      some(quests) => quests.contents.done.has(id)
+      none => last.ledger is some(ledger) and ledger.contents.settled_quests.has(id)
+    }
+}
+
+spec fn shows_flag(history: [Remains], id: Text) -> Bool {
+  history.first_where(each => each.world is not none or each.ledger is not none) is some(last)
+    and match last.world {
+      some(world) => world.contents.flags.has(id)
+      none => last.ledger is some(ledger) and ledger.contents.settled_flags.has(id)
+    }
+}
+
+spec fn shows_items(history: [Remains], id: Text, had: Int) -> Bool {
+  history.first_where(each => each.ledger is not none)?.ledger is some(ledger)
+    and ledger.contents.inventory.items.get(id) is some(count)
+    and count == had
+}
+
+spec fn says_damaged(lost: [Loss], section: Section) -> Bool {
+  any loss in lost { loss is :damaged(fallback) and fallback.section == section }
+}
+
+spec fn says_rolled_back(lost: [Loss], section: Section) -> Bool {
+  any loss in lost {
+    loss is :rolled_back(fallback) and fallback.section == section
+  }
+}
+
+spec fn says_quest(lost: [Loss], id: Text) -> Bool {
+  any loss in lost { loss is :quest(quest) and quest.id == id }
+}
+
+spec fn says_flag(lost: [Loss], id: Text) -> Bool {
+  any loss in lost { loss is :flag(flag) and flag.id == id }
+}
+
+spec fn says_items(lost: [Loss], id: Text, had: Int) -> Bool {
+  any loss in lost { loss is :item(item) and item.id == id and item.had == had }
+}
+
+spec fn is_unread(newest: Remains, section: Section) -> Bool {
+  match section {
+    :quests => newest.quests is none
+    :inventory => newest.ledger is none
+    :world => newest.world is none
+    :preferences => newest.preferences is none
+  }
+}
+
+// The newest copy is intact, but the rebuilt save has something else.
+spec fn is_replaced(newest: Remains, rebuilt: Generation, section: Section) -> Bool {
+  match section {
+    :quests => newest.quests is some(was) and was.contents != rebuilt.quests.contents
+    :inventory => {
+      newest.ledger is some(was) and was.contents.inventory != rebuilt.ledger.contents.inventory
+    }
+    :world => newest.world is some(was) and was.contents != rebuilt.world.contents
+    :preferences => newest.preferences is some(was) and was.contents != rebuilt.preferences.contents
+  }
+}
+
+spec fn saved_at(whole: Generation, section: Section) -> Moment? {
+  match section {
+    :quests => whole.quests.saved_at
+    :inventory => whole.ledger.saved_at
+    :world => whole.world.saved_at
+    :preferences => whole.preferences.saved_at
+  }
+}
+
+spec fn count_of(whole: Generation, id: Text) -> Int {
+  whole.ledger.contents.inventory.items.get(id) else 0
+}
