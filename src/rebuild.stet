@@ -1,7 +1,9 @@
 // Builds a whole generation from what's left of several. Each `history` is newest first.
+part fairness
+
 import ./generation { Dated, Generation, Remains }
-import ./rules { Rules, is_consistent }
-import ./save { Inventory, Preferences, Quests, Save, World }
+import ./rules { Events, Rules, is_consistent }
+import ./save { EventKind, Inventory, Ledger, Preferences, Quests, Save, World }
 
 // The positions in a history that the progress sections come from.
 data Choice { quests: Size, ledger: Size, world: Size }
