@@ -40,4 +40,6 @@
 - If the rebuilt save can't be written, as on a full disk, the load fails and removes nothing.
 - A generation's number is inside its file, so a file that's renamed to another number reads as
   damaged.
+- If a save's quests or flags disagree with its own receipts, the file has blocks of two saves. That
+  section and the inventory both count as damaged, since either may be the stale one.
 - If an old generation can't be removed, the command warns and still succeeds.

@@ -113,13 +113,33 @@ fn frame_of<T: Json>(part: Part, value: T) -> Frame {
 }
 
 pub fn decode(number: Number, file: [u8]) -> Remains {
+  // A save of the game's is only read as whole if its sections agree with its receipts.
+  claim if succeeds and result.losses.is_empty() and result.whole() is some(whole) {
+    has_own_receipts(whole)
+  }
+
   var remains = Remains {}
   for frame in frames.intact(u64(number), file) {
     part = Part.all.first_where(each => each.tag == frame.tag) else fail UnknownFormat { number }
     remains.fill(part, frame.payload) catch _ { fail UnknownFormat { number } }
   }
 
+  // Earlier versions of this program didn't give a rebuilt generation its own receipts.
+  if remains.losses.is_empty() { remains.drop_mismatches() }
   remains
+}
+
+// An interrupted save has the same number as the next one, so a block that's left over from it can
+// pass for part of that one. If the receipts give that away, either side may be the stale one.
+fn Remains.drop_mismatches(edit self) {
+  ledger = @ledger else return
+  has_other_quests =
+    @quests is some(quests) and quests.contents.done != ledger.contents.settled_quests
+  has_other_flags = @world is some(world) and world.contents.flags != ledger.contents.settled_flags
+
+  if has_other_quests { @quests = none }
+  if has_other_flags { @world = none }
+  if has_other_quests or has_other_flags { @ledger = none }
 }
 
 fn Remains.fill(edit self, part: Part, payload: [u8]) {

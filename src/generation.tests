@@ -38,6 +38,17 @@ test "a wiped block costs one section" {
     == Remains { quests: whole.quests, world: whole.world, preferences: whole.preferences }
 }
 
+test "sections that disagree with the receipts are damaged, and the others aren't" {
+  var mixed = Generation.of(save_of(done: "ferry", flags: "marsh"), noon)
+  mixed.ledger.contents.settled_quests.clear()
+  expect decode(3, mixed.encode(3))
+    == Remains { world: mixed.world, preferences: mixed.preferences }
+
+  // That's how an earlier version could leave a rebuilt generation, which still has to load.
+  mixed.losses = [:damaged(losses.Fallback { section: :inventory, back_to: noon })]
+  expect decode(3, mixed.encode(3)).whole() == mixed
+}
+
 test "an intact section in an unknown format isn't taken for damage" {
   file = frames.encode(3, [Frame { tag: each(u8('Q'), u8('Z')), payload: "[2]".bytes }])
   expect decode(3, file) fails UnknownFormat { number: 3 }

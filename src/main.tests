@@ -161,6 +161,23 @@ test "--start-over does nothing to progress that can be recovered" with scenario
   })
 }
 
+test "a block that's left from an interrupted save of the same number isn't loaded" with scenarios {
+  with_tool(() => {
+    earlier = save_of(items: "apple")
+    play(earlier)
+    play(save_of(done: "rats", items: "gold gold", flags: "mill_chest"))
+
+    // The checksum and the number are good. With this block, a reward could be had twice, or never.
+    at = each(0..3) * frames.block_size
+    stale = Generation.of(earlier, samples.noon).encode(2)[at..][..frames.block_size]
+    file = read_file_bytes(path_of(2)) else panic("that generation exists")
+    write_file(path_of(2), file[..at] + stale + file[at + frames.block_size..])
+
+    expect loaded_save() == earlier
+    expect not loaded_losses().is_empty()
+  })
+}
+
 test "an undamaged save loads even if an update has changed the rules" with scenarios {
   with_tool(() => {
     play(save_of(done: "rats"))
