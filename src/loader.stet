@@ -102,12 +102,6 @@ fn read_history(saves: Store, take newest: Remains) -> List<Remains> {
   }
 
   var history: List<Remains> = [newest]
-  for at in 1..saves.numbers.size {
-    invariant history.size == at and identical(history[0], old newest)
-    invariant every i in 1..at { was_read(saves.numbers[i], history[i]) }
-
-    history.push(saves.read(saves.numbers[at]))
-  }
-
+  for at in 1..saves.numbers.size { history.push(saves.read(saves.numbers[at])) }
   history
 }

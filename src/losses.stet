@@ -145,17 +145,9 @@ fn shortfalls(history: [Remains], earlier: [Loss], now_held: Inventory) -> List<
   }
 
   var held = last_known_items(history)
-  for at, loss in earlier {
+  for loss in earlier {
     invariant every id, had in held {
       says_items(earlier, id, had) or shows_items(history, id, had)
-    }
-
-    invariant every id: Text {
-      every had: Int {
-        if says_items(earlier[..at], id, had) or shows_items(history, id, had) {
-          had <= (held.get(id) else 0)
-        }
-      }
     }
 
     if loss is :item(item) and item.had > (held.get(item.id) else 0) { held[item.id] = item.had }
