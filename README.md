@@ -56,7 +56,7 @@ also go to standard error. `lost` has the same facts, for a game to translate:
 | `damaged` | `section`, `back_to` | It couldn't be read. Without `back_to`, it starts out blank |
 | `rolled_back` | `section`, `back_to` | It was intact, but didn't fit with the others |
 | `quest`, `flag` | `id` | It's no longer done, or no longer set |
-| `item` | `id`, `had`, `has` | There are fewer than in the last inventory that could be read |
+| `item` | `id`, `had`, `has` | There are fewer than in the last inventory that could be read, or than a notice that's passed on said |
 
 | Exit code | Meaning |
 |-|-|
@@ -77,20 +77,46 @@ not cheating.
 
 ## What's proved, and what's tested
 
+The proofs start from the names in the folder and the sections that were read from each file. They
+end at the save and the losses that `load` returns, and at the calls that write and remove files.
+
 Proved:
-- Every generation that's written, and so every rebuilt save, keeps the three rules above. Receipts
-  list just the quests and flags in the save that they came with.
-- The search finds a combination whenever one fits, and none that fits is more recent.
-- The search, or starting over, keeps the newest of the intact preferences that it's given.
-- A generation is removed only after a later one has been written and synced. Nothing else changes
-  or removes one.
+- **What loads** (src/loader.stet). If the newest generation is whole, it's returned as it was read,
+  and nothing is written. Otherwise every generation is read. The result has the most recent progress
+  that keeps the three rules above, and the newest intact preferences, and has been written and
+  synced. `load` only starts over if it was asked to and nothing fits. It only says that nothing can
+  be recovered if nothing fits, and that there's no save if the folder has none.
+- **Rewards are fair** (src/fairness.stet). A player who finishes everything after a recovery has
+  been paid each reward once, even if they've spent it or the rules leave its quest out. That supposes
+  that the game paid correctly, and that an event which the rules list with no items moves none. A
+  finished quest has all its listed unlocks, down any chain of flags.
+- **The losses** (src/loss_rules.stet). A rebuild lists each section of the newest generation that
+  it couldn't read or had to replace. It lists each quest, flag and item that the player had and now
+  lacks, going by the newest intact section that shows those, and by the newest generation's own
+  notice. It lists nothing else, and each count and time is that of the save that it comes with.
+- **What's written** keeps the three rules, and has receipts for just its own quests and flags.
+- **What's removed.** A generation is removed only after a later one has been written and synced,
+  and only if that makes at least five later ones, whether or not they're damaged. Nothing else
+  changes or removes one.
+
+Checked on every load:
+- Each section's checksum and generation number.
+- That the quests and flags in a save of the game's agree with its receipts. That catches a block
+  from another save with the same number, if the two differ in their quests or flags.
 
 Only tested:
-- Which sections reach the search: listing and reading the files, and telling intact sections from
-  damaged ones. The tests flip a bit in every byte of a file, cut it at every length, and fail reads.
-- That the JSON which is written and printed reads back as the save that was checked.
-- That the rules really keep rewards fair. Generated playthroughs are compared with a model that
-  counts the player's coins, keys and swords.
-- The list of losses, and its wording.
+- Telling intact sections from damaged ones, and reading file names as numbers. The tests flip a bit
+  in every byte of a file, cut it at every length, put in stale blocks and fail reads.
+- That the JSON which is written and printed reads back as the save and the losses that were proved.
+- The notice's wording, the command line and the exit codes.
+- That a valid save is accepted, and that old generations do get removed.
+- All of it together. The example game, and games with drawn rules, are played through the real
+  commands with damage between sessions. What loads is compared with a model that counts what's in
+  the player's bag, and in a drawn game so are the lost quests, flags and items.
 - Kills, power cuts, a full or failing disk and commands that run at once, on a simulated machine.
   test/run.sh tries locks, kills and a save with 200,000 quests on a real disk.
+
+Not caught:
+- A stale block with the right number that agrees with the receipts, such as other preferences, or
+  that's in a rebuilt generation. It takes a disk that loses a write which it had reported as synced.
+- Damage to just the block that has a rebuilt save's notice. The save then loads without it.
