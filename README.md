@@ -105,8 +105,9 @@ Checked on every load:
   from another save with the same number, if the two differ in their quests or flags.
 
 Only tested:
-- Telling intact sections from damaged ones, and reading file names as numbers. The tests flip a bit
-  in every byte of a file, cut it at every length, put in stale blocks and fail reads.
+- Opening the folder, reading its files and their names, and telling intact sections from damaged
+  ones. The tests flip a bit in every byte of a file, cut it at every length, put in stale blocks and
+  fail reads.
 - That the JSON which is written and printed reads back as the save and the losses that were proved.
 - The notice's wording, the command line and the exit codes.
 - That a valid save is accepted, and that old generations do get removed.
