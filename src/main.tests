@@ -35,11 +35,11 @@ fn slot_files() -> Map<Text, List<u8>> {
   main_host().edit_disk(disk => disk.files.filter((path, _) => path.starts_with("slot/")))
 }
 
-// Wipes the block that each named section starts in: q, i, w or p. A sample's sections take one
-// each.
+// Wipes the block that each named section starts in: q, i, w, p, or n for a rebuilt save's notice.
+// A sample's sections take one each.
 fn damage(number: Int, sections: Str) {
   var file = read_file_bytes(path_of(number)) else panic("that generation exists")
-  for block, letter in "qiwp".bytes {
+  for block, letter in "qiwpn".bytes {
     if sections.has(letter) {
       file[block * frames.block_size..][..frames.block_size].fill(0)
     }
@@ -198,6 +198,20 @@ test "losses are repeated at each load, until the game saves again" with scenari
 
     play(save_of(items: "apple"))
     expect loaded_losses().is_empty()
+  })
+}
+
+test "a rebuilt save still says what it lost when its last blocks are damaged" with scenarios {
+  with_tool(() => {
+    play(save_of())
+    play(save_of(done: "rats", items: "gold"))
+    damage(2, "i")
+    first = loaded_losses()
+    expect first.has(:quest(Undone { id: "rats" }))
+
+    damage(3, each("n", "pn"))
+    again = loaded_losses()
+    expect first.filter(loss => not again.has(loss)) == []
   })
 }
 
