@@ -133,11 +133,16 @@ fn Game.to_save(self) -> Save {
   saved
 }
 
-// The sections, in the order of their blocks.
-type Block = log | bag | land | volume
+// A file's blocks, in order. Only a rebuilt save has the last.
+type Block = log | bag | land | volume | notice
 
 // For a rebuilt save, `missed` has what the player had and has no longer.
-data Slot { number: Int, game: Game, missed: Game, damaged: List<Block> = [] }
+data Slot { number: Int, game: Game, missed: Game?, damaged: List<Block> = [] }
+
+// The player is owed a rebuilt save's notice for as long as anything is left of that save.
+fn Slot.still_to_tell(self) -> Game {
+  if Block.all.all(block => @damaged.has(block)) { Game {} } else { @missed else Game {} }
+}
 
 fn intact(slots: [Slot], block: Block) -> List<Game> {
   slots.filter(slot => not slot.damaged.has(block)).map(slot => slot.game)
@@ -161,7 +166,7 @@ fn model_load(designs: Designs, slots: [Slot], may_start_over: Bool) -> Game? {
 // What the loaded game lacks, of all that the player can be shown to have had. An intact bag shows
 // which deeds its save had.
 fn model_missed(slots: [Slot], loaded: Game) -> Game {
-  var had = slots[0].missed
+  var had = slots[0].still_to_tell()
   known_log = slots.first_where(slot => not slot.damaged.has(:log) or not slot.damaged.has(:bag))
   known_land = slots.first_where(slot => not slot.damaged.has(:land) or not slot.damaged.has(:bag))
   if known_log is some(slot) { had.log.add_all(slot.game.log) }
@@ -192,12 +197,14 @@ fn check_notice(output: json.Doc, missed: Game, loaded: Game) {
   expect notice.last_items(lost.size - sections).sorted() == expected.sorted()
 }
 
-fn add_slot(edit slots: List<Slot>, game: Game, missed: Game = Game {}) {
+fn add_slot(edit slots: List<Slot>, game: Game, missed: Game? = none) {
   slots.insert(0, Slot { number: (slots.first()?.number else 0) + 1, game, missed })
   slots.truncate(5)
 }
 
 fn damage(edit slot: Slot, block: Block) {
+  if block is :notice and slot.missed is none { return }
+
   path = "slot/{slot.number.zero_pad(6)}.save"
   var file = read_file_bytes(path) else panic("the model's generations are all on the disk")
   file[Int(block) * 4096 + 40] = 0
@@ -210,7 +217,7 @@ fn damage(edit slot: Slot, block: Block) {
 data Session { moves: Moves, damage: Damage, may_start_over: Bool }
 type Moves = List<Move> where it.size <= 3
 type Age = Int where 0 <= it <= 4
-type Damage = List<(Age, Block)> where it.size <= 5
+type Damage = List<(Age, Block)> where it.size <= 6
 type Sessions = List<Session> where 1 <= it.size <= 5
 
 fn try_to_save(game: Game) -> Int {
@@ -248,10 +255,13 @@ test "a drawn game recovers fairly, and says what it lost" (designs: Designs, se
         return
       }
 
-      if not slots[0].damaged.is_empty() { add_slot(edit slots, game, model_missed(slots, game)) }
+      if slots[0].damaged.any(block => block is not :notice) {
+        add_slot(edit slots, game, model_missed(slots, game))
+      }
+
       output = json.parse(result.stdout)
       expect output.at("save").decode<Save>() == game.to_save()
-      check_notice(output, slots[0].missed, game)
+      check_notice(output, slots[0].still_to_tell(), game)
     }
   })
 }

@@ -38,6 +38,28 @@ test "a wiped block costs one section" {
     == Remains { quests: whole.quests, world: whole.world, preferences: whole.preferences }
 }
 
+// Up to 300 lost quests, so that their list can take several blocks.
+type QuestCount = Int where 1 <= it <= 300
+
+test "no section of a rebuilt save is read without all its losses" (
+  lost: QuestCount,
+  wiped_blocks: u32,
+  bytes_cut: u16,
+) {
+  var rebuilt = Generation.of(save_of(items: "gold"), noon)
+  rebuilt.losses = List.filled_by(lost, i => Loss.quest(losses.Undone { id: "quest_{i}" }))
+
+  var file = rebuilt.encode(3)
+  for block in 0..file.size / frames.block_size {
+    if ((wiped_blocks >> block) & 1) == 1 {
+      file[block * frames.block_size..][..frames.block_size].fill(0)
+    }
+  }
+
+  remains = decode(3, file[..file.size - Int(bytes_cut) % file.size])
+  expect remains == Remains {} or remains.losses == rebuilt.losses
+}
+
 test "sections that disagree with the receipts are damaged, and the others aren't" {
   var mixed = Generation.of(save_of(done: "ferry", flags: "marsh"), noon)
   mixed.ledger.contents.settled_quests.clear()
