@@ -30,10 +30,11 @@
   are left alone.
 - A save that's interrupted is kept whole or not at all. If it isn't kept, the one before it loads
   with no notice, since the game was never told that it had been saved.
-- The notice is repeated at each load until the game next saves, unless the block that holds it is
-  damaged meanwhile. It names only the losses that an intact section shows, and its times are in UTC.
+- The notice is repeated at each load until the game next saves. It names only the losses that an
+  intact section shows, and its times are in UTC.
 - If a rebuilt save is damaged before the game next saves, the new notice covers both rebuilds. Its
   counts and times are those of the save that it comes with, and it leaves out what has come back.
+  If nothing at all is left of the rebuilt save, the notice goes by the older generations' sections.
 - If no preferences are intact, they come back empty.
 - A block or a file counts as damaged after three I/O errors in a row. Any other failure, such as a
   lack of permission, stops the load.

@@ -72,8 +72,8 @@ also go to standard error. `lost` has the same facts, for a game to translate:
 
 Each generation is a new file, which is written under another name, synced and renamed, with the
 folder locked. Each section starts a 4 KiB block of its own and has a CRC-64 (src/frames.stet), so a
-bad block costs one section, even if the disk refuses to read it. The checksums catch accidents, and
-not cheating.
+bad block costs one section, even if the disk refuses to read it. Each section of a rebuilt save
+carries a copy of its notice. The checksums catch accidents, and not cheating.
 
 ## What's proved, and what's tested
 
@@ -109,6 +109,7 @@ Only tested:
   ones. The tests flip a bit in every byte of a file, cut it at every length, put in stale blocks and
   fail reads.
 - That the JSON which is written and printed reads back as the save and the losses that were proved.
+- That a rebuilt save's notice lasts for as long as any of its sections does.
 - The notice's wording, the command line and the exit codes.
 - That a valid save is accepted, and that old generations do get removed.
 - All of it together. The example game, and games with drawn rules, are played through the real
@@ -120,4 +121,3 @@ Only tested:
 Not caught:
 - A stale block with the right number that agrees with the receipts, such as other preferences, or
   that's in a rebuilt generation. It takes a disk that loses a write which it had reported as synced.
-- Damage to just the block that has a rebuilt save's notice. The save then loads without it.

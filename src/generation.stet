@@ -97,6 +97,10 @@ pub fn Remains.whole(self) -> Generation? {
   }
 }
 
+// In a rebuilt generation, each section's JSON is followed by this byte and a copy of the losses.
+// They share a checksum, so damage can't leave the section and take the losses.
+const losses_separator: u8 = 0  // JSON never has this byte.
+
 pub fn Generation.encode(self, number: Number) -> List<u8> {
   var parts: List<Frame> = [
     frame_of(:quests, @quests),
@@ -104,7 +108,17 @@ pub fn Generation.encode(self, number: Number) -> List<u8> {
     frame_of(:world, @world),
     frame_of(:preferences, @preferences),
   ]
-  if not @losses.is_empty() { parts.push(frame_of(:losses, @losses)) }
+
+  if not @losses.is_empty() {
+    lost = frame_of(:losses, @losses)
+    for edit section in parts {
+      section.payload.push(losses_separator)
+      section.payload.extend(lost.payload)
+    }
+
+    parts.push(lost)
+  }
+
   frames.encode(u64(number), parts)
 }
 
@@ -143,11 +157,16 @@ fn Remains.drop_mismatches(edit self) {
 }
 
 fn Remains.fill(edit self, part: Part, payload: [u8]) {
+  (source, copied_losses) = payload.cut(losses_separator)
+  if @losses.is_empty() and copied_losses is some(lost) {
+    @losses = json.decode_saved<List<Loss>>(lost)
+  }
+
   match part {
-    :quests => @quests = json.decode_saved<Dated<Quests>>(payload)
-    :ledger => @ledger = json.decode_saved<Dated<Ledger>>(payload)
-    :world => @world = json.decode_saved<Dated<World>>(payload)
-    :preferences => @preferences = json.decode_saved<Dated<Preferences>>(payload)
-    :losses => @losses = json.decode_saved<List<Loss>>(payload)
+    :quests => @quests = json.decode_saved<Dated<Quests>>(source)
+    :ledger => @ledger = json.decode_saved<Dated<Ledger>>(source)
+    :world => @world = json.decode_saved<Dated<World>>(source)
+    :preferences => @preferences = json.decode_saved<Dated<Preferences>>(source)
+    :losses => @losses = json.decode_saved<List<Loss>>(source)
   }
 }

@@ -60,6 +60,14 @@ test "no section of a rebuilt save is read without all its losses" (
   expect remains == Remains {} or remains.losses == rebuilt.losses
 }
 
+test "an earlier version's rebuilt save, with one copy of its losses, reads back" {
+  var rebuilt = Generation.of(save_of(items: "gold"), noon)
+  rebuilt.losses = [:quest(losses.Undone { id: "rats" })]
+  file = Generation { ..rebuilt, losses: [] }.encode(3)
+    + frames.encode(3, [Frame { tag: 'L', payload: `[{"kind":"quest","id":"rats"}]`.bytes }])
+  expect decode(3, file).whole() == rebuilt
+}
+
 test "sections that disagree with the receipts are damaged, and the others aren't" {
   var mixed = Generation.of(save_of(done: "ferry", flags: "marsh"), noon)
   mixed.ledger.contents.settled_quests.clear()
