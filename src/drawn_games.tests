@@ -7,6 +7,7 @@ import ./main as tool
 import ./rules { Event, Rules }
 import ./samples { save_of }
 import ./save { Count, Inventory, Save }
+import ./slots { path_of }
 
 // Each pays a different power of two, so that the player's wealth shows which of them have paid.
 table Deed | is_quest: Bool | wage: Int {
@@ -205,7 +206,7 @@ fn add_slot(edit slots: List<Slot>, game: Game, missed: Game? = none) {
 fn damage(edit slot: Slot, block: Block) {
   if block is :notice and slot.missed is none { return }
 
-  path = "slot/{slot.number.zero_pad(6)}.save"
+  path = path_of(slot.number)
   var file = read_file_bytes(path) else panic("the model's generations are all on the disk")
   file[Int(block) * 4096 + 40] = 0
   write_file(path, file)

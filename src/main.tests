@@ -7,6 +7,7 @@ import ./frames { Frame }
 import ./losses { Loss, Undone }
 import ./samples { rules_json, save_of }
 import ./save { Save }
+import ./slots { path_of }
 
 const save_command = "save slot --rules rules.json"
 const load_command = "load slot --rules rules.json"
@@ -28,8 +29,6 @@ fn loaded_save() -> Save {
 fn loaded_losses() -> List<Loss> {
   json.parse(run_command(load_command).stdout).at("lost").decode<List<Loss>>()
 }
-
-fn path_of(number: Int) -> Text { "slot/{number.zero_pad(6)}.save" }
 
 fn slot_files() -> Map<Text, List<u8>> {
   main_host().edit_disk(disk => disk.files.filter((path, _) => path.starts_with("slot/")))

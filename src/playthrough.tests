@@ -5,6 +5,7 @@ import server/scenarios { read_file_bytes, run_command, write_file }
 import ./main as tool
 import ./samples { rules_json, save_of }
 import ./save { Save }
+import ./slots { path_of }
 
 data Log { rats: Bool = false, ferry: Bool = false, dragon: Bool = false }
 data Bag { gold: Int = 0, candles: Int = 0, keys: Int = 0, swords: Int = 0 }
@@ -90,7 +91,7 @@ fn add_slot(edit slots: List<Slot>, game: Game) {
 }
 
 fn damage(edit slot: Slot, block: Block) {
-  path = "slot/{slot.number.zero_pad(6)}.save"
+  path = path_of(slot.number)
   var file = read_file_bytes(path) else panic("the model's generations are all on the disk")
   file[Int(block) * 4096 + 40] = 0
   write_file(path, file)
