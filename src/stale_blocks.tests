@@ -62,3 +62,61 @@ test "another slot's inventory or preferences aren't taken for the player's" wit
     expect loaded_save("slot") == save_of(items: "apple")
   })
 }
+
+type Few = Int where 0 <= it <= 3
+type Write = save(has_done_rats: Bool, apples: Few, volume: Few) | rebuild(wiped_block: Few)
+type Writes = List<Write> where it.size <= 2
+
+// Adds a folder's `nth` generation.
+fn add(folder: Str, nth: Int, write: Write) {
+  match write {
+    :save(has_done_rats, apples, volume) => {
+      done = if has_done_rats { "rats" } else { "" }
+      play(folder, save_of(done, "apple ".repeat(apples), volume: volume))
+    }
+    :rebuild(wiped_block) => {
+      replace_block(path_of(nth - 1, folder), wiped_block, [])
+      _ = load(folder)
+    }
+  }
+}
+
+// The first generation is never damaged, so there's always something to recover.
+fn fill(folder: Str, writes: [Write]) {
+  for _ in 0..2 { play(folder, save_of()) }
+  for at, write in writes { add(folder, 3 + at, write) }
+}
+
+fn copy_slot(folder: Str, generations: Int) {
+  for nth in 1..=generations {
+    write_file(path_of(nth).replace("slot", folder), contents(path_of(nth)))
+  }
+}
+
+test "blocks from any other write load just as if they'd been wiped" (
+  earlier: Writes,
+  last: Write,
+  other: Write,
+  was_interrupted: Bool,
+  is_stale: [Bool; 5],
+) with scenarios {
+  with_tool(() => {
+    newest = earlier.size + 3
+    fill("slot", earlier)
+
+    // An interrupted write began from the very same files as the one that took its place.
+    if was_interrupted { copy_slot("other", newest - 1) } else { fill("other", earlier) }
+    add("other", newest, other)
+    add("slot", newest, last)
+
+    copy_slot("wiped", newest)
+    for block in 0..contents(path_of(newest)).size / block_size {
+      if is_stale[block] {
+        replace_block(path_of(newest), block, contents(path_of(newest, "other")))
+        replace_block(path_of(newest, "wiped"), block, [])
+      }
+    }
+
+    expect load("slot") == load("wiped")
+  })
+}
