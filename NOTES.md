@@ -27,7 +27,7 @@
   world. Generations go by their numbers, and never by the clock.
 - An unlock may outlast its quest, so an area can stay open while its quest is offered again.
 - Damaged generations count among the five, and age out like any others. Other files in the folder
-  are left alone.
+  are left alone, apart from `.salvage-draft`, which the next save replaces.
 - A save that's interrupted is kept whole or not at all. If it isn't kept, the one before it loads
   with no notice, since the game was never told that it had been saved.
 - The notice is repeated at each load until the game next saves. It names only the losses that an

@@ -16,7 +16,7 @@ newest inventory, and load:
 ```sh
 tmp/main save tmp/slot --rules example/rules.json < example/before.json
 tmp/main save tmp/slot --rules example/rules.json < example/after.json
-dd if=/dev/zero of=tmp/slot/000002.save bs=4096 seek=1 count=1 conv=notrunc status=none
+dd if=/dev/zero of="$(ls tmp/slot/2*.save)" bs=4096 seek=1 count=1 conv=notrunc status=none
 tmp/main load tmp/slot --rules example/rules.json > tmp/loaded.json
 ```
 ```text
@@ -70,10 +70,14 @@ also go to standard error. `lost` has the same facts, for a game to translate:
 
 ## On the disk
 
-Each generation is a new file, which is written under another name, synced and renamed, with the
-folder locked. Each section starts a 4 KiB block of its own and has a CRC-64 (src/frames.stet), so a
-bad block costs one section, even if the disk refuses to read it. Each section of a rebuilt save
-carries a copy of its notice. The checksums catch accidents, and not cheating.
+Each generation is a new file, which is written as `.salvage-draft`, synced and renamed, with the
+folder locked. It's named for its number, which is a count followed by nine random digits, so the
+second might be `2830417562.save`. Every section repeats the number. That gives away a stale block
+from another slot or an interrupted save, but for a chance of one in a billion.
+
+Each section starts a 4 KiB block of its own and has a CRC-64 (src/frames.stet), so a bad block
+costs one section, even if the disk refuses to read it. Each section of a rebuilt save carries a
+copy of its notice. The checksums catch accidents, and not cheating.
 
 ## What's proved, and what's tested
 
@@ -101,8 +105,7 @@ Proved:
 
 Checked on every load:
 - Each section's checksum and generation number.
-- That the quests and flags in a save of the game's agree with its receipts. That catches a block
-  from another save with the same number, if the two differ in their quests or flags.
+- That the quests and flags in a save of the game's agree with its receipts.
 
 Only tested:
 - Opening the folder, reading its files and their names, and telling intact sections from damaged
@@ -119,5 +122,5 @@ Only tested:
   test/run.sh tries locks, kills and a save with 200,000 quests on a real disk.
 
 Not caught:
-- A stale block with the right number that agrees with the receipts, such as other preferences, or
-  that's in a rebuilt generation. It takes a disk that loses a write which it had reported as synced.
+- In a file from an earlier version, with no random digits in its name: a stale block with the same
+  number, if it agrees with the receipts or the file is a rebuilt one. Five saves replace those files.

@@ -6,8 +6,7 @@
 //     magic (4 bytes), CRC-64 of the rest (8), generation (8), tag (1), size (8), payload, zeros
 //
 // Numbers are big-endian. After a power cut, a block may still hold a frame from a file that was
-// deleted. Its checksum is good, so it's the generation number that gives it away. For one
-// that has the same number, see `drop_mismatches` in generation.stet.
+// deleted. Its checksum is good, so it's the generation number that gives it away.
 import crc
 
 pub const block_size = 4096

@@ -143,8 +143,8 @@ pub fn decode(number: Number, file: [u8]) -> Remains {
   remains
 }
 
-// An interrupted save has the same number as the next one, so a block that's left over from it can
-// pass for part of that one. If the receipts give that away, either side may be the stale one.
+// Earlier versions' numbers had no random digits, so a stale block can pass for part of one of
+// their files. If the receipts give that away, either side may be the stale one.
 fn Remains.drop_mismatches(edit self) {
   ledger = @ledger else return
   has_other_quests =

@@ -7,7 +7,7 @@ import ./frames { Frame }
 import ./losses { Loss, Undone }
 import ./samples { rules_json, save_of }
 import ./save { Save }
-import ./slots { path_of }
+import ./slots { number_of, path_of }
 
 const save_command = "save slot --rules rules.json"
 const load_command = "load slot --rules rules.json"
@@ -64,8 +64,22 @@ test "five generations are kept, and other files are left alone" with scenarios 
   with_tool(() => {
     write_file("slot/1.save", "mine")
     for volume in 1..=8 { play(save_of(volume: volume)) }
-    expect slot_files().keys().sorted() == [4, 5, 6, 7, 8].map(n => path_of(n)) + ["slot/1.save"]
+    expect slot_files().keys().sorted() == ["slot/1.save"] + [4, 5, 6, 7, 8].map(n => path_of(n))
     expect read_file("slot/1.save") == "mine"
+  })
+}
+
+test "an earlier version's generations are recovered from, and age out" with scenarios {
+  with_tool(() => {
+    write_file("slot/000007.save", Generation.of(save_of(items: "apple"), samples.noon).encode(7))
+    expect loaded_save() == save_of(items: "apple")
+
+    play(save_of(items: "pear", volume: 9))
+    damage(1, "i")
+    expect loaded_save() == save_of(items: "apple", volume: 9)
+
+    for _ in 0..3 { play(save_of()) }
+    expect slot_files().keys().sorted() == [1, 2, 3, 4, 5].map(n => path_of(n))
   })
 }
 
@@ -93,11 +107,11 @@ test "each other reason to stop has its exit code" with scenarios {
     write_file("slot/notes.txt", "")
     expect run_command(load_command) == stopped(4, "there's no save yet")
 
-    write_file(path_of(1), frames.encode(1, [Frame { tag: 'Z', payload: [] }]))
+    write_file("slot/000001.save", frames.encode(1, [Frame { tag: 'Z', payload: [] }]))
     expect run_command(load_command)
       == stopped(6, "generation 1 needs a newer version of this program")
 
-    write_file(path_of(Int.max_value()), "")
+    write_file("slot/{Int.max_value()}.save", "")
     expect run_command(save_command, input: json.encode(save_of())).exit_code == 3
   })
 }
@@ -168,7 +182,7 @@ test "a block that's left from an interrupted save of the same number isn't load
 
     // The checksum and the number are good. With this block, a reward could be had twice, or never.
     at = each(0..3) * frames.block_size
-    stale = Generation.of(earlier, samples.noon).encode(2)[at..][..frames.block_size]
+    stale = Generation.of(earlier, samples.noon).encode(number_of(2))[at..][..frames.block_size]
     file = read_file_bytes(path_of(2)) else panic("that generation exists")
     write_file(path_of(2), file[..at] + stale + file[at + frames.block_size..])
 
@@ -263,6 +277,15 @@ test "whatever fails during a save, the old one or the new one loads" with scena
   })
 }
 
+test "the next save clears away what an interrupted one left" with scenarios {
+  with_tool(() => {
+    play(save_of())
+    _ = simulate(() => run_command(save_command, input: json.encode(save_of())))
+    play(save_of())
+    expect slot_files().keys().filter(path => not path.ends_with(".save")) == []
+  })
+}
+
 fn blocks_read() -> Int {
   Disk.read_at.calls.count(call => call.result is :ok(n) and n == frames.block_size)
 }
@@ -272,6 +295,7 @@ test "whatever fails during a rebuild, the originals stay until it's safely writ
   with_tool(() => {
     fill_slot_and_damage()
     before = slot_files()
+    oldest = path_of(1)
 
     read_before = blocks_read()
     result = simulate(() => run_command(load_command))
@@ -279,11 +303,11 @@ test "whatever fails during a rebuild, the originals stay until it's safely writ
     power_loss()
 
     after = slot_files()
-    is_written =
-      after.get(path_of(6)) is some(file) and generation.decode(6, file).whole() is not none
+    is_written = after.get(path_of(6)) is some(file)
+      and generation.decode(number_of(6), file).whole() is not none
     if result.exit_code == 0 { expect is_written }
     for path, bytes in before {
-      expect after.get(path) == bytes or (is_written and path == path_of(1) and not after.has(path))
+      expect after.get(path) == bytes or (is_written and path == oldest and not after.has(path))
     }
 
     // A block that a fault kept the rebuild from reading is more damage, which has to be reported.

@@ -1,9 +1,18 @@
 // A player's folder, which has a file for each generation. A file is never changed once it's there.
+import clock { random_id }
 import io
 import ./bad_blocks
 import ./generation { Generation, Number, Remains }
 
 const generations_kept = 5
+
+// A generation's number is a count followed by nine random digits. The count puts generations in
+// order. The digits tell its blocks from the stale ones of another slot or of an interrupted save,
+// which may have had the same count.
+const numbers_per_count = 1_000_000_000
+
+// Every generation is first written under this name, so interrupted saves can't pile up.
+const draft_name = ".salvage-draft"
 
 // The folder stays locked for as long as its Store lives, so runs take turns.
 pub type Store {
@@ -71,11 +80,7 @@ pub fn Store.sync(self) { @folder.sync() }
 
 // Adds a generation, which is durable when this returns, and then removes the oldest.
 pub fn Store.add(take self, added: Generation) {
-  number = match @numbers.first() {
-    some(newest) => newest.checked_add(1) else fail @folder.error(file_name(newest), :too_large)
-    none => 1
-  }
-
+  number = number_after(@numbers.first()) else fail @folder.error("", :too_large)
   @write(number, added)
   for older in @numbers[min(generations_kept - 1, @numbers.size)..] {
     // The save has succeeded whatever happens here, and the next one will try again.
@@ -83,15 +88,28 @@ pub fn Store.add(take self, added: Generation) {
   }
 }
 
+// Returns none if the numbers have run out.
+fn number_after(newest: Number?) -> Number? {
+  count = (newest else 0) / numbers_per_count + 1
+  try (try count.checked_mul(numbers_per_count)).checked_add(random_id(numbers_per_count))
+}
+
 fn Store.write(self, number: Number, added: Generation) {
-  claim if succeeds { io.Folder.save_new(durable: true) returned _ }
-  claim before io.Folder.save_new(_, name, bytes, _, _) {
-    name == file_name(number) and bytes == added.encode(number)
+  claim if succeeds { io.Folder.rename_new(durable: true) returned _ }
+  claim before io.Folder.rename_new(_, from, to, _, _) {
+    from == draft_name and to == file_name(number) and io.Folder.stage(durable: true) returned _
   }
 
-  claim never uses files except [io.Folder.save_new]
+  claim before io.Folder.stage(_, _, bytes, at, _, _, _) {
+    at == draft_name and bytes == added.encode(number)
+  }
 
-  @folder.save_new(file_name(number), added.encode(number))
+  claim before io.Folder.remove(_, name, _) { name == draft_name }
+  claim never uses files except [io.Folder.remove, io.Folder.stage, io.Folder.rename_new]
+
+  @folder.remove(draft_name, durable: false)
+  @folder.stage(file_name(number), added.encode(number), at: draft_name)
+  @folder.rename_new(draft_name, file_name(number))
 }
 
 fn Store.remove(self, number: Number) {

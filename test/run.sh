@@ -18,13 +18,13 @@ expect_text() { grep -qF -- "$2" "$1" || stop "expected '$2' in $1, but got: $(h
 # A file that a power cut left short loses the sections past the cut.
 game '' 1 5 | save slot
 game '"rats"' 11 9 | save slot
-truncate -s 4100 slot/000002.save
-cp slot/000002.save original
+truncate -s 4100 slot/2?????????.save
+cp slot/2?????????.save original
 load slot
 expect_text out "$(game '' 1 5)"
 expect_text err 'Quest to finish again: Rats'
-cmp original slot/000002.save
-test -f slot/000003.save
+cmp original slot/2?????????.save
+test -f slot/3?????????.save
 
 # A save waits for whoever has the folder's lock.
 code=0
@@ -34,14 +34,14 @@ game '' 2 5 | flock slot timeout 1 "$PROGRAM" save slot --rules rules || code=$?
 # Each of these saves gets a generation of its own.
 for volume in $(seq 20); do game '' 1 "$volume" | save crowd & done
 wait
-[ "$(ls -A crowd | tr '\n' ' ')" = "$(seq -f '%06g.save' 16 20 | tr '\n' ' ')" ] || stop "$(ls -A crowd)"
+[ "$(ls -A crowd | sed -E 's/[0-9]{9}\.save$//')" = "$(seq 16 20)" ] || stop "$(ls -A crowd)"
 
 # A large game has 200,000 quests. Five generations differ only in their last one, so that each
 # combination is slow to turn down, and only the oldest inventory is left.
 quests=$(seq -f '"quest_%.0f"' -s , 200000)
 for last in 1 2 3 4 5; do game "$quests,\"last_$last\"" "$last" "$last" | save large; done
 for number in 2 3 4 5; do
-  file=large/00000$number.save
+  file=$(ls large/"$number"?????????.save)
   at=$(grep -abo '"gold"' "$file" | cut -d : -f 1)
   printf X | dd of="$file" bs=1 seek="$at" conv=notrunc status=none
 done
