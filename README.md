@@ -85,11 +85,14 @@ The proofs start from the names in the folder and the sections that were read fr
 end at the save and the losses that `load` returns, and at the calls that write and remove files.
 
 Proved:
+- **What's saved** (src/main.stet). `save` only succeeds once all four sections, as they were parsed
+  from its input, have been written and synced.
 - **What loads** (src/loader.stet). If the newest generation is whole, it's returned as it was read,
-  and nothing is written. Otherwise every generation is read. The result has the most recent progress
-  that keeps the three rules above, and the newest intact preferences, and has been written and
-  synced. `load` only starts over if it was asked to and nothing fits. It only says that nothing can
-  be recovered if nothing fits, and that there's no save if the folder has none.
+  after a sync of the folder, and nothing is written. Otherwise every generation is read from its own
+  file. The result has the most recent progress that keeps the three rules above, and the newest
+  intact preferences, and has been written and synced. `load` only starts over if `--start-over` is
+  set and nothing fits. It only says that nothing can be recovered if nothing fits, and that there's
+  no save if the folder has none.
 - **Rewards are fair** (src/fairness.stet). A player who finishes everything after a recovery has
   been paid each reward once, even if they've spent it or the rules leave its quest out. That supposes
   that the game paid correctly, and that an event which the rules list with no items moves none. A
@@ -115,6 +118,8 @@ Only tested:
 - That a rebuilt save's notice lasts for as long as any of its sections does.
 - The notice's wording, the command line and the exit codes.
 - That a valid save is accepted, and that old generations do get removed.
+- That `load` stops with exit code 3 or 6 only when a file calls for it, that no loss is listed twice,
+  and that the preferences are empty if none are intact.
 - All of it together. The example game, and games with drawn rules, are played through the real
   commands with damage between sessions. What loads is compared with a model that counts what's in
   the player's bag, and in a drawn game so are the lost quests, flags and items.

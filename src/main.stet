@@ -87,6 +87,17 @@ fn read_rules(file: cli.File) -> Rules {
 }
 
 fn run_save(folder: Path, options: SaveOptions) {
+  // A save only succeeds once all that the game handed over is durable.
+  claim if succeeds {
+    any io.read_stdin(_) returned source {
+      any store.Store.write(_, _, written) returned _ {
+        any save.parse(parsed) returned handed_over {
+          parsed == source and identical(written.save(), handed_over) and written.losses.size == 0
+        }
+      }
+    }
+  }
+
   studio = read_rules(options.rules)
   input = io.read_stdin()
   given = save.parse(input) catch e {
@@ -101,6 +112,9 @@ fn run_save(folder: Path, options: SaveOptions) {
 }
 
 fn run_load(folder: Path, options: LoadOptions) {
+  // Progress is only given up if the game asked for that.
+  claim if not options.start_over { rebuild.start_over never called }
+
   studio = read_rules(options.rules)
   loaded = loader.load(folder, studio, options.start_over)
   lines = notice.lines(studio, loaded.losses)

@@ -72,11 +72,23 @@ test number_of {
 }
 
 pub fn Store.read(self, number: Number) -> Remains {
+  claim if succeeds {
+    any bad_blocks.read_around(_, name) returned file {
+      name == file_name(number) and any generation.decode(asked, bytes) returned remains {
+        asked == number and bytes == file and identical(remains, result)
+      }
+    }
+  }
+
   generation.decode(number, bad_blocks.read_around(@folder, file_name(number)))
 }
 
 // A run that was killed may have named a generation without making that name durable.
-pub fn Store.sync(self) { @folder.sync() }
+pub fn Store.sync(self) {
+  claim if succeeds { io.Folder.sync(path: "") returned _ }
+
+  @folder.sync()
+}
 
 // Adds a generation, which is durable when this returns, and then removes the oldest.
 pub fn Store.add(take self, added: Generation) {
