@@ -127,5 +127,6 @@ Only tested:
   test/run.sh tries locks, kills and a save with 200,000 quests on a real disk.
 
 Not caught:
+- A newest generation whose very name is gone from the folder. The one before it loads with no notice.
 - In a file from an earlier version, with no random digits in its name: a stale block with the same
   number, if it agrees with the receipts or the file is a rebuilt one. Five saves replace those files.
