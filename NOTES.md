@@ -1,25 +1,13 @@
 # Notes
 
 ## Open questions about the spec
-- **What if no combination passes the rules?** The spec doesn't say. The player may have a copy
-  elsewhere, so `load` changes nothing and says so. Only `--start-over` gives up the progress, and it
-  keeps the preferences.
-- **What if the game hands over a save that breaks the rules?** It's refused, so that it can't push
-  out the generations that a recovery could use.
 - **What if an update changes the rules?** An undamaged newest save always loads as it is, and the
   game brings it up to date. A recovery goes by the rules that it's given, so it passes over
   combinations that only the earlier rules allowed. So if an update adds an unlock to a finished
   quest, and the game hasn't saved since, damage to just the preferences can leave nothing to recover.
   We could grant the missing unlocks instead.
-- **Can a quest be repeated?** We take it that each quest and each flag pays once. A daily quest
-  needs a new id each day.
-- **What about an item that's handed over partway through a quest?** The rules only see it if the game
-  sets a flag for that step. Otherwise a recovery can keep the step and lose the item, or the reverse.
-  We could take both sections from the same save instead, which would lose more progress.
 - **Should damaged generations count among the five?** They do, so a rebuild can remove the only
   intact original and keep four useless ones. We could remove the most damaged first.
-- **Should an older generation that's off limits stop a recovery?** If it's in a newer format, or we
-  may not read it, the load stops, even if later ones would do. We could pass over it.
 - **Should a save load on a disk that's full or has gone read-only?** The load fails if a rebuild
   can't be written, or the folder can't be synced. We could let the player go on without saving.
 - **How long may a read error last before it's damage?** We try three times with no pause, and can't
@@ -38,6 +26,14 @@
 ## Other rules that a user would notice
 - "Most recent" means the newest quests, then the newest inventory that fits, and then the newest
   world. Generations go by their numbers, and never by the clock.
+- If no combination passes the rules, `load` changes nothing, since the player may have a copy
+  elsewhere. Only `--start-over` gives up the progress, and it keeps the preferences.
+- A save that breaks the rules is refused, so that it can't push out the generations that a recovery
+  could use.
+- Each quest and each flag pays once. A daily quest needs a new id each day.
+- The rules only see an item that's handed over partway through a quest if that step sets a flag.
+- An older generation that's in a newer format, or that we may not read, stops a recovery, even if
+  later ones would do.
 - An unlock may outlast its quest, so an area can stay open while its quest is offered again.
 - Other files in the folder are left alone, apart from `.salvage-draft`, which the next save replaces.
 - A save that's interrupted is kept whole or not at all. If it isn't kept, the one before it loads

@@ -46,6 +46,9 @@ Sections fit together when:
 - The inventory has no item from a quest or flag that's still to come, unless it's a common one.
 - Each quest that's done, and each flag that's set, has its unlocks.
 
+An item that's handed over partway through a quest needs a flag for that step, which `gives` or
+`takes` it. Otherwise a recovery can keep the step and lose the item, or the reverse.
+
 ## What it gets back
 
 `load` prints `{"save": …, "lost": […], "notice": […]}`. `notice` has the lines for the player, which
