@@ -4,8 +4,8 @@ import server/scenarios {
   read_file_bytes, run_command, write_file,
 }
 import ./frames { Frame }
-import ./losses { Loss, Undone }
-import ./samples { rules_json, save_of }
+import ./losses { Loss, Section, Undone }
+import ./samples { rules_json, save_of, standing_at }
 import ./save { Save }
 import ./slots { number_of, path_of }
 
@@ -28,6 +28,10 @@ fn loaded_save() -> Save {
 
 fn loaded_losses() -> List<Loss> {
   json.parse(run_command(load_command).stdout).at("lost").decode<List<Loss>>()
+}
+
+fn damaged_sections(lost: [Loss]) -> List<Section> {
+  lost.filter_map(loss => if loss is :damaged(fallback) { fallback.section } else { none })
 }
 
 fn slot_files() -> Map<Text, List<u8>> {
@@ -199,6 +203,47 @@ test "an undamaged save loads even if an update has changed the rules" with scen
   })
 }
 
+// The example's rules after an update in which the ferry also unlocks `island`.
+fn update_rules(new_flags: Str) {
+  var updated = samples.game_rules()
+  updated.quests["ferry"].unlocks.push("island")
+  for id, event in rules.parse(`{"quests":{},"flags":` + new_flags + "}").flags {
+    updated.flags[id] = event
+  }
+
+  write_file("rules.json", json.encode(updated))
+}
+
+fn check_only_lost(sections: [Section]) {
+  lost = loaded_losses()
+  expect damaged_sections(lost) == sections and lost.size == sections.size
+}
+
+test "an update that adds an unlock costs no progress in a recovery" with scenarios {
+  with_tool(() => {
+    play(save_of(done: "ferry", flags: "marsh"))
+    play(save_of(done: "ferry rats", items: "gold iron_key", flags: "marsh", volume: 9))
+    damage(2, "p")
+    update_rules(`{"island":{}}`)
+
+    expect loaded_save()
+      == save_of(done: "ferry rats", items: "gold iron_key", flags: "marsh island")
+    check_only_lost([:preferences])
+  })
+}
+
+test "a quest outlasts the world that had its unlock" with scenarios {
+  with_tool(() => {
+    slain = save_of(done: "dragon", items: "gold ember_sword", flags: "peak")
+    play(standing_at("mill", save_of()))
+    play(standing_at("lair", slain))
+    damage(2, "w")
+
+    expect loaded_save() == standing_at("mill", slain)
+    check_only_lost([:world])
+  })
+}
+
 test "losses are repeated at each load, until the game saves again" with scenarios {
   with_tool(() => {
     play(save_of())
@@ -313,8 +358,7 @@ test "whatever fails during a rebuild, the originals stay until it's safely writ
     // A block that a fault kept the rebuild from reading is more damage, which has to be reported.
     loaded = loaded_save()
     losses = loaded_losses()
-    unread =
-      losses.filter_map(loss => if loss is :damaged(fallback) { fallback.section } else { none })
+    unread = damaged_sections(losses)
     if not is_written or blocks_missed == 0 { expect unread == [:inventory] }
 
     expected = save_of(items: "apple", volume: 9)

@@ -21,6 +21,12 @@ pub fn save_of(done: Str = "", items: Str = "", flags: Str = "", volume: Int = 5
   }
 }
 
+// Gives the world a member that only the game understands.
+pub fn standing_at(position: Str, saved: Save) -> Save {
+  world = json.object().put("flags", saved.world.flags).put("position", position)
+  Save { ..saved, world: json.decode<World>(world.finish()) }
+}
+
 fn word_set(words: Str) -> Set<Text> {
   var set = Set<Text>()
   for word in words.words() { set.add(word) }
