@@ -110,6 +110,18 @@ fn Game.has_unlocks(self, designs: Designs) -> Bool {
   @deeds().all(deed => designs[Int(deed)].opens().all(flag => @land.has(flag)))
 }
 
+// Sets each flag that's owed, and leaves the bag as it is.
+fn Game.opened(self, designs: Designs) -> Game {
+  var game = copy self
+  while not game.has_unlocks(designs) {
+    for deed in game.deeds() {
+      for flag in designs[Int(deed)].opens() { game.land.add(flag) }
+    }
+  }
+
+  game
+}
+
 // The player has all that they've earned and nothing more, and nothing that they've opened is shut.
 fn Game.is_fair(self, designs: Designs) -> Bool {
   var earned = Bag()
@@ -140,6 +152,8 @@ type Block = log | bag | land | volume | notice
 // For a rebuilt save, `missed` has what the player had and has no longer.
 data Slot { number: Int, game: Game, missed: Game?, damaged: List<Block> = [] }
 
+fn Slot.is_whole(self) -> Bool { @damaged.all(block => block is :notice) }
+
 // The player is owed a rebuilt save's notice for as long as anything is left of that save.
 fn Slot.still_to_tell(self) -> Game {
   if Block.all.all(block => @damaged.has(block)) { Game {} } else { @missed else Game {} }
@@ -151,11 +165,13 @@ fn intact(slots: [Slot], block: Block) -> List<Game> {
 
 // `slots` is newest first, so the first fair combination is the most recent.
 fn model_load(designs: Designs, slots: [Slot], may_start_over: Bool) -> Game? {
+  if slots[0].is_whole() { return slots[0].game }
+
   volume = intact(slots, :volume).first()?.volume
   for a in intact(slots, :log) {
     for b in intact(slots, :bag) {
       for c in intact(slots, :land) {
-        game = Game { log: a.log, bag: b.bag, land: c.land, volume }
+        game = Game { log: a.log, bag: b.bag, land: c.land, volume }.opened(designs)
         if game.is_fair(designs) { return game }
       }
     }
@@ -198,6 +214,15 @@ fn check_notice(output: json.Doc, missed: Game, loaded: Game) {
   expect notice.last_items(lost.size - sections).sorted() == expected.sorted()
 }
 
+// A world that the game saved is only called rolled back if more than its unlocks have changed.
+fn check_world_notice(output: json.Doc, designs: Designs, newest: Slot, loaded: Game) {
+  if newest.missed is not none or newest.is_whole() or newest.damaged.has(:land) { return }
+
+  kept = Game { ..loaded, land: newest.game.land }.opened(designs)
+  lost = output.at("lost").decode<List<Loss>>()
+  expect lost.any(loss => loss is :rolled_back(said) and said.section is :world) == (loaded != kept)
+}
+
 fn add_slot(edit slots: List<Slot>, game: Game, missed: Game? = none) {
   slots.insert(0, Slot { number: (slots.first()?.number else 0) + 1, game, missed })
   slots.truncate(5)
@@ -234,12 +259,19 @@ fn check_unlocks_are_needed(designs: Designs, game: Game) {
   }
 }
 
-test "a drawn game recovers fairly, and says what it lost" (designs: Designs, sessions: Sessions)
-    with scenarios {
+// An update gives each deed new unlocks. It arrives just before the last load.
+type Update = [Flags; 6]
+
+test "a drawn game recovers fairly, and says what it lost" (
+  released: Designs,
+  sessions: Sessions,
+  update: Update?,
+) with scenarios {
   scenarios.run(tool.main, autostart: false, () => {
+    var designs = copy released
     write_file("rules.json", json.encode(rules_of(designs)))
     var game = Game {}, slots = List<Slot>()
-    for session in sessions {
+    for at, session in sessions {
       for move in if slots.is_empty() { [Move.turn_up] + session.moves } else { session.moves } {
         game.play(designs, move)
         expect try_to_save(game) == 0
@@ -249,6 +281,11 @@ test "a drawn game recovers fairly, and says what it lost" (designs: Designs, se
       check_unlocks_are_needed(designs, game)
       for (age, block) in session.damage { damage(edit slots[age % slots.size], block) }
 
+      if at == sessions.size - 1 and update is some(unlocks) {
+        for deed in Deed.all { designs[Int(deed)].unlocks = unlocks[Int(deed)] }
+        write_file("rules.json", json.encode(rules_of(designs)))
+      }
+
       option = if session.may_start_over { " --start-over" } else { "" }
       result = run_command("load slot --rules rules.json{option}")
       game = model_load(designs, slots, session.may_start_over) else {
@@ -256,12 +293,12 @@ test "a drawn game recovers fairly, and says what it lost" (designs: Designs, se
         return
       }
 
-      if slots[0].damaged.any(block => block is not :notice) {
-        add_slot(edit slots, game, model_missed(slots, game))
-      }
-
       output = json.parse(result.stdout)
       expect output.at("save").decode<Save>() == game.to_save()
+      check_world_notice(output, designs, slots[0], game)
+
+      if not slots[0].is_whole() { add_slot(edit slots, game, model_missed(slots, game)) }
+
       check_notice(output, slots[0].still_to_tell(), game)
     }
   })

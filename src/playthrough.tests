@@ -69,14 +69,19 @@ fn Game.to_save(self) -> Save {
 type Block = log | bag | land | volume
 data Slot { number: Int, game: Game, damaged: List<Block> = [] }
 
+fn Land.opened_by(self, log: Log) -> Land {
+  Land { ..self, marsh: @marsh or log.ferry, peak: @peak or log.dragon }
+}
+
 // `slots` is newest first, so the first fair combination is the most recent.
 fn model_load(slots: [Slot]) -> Game? {
   volume = slots.first_where(slot => not slot.damaged.has(:volume))?.game.volume
   for a in slots.filter(slot => not slot.damaged.has(:log)) {
     for b in slots.filter(slot => not slot.damaged.has(:bag)) {
       for c in slots.filter(slot => not slot.damaged.has(:land)) {
-        if is_fair(a.game.log, b.game.bag, c.game.land) {
-          return Game { log: a.game.log, bag: b.game.bag, land: c.game.land, volume }
+        land = c.game.land.opened_by(a.game.log)
+        if is_fair(a.game.log, b.game.bag, land) {
+          return Game { log: a.game.log, bag: b.game.bag, land, volume }
         }
       }
     }
