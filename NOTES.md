@@ -1,11 +1,6 @@
 # Notes
 
 ## Open questions about the spec
-- **What if an update changes the rules?** An undamaged newest save always loads as it is, and the
-  game brings it up to date. A recovery goes by the rules that it's given, so it passes over
-  combinations that only the earlier rules allowed. So if an update adds an unlock to a finished
-  quest, and the game hasn't saved since, damage to just the preferences can leave nothing to recover.
-  We could grant the missing unlocks instead.
 - **Should damaged generations count among the five?** They do, so a rebuild can remove the only
   intact original and keep four useless ones. We could remove the most damaged first.
 - **Should a save load on a disk that's full or has gone read-only?** The load fails if a rebuild
@@ -22,6 +17,8 @@
 5. Nothing of mine is changed or removed until the save that follows it is safely on the disk.
 6. Damaged data is never loaded as if it were good.
 7. If my progress goes back, I'm told what I lost.
+8. A recovery sets no flag but those of the world that it chose, and the unlocks that follow from my
+   quests and flags.
 
 ## Other rules that a user would notice
 - "Most recent" means the newest quests, then the newest inventory that fits, and then the newest
@@ -30,6 +27,8 @@
   elsewhere. Only `--start-over` gives up the progress, and it keeps the preferences.
 - A save that breaks the rules is refused, so that it can't push out the generations that a recovery
   could use.
+- An undamaged newest save loads as it is, even if an update has changed the rules, and the game
+  brings it up to date. A recovery goes by the rules that it's given.
 - Each quest and each flag pays once. A daily quest needs a new id each day.
 - The rules only see an item that's handed over partway through a quest if that step sets a flag.
 - An older generation that's in a newer format, or that we may not read, stops a recovery, even if

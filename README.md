@@ -46,6 +46,12 @@ Sections fit together when:
 - The inventory has no item from a quest or flag that's still to come, unless it's a common one.
 - Each quest that's done, and each flag that's set, has its unlocks.
 
+A recovery first gives each combination the unlocks that it lacks, down any chain or loop of flags,
+and then judges it. A flag that gives or takes items, or that the rules don't list, still needs its
+receipt, or the combination fails. So if an update adds such an unlock to a finished quest, a
+recovery can't keep that quest until the game has set the flag and saved. An undamaged save gains
+nothing, and `save` refuses one that lacks an unlock.
+
 An item that's handed over partway through a quest needs a flag for that step, which `gives` or
 `takes` it. Otherwise a recovery can keep the step and lose the item, or the reverse.
 
@@ -57,7 +63,7 @@ also go to standard error. `lost` has the same facts, for a game to translate:
 | `kind` | Members | Meaning |
 |-|-|-|
 | `damaged` | `section`, `back_to` | It couldn't be read. Without `back_to`, it starts out blank |
-| `rolled_back` | `section`, `back_to` | It was intact, but didn't fit with the others |
+| `rolled_back` | `section`, `back_to` | It was intact, but didn't fit with the others. Gaining unlocks doesn't count |
 | `quest`, `flag` | `id` | It's no longer done, or no longer set |
 | `item` | `id`, `had`, `has` | There are fewer than in the last inventory that could be read, or than a notice that's passed on said |
 
@@ -92,18 +98,20 @@ Proved:
   from its input, have been written and synced.
 - **What loads** (src/loader.stet). If the newest generation is whole, it's returned as it was read,
   after a sync of the folder, and nothing is written. Otherwise every generation is read from its own
-  file. The result has the most recent progress that keeps the three rules above, and the newest
-  intact preferences, and has been written and synced. `load` only starts over if `--start-over` is
-  set and nothing fits. It only says that nothing can be recovered if nothing fits, and that there's
-  no save if the folder has none.
+  file. The result has the most recent progress that keeps the three rules above once it has its
+  unlocks, and the newest intact preferences, and has been written and synced. `load` only starts
+  over if `--start-over` is set and nothing fits. It only says that nothing can be recovered if
+  nothing fits, and that there's no save if the folder has none.
 - **Rewards are fair** (src/fairness.stet). A player who finishes everything after a recovery has
   been paid each reward once, even if they've spent it or the rules leave its quest out. That supposes
   that the game paid correctly, and that an event which the rules list with no items moves none. A
-  finished quest has all its listed unlocks, down any chain of flags.
+  finished quest has all its listed unlocks, down any chain of flags. No flag is set but those of
+  the chosen world, and the unlocks that follow from those and the finished quests.
 - **The losses** (src/loss_rules.stet). A rebuild lists each section of the newest generation that
-  it couldn't read or had to replace. It lists each quest, flag and item that the player had and now
-  lacks, going by the newest intact section that shows those, and by the newest generation's own
-  notice. It lists nothing else, and each count and time is that of the save that it comes with.
+  it couldn't read or had to replace, but not a world that only gained unlocks. It lists each quest,
+  flag and item that the player had and now lacks, going by the newest intact section that shows
+  those, and by the newest generation's own notice. It lists nothing else, and each count and time is
+  that of the save that it comes with.
 - **What's written** keeps the three rules, and has receipts for just its own quests and flags.
 - **What's removed.** A generation is removed only after a later one has been written and synced,
   and only if that makes at least five later ones, whether or not they're damaged. Nothing else

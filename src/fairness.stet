@@ -1,4 +1,4 @@
-// Rules 1 and 2 from the player's side, as proofs about any recovery that `load` can return.
+// Rules 1, 2 and 8 from the player's side, as proofs about any recovery that `load` can return.
 // They're worded without the consistency check, so they'd fail if that let something unfair pass.
 part of rebuild
 
@@ -56,6 +56,18 @@ pub proof fn every_reward_is_paid_once(
   claim if generation.has_own_receipts(recovered) {
     is_paid_up(payouts, income, recovered.ledger.contents)
   }
+
+  spec (done, flags) = (recovered.quests.contents.done, recovered.world.contents.flags)
+  prove any remains in history {
+    remains.ledger is some(ledger)
+      and identical(ledger.contents.inventory, recovered.ledger.contents.inventory)
+      and every payout in payouts {
+        is_due(payout, done, flags)
+          == is_due(payout, ledger.contents.settled_quests, ledger.contents.settled_flags)
+      }
+  }
+
+  prove income(recovered.ledger.contents.inventory) == earned(payouts, done, flags)
 }
 
 spec fn unlocks(events: Events, id: Text, flag: Text) -> Bool {
@@ -78,5 +90,43 @@ pub proof fn every_unlock_is_open(
 
   if chain.size > 1 {
     every_unlock_is_open(rules, history, recovered, quest, chain[..chain.size - 1])
+  }
+}
+
+// Say that `explained` has the chosen world's flags, whatever the finished quests unlock, and
+// whatever its own flags unlock. A recovery sets no others, not even two that unlock each other.
+pub proof fn nothing_else_is_opened(
+  rules: Rules,
+  history: [Remains],
+  recovered: Generation,
+  explained: Set<Text>,
+) {
+  require has_newest_progress(rules, history, recovered)
+  require every choice: Choice {
+    if is_newest(rules, history, choice) and history[choice.world].world is some(chosen) {
+      every flag in chosen.contents.flags { explained.has(flag) }
+    }
+  }
+
+  require every id in recovered.quests.contents.done {
+    every flag: Text {
+      if unlocks(rules.quests, id, flag) { explained.has(flag) }
+    }
+  }
+
+  require every id in explained {
+    every flag: Text {
+      if unlocks(rules.flags, id, flag) { explained.has(flag) }
+    }
+  }
+
+  claim every flag in recovered.world.contents.flags { explained.has(flag) }
+
+  // The rules on unlocks can be met with just those flags.
+  spec enough = World { ..recovered.world.contents, flags: explained }
+  prove every choice: Choice {
+    if is_newest(rules, history, choice) and history[choice.world].world is some(chosen) {
+      covers(rules, recovered.quests.contents, chosen.contents, enough)
+    }
   }
 }

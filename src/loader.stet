@@ -36,7 +36,7 @@ spec fn is_recovery(
   rebuilt: Generation,
 ) -> Bool {
   rebuild.keeps_rules(rules, rebuilt)
-    and losses.is_full_account(history, rebuilt, rebuilt.losses)
+    and losses.is_full_account(rules, history, rebuilt, rebuilt.losses)
     and has_newest_preferences(history, rebuilt)
     and if is_recoverable(rules, history) {
       has_newest_progress(rules, history, rebuilt)
@@ -88,7 +88,7 @@ pub fn load(folder: Path, rules: Rules, may_start_over: Bool) -> Generation {
     rebuild.start_over(history)
   }
 
-  rebuilt.losses = losses.of(history, rebuilt)
+  rebuilt.losses = losses.of(rules, history, rebuilt)
   saves.add(rebuilt)
   rebuilt
 }

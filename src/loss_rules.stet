@@ -2,11 +2,16 @@
 part of losses
 
 // The list has all that was lost, and nothing else.
-pub spec fn is_full_account(history: [Remains], rebuilt: Generation, lost: [Loss]) -> Bool {
+pub spec fn is_full_account(
+  rules: Rules,
+  history: [Remains],
+  rebuilt: Generation,
+  lost: [Loss],
+) -> Bool {
   (every loss in lost {
-    describes(rebuilt, loss) and has_evidence(history, rebuilt, loss)
+    describes(rebuilt, loss) and has_evidence(rules, history, rebuilt, loss)
   })
-    and lists_sections(history[0], rebuilt, lost)
+    and lists_sections(rules, history[0], rebuilt, lost)
     and lists_quests(history, rebuilt, lost)
     and lists_flags(history, rebuilt, lost)
     and lists_items(history, rebuilt, lost)
@@ -25,14 +30,14 @@ pub spec fn describes(whole: Generation, loss: Loss) -> Bool {
 }
 
 // No loss is made up.
-spec fn has_evidence(history: [Remains], rebuilt: Generation, loss: Loss) -> Bool {
+spec fn has_evidence(rules: Rules, history: [Remains], rebuilt: Generation, loss: Loss) -> Bool {
   newest = history[0]
   match loss {
     :damaged(fallback) => {
       is_unread(newest, fallback.section) or says_damaged(newest.losses, fallback.section)
     }
     :rolled_back(fallback) => {
-      is_replaced(newest, rebuilt, fallback.section)
+      is_replaced(rules, newest, rebuilt, fallback.section)
         or says_rolled_back(newest.losses, fallback.section)
     }
     :quest(quest) => had_quest(history, quest.id)
@@ -41,11 +46,11 @@ spec fn has_evidence(history: [Remains], rebuilt: Generation, loss: Loss) -> Boo
   }
 }
 
-spec fn lists_sections(newest: Remains, rebuilt: Generation, lost: [Loss]) -> Bool {
+spec fn lists_sections(rules: Rules, newest: Remains, rebuilt: Generation, lost: [Loss]) -> Bool {
   every section: Section {
     if is_unread(newest, section) {
       says_damaged(lost, section)
-    } else if is_replaced(newest, rebuilt, section) {
+    } else if is_replaced(rules, newest, rebuilt, section) {
       says_rolled_back(lost, section)
     } else if says_damaged(newest.losses, section) or says_rolled_back(newest.losses, section) {
       says_damaged(lost, section) or says_rolled_back(lost, section)
@@ -142,14 +147,17 @@ spec fn is_unread(newest: Remains, section: Section) -> Bool {
   }
 }
 
-// The newest copy is intact, but the rebuilt save has something else.
-spec fn is_replaced(newest: Remains, rebuilt: Generation, section: Section) -> Bool {
+// The newest copy is intact, but the rebuilt save has something else. Gained unlocks don't count.
+spec fn is_replaced(rules: Rules, newest: Remains, rebuilt: Generation, section: Section) -> Bool {
   match section {
     :quests => newest.quests is some(was) and was.contents != rebuilt.quests.contents
     :inventory => {
       newest.ledger is some(was) and was.contents.inventory != rebuilt.ledger.contents.inventory
     }
-    :world => newest.world is some(was) and was.contents != rebuilt.world.contents
+    :world => {
+      newest.world is some(was)
+        and not is_granted(rules, rebuilt.quests.contents, was.contents, rebuilt.world.contents)
+    }
     :preferences => newest.preferences is some(was) and was.contents != rebuilt.preferences.contents
   }
 }

@@ -3,6 +3,8 @@ part loss_rules
 
 import json { Json }
 import ./generation { Dated, Generation, Remains }
+import ./rules { Rules }
+import ./unlocks { is_granted }
 import ./save { Count, Inventory, Ledger }
 
 pub type Section = quests | inventory | world | preferences
@@ -23,30 +25,37 @@ pub Loss is Json { tag = :member("kind") }
 
 // `history` is newest first. If the newest was itself rebuilt, the player may not have seen its
 // losses yet. So those count too, and are measured again, since this rebuild may end up elsewhere.
-pub fn of(history: [Remains], rebuilt: Generation) -> List<Loss> {
+pub fn of(rules: Rules, history: [Remains], rebuilt: Generation) -> List<Loss> {
   require history.size > 0
-  claim is_full_account(history, rebuilt, result)
+  claim is_full_account(rules, history, rebuilt, result)
 
   newest = history[0]
-  section_losses(newest, rebuilt)
+  section_losses(rules, newest, rebuilt)
     + lost_quests(history, newest.losses, rebuilt.quests.contents.done)
     + lost_flags(history, newest.losses, rebuilt.world.contents.flags)
     + shortfalls(history, newest.losses, rebuilt.ledger.contents.inventory)
 }
 
-fn section_losses(newest: Remains, rebuilt: Generation) -> List<Loss> {
-  claim lists_sections(newest, rebuilt, result)
+fn section_losses(rules: Rules, newest: Remains, rebuilt: Generation) -> List<Loss> {
+  claim lists_sections(rules, newest, rebuilt, result)
   claim every loss in result {
     describes(rebuilt, loss)
-      and has_evidence([newest], rebuilt, loss)
+      and has_evidence(rules, [newest], rebuilt, loss)
       and loss is :damaged(_) | :rolled_back(_)
   }
 
   inventory = newest.ledger.map(ledger => without_receipts(ledger))
+
+  // A world that only gained unlocks hasn't gone back.
+  world = newest.world.map(was => Dated {
+    saved_at: was.saved_at,
+    contents: unlocks.grant(rules, rebuilt.quests.contents, was.contents),
+  })
+
   [
     section_loss(:quests, newest.quests, rebuilt.quests, newest.losses),
     section_loss(:inventory, inventory, without_receipts(rebuilt.ledger), newest.losses),
-    section_loss(:world, newest.world, rebuilt.world, newest.losses),
+    section_loss(:world, world, rebuilt.world, newest.losses),
     section_loss(:preferences, newest.preferences, rebuilt.preferences, newest.losses),
   ].filter_map(loss => loss)
 }

@@ -3,7 +3,7 @@ import ./samples { game_rules, noon, remains_of, save_of }
 import ./save { Save }
 
 fn lost_from(history: [Remains]) -> List<Loss> {
-  of(history, rebuild.salvage(game_rules(), history) else rebuild.start_over(history))
+  of(game_rules(), history, rebuild.salvage(game_rules(), history) else rebuild.start_over(history))
 }
 
 fn back(section: Section, minute: Int) -> Fallback {
@@ -35,6 +35,11 @@ test "damage to the preferences costs no progress" {
 test "an older section that's the same as the newest is no loss" {
   history = [remains_of(save_of(done: "rats"), 2, damaged: "q"), remains_of(save_of(), 1)]
   expect lost_from(history) == [:damaged(back(:quests, 1)), :quest(Undone { id: "rats" })]
+}
+
+test "an older world is rolled back to even if it only has more flags" {
+  history = [remains_of(save_of(done: "rats"), 2, damaged: "i"), remains_of(rich(), 1)]
+  expect lost_from(history) == [:damaged(back(:inventory, 1)), :rolled_back(back(:world, 1))]
 }
 
 test "a section that starts out blank has no time" {

@@ -232,6 +232,35 @@ test "an update that adds an unlock costs no progress in a recovery" with scenar
   })
 }
 
+test "an unlock that may move items isn't given without its receipt" with scenarios {
+  with_tool(() => {
+    play(save_of(done: "ferry", flags: "marsh"))
+    damage(1, "p")
+    update_rules(
+      each(
+        "\{}",
+        `{"island":{"gives":["gold"]}}`,
+        `{"island":{"takes":["gold"]}}`,
+        `{"island":{"unlocks":["mill_chest"]}}`,
+      )
+    )
+    expect run_command(load_command).exit_code == 5
+  })
+}
+
+test "an unlock that has paid is set again, and isn't listed as lost" with scenarios {
+  with_tool(() => {
+    update_rules(each("\{}", `{"island":{"gives":["gold"]}}`))
+    paid = save_of(done: "ferry", items: "gold", flags: "marsh island")
+    play(save_of())
+    play(paid)
+    damage(2, "w")
+
+    expect loaded_save() == paid
+    check_only_lost([:world])
+  })
+}
+
 test "a quest outlasts the world that had its unlock" with scenarios {
   with_tool(() => {
     slain = save_of(done: "dragon", items: "gold ember_sword", flags: "peak")
@@ -282,7 +311,7 @@ test "a quest that one rebuild kept is reported when the next one loses it" with
     damage(2, "i")
     expect loaded_save() == save_of(done: "ferry", flags: "marsh")
 
-    damage(2, "w")
+    damage(2, "qw")
     damage(3, "qw")
     expect loaded_save() == save_of()
     expect loaded_losses().has(:quest(Undone { id: "ferry" }))

@@ -4,11 +4,19 @@ part fairness
 import ./generation { Dated, Generation, Remains }
 import ./rules { Events, Rules, is_consistent }
 import ./save { EventKind, Inventory, Ledger, Preferences, Quests, Save, World }
+import ./unlocks { covers, is_granted }
 
 // The positions in a history that the progress sections come from.
 data Choice { quests: Size, ledger: Size, world: Size }
 
-// The sections at these positions are intact, and keep the rules together.
+// The sections keep the rules together, once the world has the unlocks that it lacks.
+spec fn fits(rules: Rules, quests: Quests, ledger: Ledger, world: World) -> Bool {
+  any granted: World {
+    is_granted(rules, quests, world, granted) and is_consistent(rules, quests, ledger, granted)
+  }
+}
+
+// The sections at these positions are intact, and fit.
 spec fn passes(rules: Rules, history: [Remains], q: Int, l: Int, w: Int) -> Bool {
   0 <= q < history.size
     and 0 <= l < history.size
@@ -16,7 +24,7 @@ spec fn passes(rules: Rules, history: [Remains], q: Int, l: Int, w: Int) -> Bool
     and history[q].quests is some(quests)
     and history[l].ledger is some(ledger)
     and history[w].world is some(world)
-    and is_consistent(rules, quests.contents, ledger.contents, world.contents)
+    and fits(rules, quests.contents, ledger.contents, world.contents)
 }
 
 // Newer quests count for most, then a newer inventory, and then a newer world.
@@ -25,12 +33,15 @@ spec fn is_newer(q: Int, l: Int, w: Int, than: Choice) -> Bool {
     or (q == than.quests and (l < than.ledger or (l == than.ledger and w < than.world)))
 }
 
-spec fn is_taken_from(history: [Remains], choice: Choice, whole: Generation) -> Bool {
+spec fn is_taken_from(rules: Rules, history: [Remains], choice: Choice, whole: Generation) -> Bool {
   (history.get(choice.quests)?.quests is some(quests) and identical(whole.quests, quests))
     and (history.get(choice.ledger)?.ledger is some(ledger)
       and whole.ledger.saved_at == ledger.saved_at
       and identical(whole.ledger.contents.inventory, ledger.contents.inventory))
-    and (history.get(choice.world)?.world is some(world) and identical(whole.world, world))
+    and (history.get(choice.world)?.world is some(world)
+      and whole.world.saved_at == world.saved_at
+      and identical(whole.world.contents.rest, world.contents.rest)
+      and is_granted(rules, whole.quests.contents, world.contents, whole.world.contents))
 }
 
 pub spec fn keeps_rules(rules: Rules, whole: Generation) -> Bool {
@@ -60,7 +71,7 @@ spec fn is_newest(rules: Rules, history: [Remains], choice: Choice) -> Bool {
 // The save has the most recent progress that keeps the rules.
 pub spec fn has_newest_progress(rules: Rules, history: [Remains], whole: Generation) -> Bool {
   any choice: Choice {
-    is_newest(rules, history, choice) and is_taken_from(history, choice, whole)
+    is_newest(rules, history, choice) and is_taken_from(rules, history, choice, whole)
   }
 }
 
@@ -79,16 +90,22 @@ pub spec fn has_newest_preferences(history: [Remains], whole: Generation) -> Boo
   }
 }
 
+fn unlocked_world(rules: Rules, quests: Quests, remains: Remains) -> Dated<World>? {
+  world = try remains.world
+  Dated { saved_at: world.saved_at, contents: unlocks.grant(rules, quests, world.contents) }
+}
+
 fn newest_choice(rules: Rules, history: [Remains]) -> Choice? {
   claim (result is not none) == is_recoverable(rules, history)
   claim if result is some(choice) { is_newest(rules, history, choice) }
 
   for q in 0..history.size {
     quests = history[q].quests else continue
+    worlds = history.map(remains => unlocked_world(rules, quests.contents, remains))
     for l in 0..history.size {
       ledger = history[l].ledger else continue
       for w in 0..history.size {
-        world = history[w].world else continue
+        world = worlds[w] else continue
         if rules.violation(quests.contents, ledger.contents, world.contents) is none {
           return Choice { quests: q, ledger: l, world: w }
         }
@@ -109,10 +126,12 @@ pub fn salvage(rules: Rules, history: [Remains]) -> Generation? {
   }
 
   choice = try newest_choice(rules, history)
+  quests = history[choice.quests].quests else panic("the chosen quests are intact")
+  world = unlocked_world(rules, quests.contents, history[choice.world])
   var whole = Generation {
-    quests: history[choice.quests].quests else panic("the chosen quests are intact"),
+    quests,
     ledger: history[choice.ledger].ledger else panic("the chosen inventory is intact"),
-    world: history[choice.world].world else panic("the chosen world is intact"),
+    world: world else panic("the chosen world is intact"),
     preferences: newest_preferences(history),
   }
 

@@ -50,6 +50,14 @@ expect_text out '"last_1"]},"inventory":{"items":{"gold":1}}'
 expect_text out '"volume":5'
 expect_text err 'Quest to finish again: last_5'
 
+# An update gives a finished quest a chain of 200,000 unlocks, which it lists from the far end.
+for volume in 5 9; do game '"rats"' 11 "$volume" | save updated; done
+truncate -s 12288 updated/2?????????.save
+chain=$(seq 200000 | awk '{ printf ",\"flag_%d\":{\"unlocks\":[\"flag_%d\"]}", $1, $1 - 1 }')
+printf '{"quests":{"rats":{"unlocks":["flag_200000"]}},"flags":{"flag_0":{}%s}}' "$chain" > update
+"$PROGRAM" load updated --rules update > out 2> err
+expect_text out '"flag_1","flag_0"]},"preferences":{"volume":5}'
+
 # A kill at any time leaves a whole save, and the next save clears away what it left.
 game "$quests" 7 7 > big
 save large < big
