@@ -153,6 +153,19 @@ test "a recovery reaches the oldest generation, for progress or for preferences"
   })
 }
 
+test "a rebuild keeps the only intact original, and the next save leaves five" with scenarios {
+  with_tool(() => {
+    for volume in 1..=5 { play(save_of(volume: volume)) }
+    for number in 2..=5 { write_file(path_of(number), "") }
+
+    expect loaded_save() == save_of(volume: 1)
+    expect slot_files().keys().sorted() == [1, 2, 3, 4, 5, 6].map(n => path_of(n))
+
+    play(save_of())
+    expect slot_files().keys().sorted() == [3, 4, 5, 6, 7].map(n => path_of(n))
+  })
+}
+
 test "progress is only given up when the game asks, and the preferences are kept" with scenarios {
   with_tool(() => {
     play(save_of(done: "rats", items: "gold", volume: 9))
