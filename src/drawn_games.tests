@@ -225,7 +225,6 @@ fn check_world_notice(output: json.Doc, designs: Designs, newest: Slot, loaded: 
 
 fn add_slot(edit slots: List<Slot>, game: Game, missed: Game? = none) {
   slots.insert(0, Slot { number: (slots.first()?.number else 0) + 1, game, missed })
-  slots.truncate(5)
 }
 
 fn damage(edit slot: Slot, block: Block) {
@@ -276,6 +275,7 @@ test "a drawn game recovers fairly, and says what it lost" (
         game.play(designs, move)
         expect try_to_save(game) == 0
         add_slot(edit slots, game)
+        slots.truncate(5)
       }
 
       check_unlocks_are_needed(designs, game)

@@ -115,6 +115,15 @@ fn run_load(folder: Path, options: LoadOptions) {
   // Progress is only given up if the game asked for that.
   claim if not options.start_over { rebuild.start_over never called }
 
+  // Loading never removes or changes a generation. A write can only add one.
+  claim never uses files except [
+    files.read,
+    io.Folder.open_to_edit,
+    io.Folder.lock,
+    io.Folder.sync,
+    store.Store.write,
+  ]
+
   studio = read_rules(options.rules)
   loaded = loader.load(folder, studio, options.start_over)
   lines = notice.lines(studio, loaded.losses)

@@ -377,12 +377,11 @@ fn blocks_read() -> Int {
   Disk.read_at.calls.count(call => call.result is :ok(n) and n == frames.block_size)
 }
 
-test "whatever fails during a rebuild, the originals stay until it's safely written"
+test "whatever fails during a rebuild, the originals stay as they were"
     with scenarios {
   with_tool(() => {
     fill_slot_and_damage()
     before = slot_files()
-    oldest = path_of(1)
 
     read_before = blocks_read()
     result = simulate(() => run_command(load_command))
@@ -393,9 +392,7 @@ test "whatever fails during a rebuild, the originals stay until it's safely writ
     is_written = after.get(path_of(6)) is some(file)
       and generation.decode(number_of(6), file).whole() is not none
     if result.exit_code == 0 { expect is_written }
-    for path, bytes in before {
-      expect after.get(path) == bytes or (is_written and path == oldest and not after.has(path))
-    }
+    for path, bytes in before { expect after.get(path) == bytes }
 
     // A block that a fault kept the rebuild from reading is more damage, which has to be reported.
     loaded = loaded_save()

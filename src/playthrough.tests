@@ -92,7 +92,6 @@ fn model_load(slots: [Slot]) -> Game? {
 
 fn add_slot(edit slots: List<Slot>, game: Game) {
   slots.insert(0, Slot { number: (slots.first()?.number else 0) + 1, game })
-  slots.truncate(5)
 }
 
 fn damage(edit slot: Slot, block: Block) {
@@ -119,6 +118,7 @@ test "a playthrough agrees with the model" (sessions: Sessions) with scenarios {
         saved = run_command("save slot --rules rules.json", input: json.encode(game.to_save()))
         expect saved.exit_code == 0
         add_slot(edit slots, game)
+        slots.truncate(5)
       }
 
       for (age, block) in session.damage { damage(edit slots[age % slots.size], block) }
