@@ -1,8 +1,6 @@
 # Notes
 
 ## Open questions about the spec
-- **Should damaged generations count among the five?** They do, so a rebuild can remove the only
-  intact original and keep four useless ones. We could remove the most damaged first.
 - **Should a save load on a disk that's full or has gone read-only?** The load fails if a rebuild
   can't be written, or the folder can't be synced. We could let the player go on without saving.
 - **How long may a read error last before it's damage?** We try three times with no pause, and can't
@@ -19,6 +17,7 @@
 7. If my progress goes back, I'm told what I lost.
 8. A recovery sets no flag but those of the world that it chose, and the unlocks that follow from my
    quests and flags.
+9. Loading never removes or changes a generation.
 
 ## Other rules that a user would notice
 - "Most recent" means the newest quests, then the newest inventory that fits, and then the newest
@@ -45,9 +44,9 @@
 - If no preferences are intact, they come back empty.
 - A block or a file counts as damaged after three I/O errors in a row. Any other failure, such as a
   lack of permission, stops the load.
-- If the rebuilt save can't be written, as on a full disk, the load fails and removes nothing.
+- If the rebuilt save can't be written, as on a full disk, the load fails.
 - A generation's number is inside its file, so a file that's renamed to another number reads as
   damaged.
 - If a save's quests or flags disagree with its own receipts, the file has blocks of two saves. That
   section and the inventory both count as damaged, since either may be the stale one.
-- If an old generation can't be removed, the command warns and still succeeds.
+- If an old generation can't be removed, `save` warns and still succeeds.

@@ -82,7 +82,8 @@ also go to standard error. `lost` has the same facts, for a game to translate:
 Each generation is a new file, which is written as `.salvage-draft`, synced and renamed, with the
 folder locked. It's named for its number, which is a count followed by nine random digits, so the
 second might be `2830417562.save`. Every section repeats the number. That gives away a stale block
-from another slot or an interrupted save, but for a chance of one in a billion.
+from another slot or an interrupted save, but for a chance of one in a billion. A rebuild only adds
+a file, so the folder can hold more than five until the next `save` leaves the newest five.
 
 Each section starts a 4 KiB block of its own and has a CRC-64 (src/frames.stet), so a bad block
 costs one section, even if the disk refuses to read it. Each section of a rebuilt save carries a
@@ -113,9 +114,9 @@ Proved:
   those, and by the newest generation's own notice. It lists nothing else, and each count and time is
   that of the save that it comes with.
 - **What's written** keeps the three rules, and has receipts for just its own quests and flags.
-- **What's removed.** A generation is removed only after a later one has been written and synced,
-  and only if that makes at least five later ones, whether or not they're damaged. Nothing else
-  changes or removes one.
+- **What's removed.** `load` never removes or changes a generation. `save` removes one only after a
+  later one has been written and synced, and only if that makes at least five later ones, whether or
+  not they're damaged. Nothing else changes or removes one.
 
 Checked on every load:
 - Each section's checksum and generation number.

@@ -108,7 +108,7 @@ fn run_save(folder: Path, options: SaveOptions) {
     fail Failure { exit: :refused, message: "that save breaks the rules: {violation}" }
   }
 
-  store.open_or_create(folder).add(Generation.of(given, Clock.now()))
+  store.open_or_create(folder).add_and_prune(Generation.of(given, Clock.now()))
 }
 
 fn run_load(folder: Path, options: LoadOptions) {

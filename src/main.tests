@@ -348,7 +348,7 @@ test "the player's notice is in the output, and on standard error" with scenario
   })
 }
 
-// Five generations, so that the next one removes the oldest. The newest has a damaged inventory.
+// Five generations, so that the next save removes the oldest. The newest has a damaged inventory.
 fn fill_slot_and_damage() {
   for volume in 1..=4 { play(save_of(items: "apple", volume: volume)) }
   play(save_of(done: "rats", items: "apple gold", volume: 9))
@@ -377,8 +377,7 @@ fn blocks_read() -> Int {
   Disk.read_at.calls.count(call => call.result is :ok(n) and n == frames.block_size)
 }
 
-test "whatever fails during a rebuild, the originals stay as they were"
-    with scenarios {
+test "whatever fails during a rebuild, the originals stay as they were" with scenarios {
   with_tool(() => {
     fill_slot_and_damage()
     before = slot_files()

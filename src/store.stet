@@ -90,14 +90,20 @@ pub fn Store.sync(self) {
   @folder.sync()
 }
 
-// Adds a generation, which is durable when this returns, and then removes the oldest.
-pub fn Store.add(take self, added: Generation) {
-  number = number_after(@numbers.first()) else fail @folder.error("", :too_large)
-  @write(number, added)
+// Adds a generation, which is durable when this returns.
+pub fn Store.add(take self, added: Generation) { @write(@next_number(), added) }
+
+// Does the same, and then removes all but the newest five.
+pub fn Store.add_and_prune(take self, added: Generation) {
+  @write(@next_number(), added)
   for older in @numbers[min(generations_kept - 1, @numbers.size)..] {
     // The save has succeeded whatever happens here, and the next one will try again.
     @remove(older) catch e { Log.line("salvage: an old generation wasn't removed: {e}") }
   }
+}
+
+fn Store.next_number(self) -> Number {
+  number_after(@numbers.first()) else fail @folder.error("", :too_large)
 }
 
 // Returns none if the numbers have run out.

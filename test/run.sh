@@ -49,6 +49,7 @@ load large
 expect_text out '"last_1"]},"inventory":{"items":{"gold":1}}'
 expect_text out '"volume":5'
 expect_text err 'Quest to finish again: last_5'
+[ "$(ls -A large | wc -l)" = 6 ] || stop "$(ls -A large)"
 
 # An update gives a finished quest a chain of 200,000 unlocks, which it lists from the far end.
 for volume in 5 9; do game '"rats"' 11 "$volume" | save updated; done
