@@ -416,6 +416,14 @@ test "a rebuild that was interrupted is made durable by the next load" with scen
   })
 }
 
+test "an intact save loads from a disk that has gone read-only" with scenarios {
+  with_tool(() => {
+    play(save_of(items: "apple"))
+    Disk.sync_yielding.answer_next(:failed(:read_only))
+    expect loaded_save() == save_of(items: "apple")
+  })
+}
+
 test "on a full disk, nothing is removed to make room" with scenarios {
   with_tool(() => {
     fill_slot_and_damage()
