@@ -57,6 +57,15 @@ pub fn load(folder: Path, rules: Rules, may_start_over: Bool) -> Generation {
       }
   }
 
+  // Once the newest generation has been read with no damage, nothing stops it from loading.
+  claim if fails {
+    every store.open(_) returned found {
+      every Store.read(_, number) returned remains {
+        if found is some(saves) and saves.numbers.first() == number { is_damaged(remains) }
+      }
+    }
+  }
+
   // It only gives up when there's nothing to be had.
   claim if fails LoadError.no_save {
     any store.open(_) returned found {

@@ -424,6 +424,25 @@ test "an intact save loads from a disk that has gone read-only" with scenarios {
   })
 }
 
+// `invalid` means that the file system has no way to sync a folder, which io takes for success.
+type SyncError = system.FsError where it is not :invalid
+
+test "however the sync fails, an intact save loads as usual, with a warning" (
+  reason: SyncError,
+  was_rebuilt: Bool,
+) with scenarios {
+  with_tool(() => {
+    for volume in 1..=2 { play(save_of(volume: volume)) }
+    if was_rebuilt { damage(2, "p") }
+    usual = run_command(load_command)
+
+    Disk.sync_yielding.answer_next(:failed(reason))
+    warning = "salvage: the folder wasn't synced: {io.Error { path: "slot", reason }}\n"
+    expect run_command(load_command)
+      == CommandResult { stdout: usual.stdout, stderr: warning + usual.stderr }
+  })
+}
+
 test "on a full disk, nothing is removed to make room" with scenarios {
   with_tool(() => {
     fill_slot_and_damage()
