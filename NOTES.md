@@ -1,8 +1,6 @@
 # Notes
 
 ## Open questions about the spec
-- **Should a save load on a disk that's full or has gone read-only?** The load fails if a rebuild
-  can't be written, or the folder can't be synced. We could let the player go on without saving.
 - **How long may a read error last before it's damage?** We try three times with no pause, and can't
   tell a bad block from a lack of memory or a timeout. We could wait longer, or ask the player.
 
@@ -44,7 +42,8 @@
 - If no preferences are intact, they come back empty.
 - A block or a file counts as damaged after three I/O errors in a row. Any other failure, such as a
   lack of permission, stops the load.
-- If the rebuilt save can't be written, as on a full disk, the load fails.
+- If the rebuilt save can't be written and synced, as on a full disk, the load fails.
+- A file system that has no way to sync a folder doesn't count as failing to, and gets no warning.
 - A generation's number is inside its file, so a file that's renamed to another number reads as
   damaged.
 - If a save's quests or flags disagree with its own receipts, the file has blocks of two saves. That

@@ -77,6 +77,9 @@ also go to standard error. `lost` has the same facts, for a game to translate:
 | 5 | No progress can be recovered. `--start-over` then gives blank progress, with the preferences |
 | 6 | The save needs a newer version of this program |
 
+If the folder can't be synced, as on a disk that has gone read-only, an undamaged save still loads,
+with a warning on standard error. A save or a rebuild exits with 3.
+
 ## On the disk
 
 Each generation is a new file, which is written as `.salvage-draft`, synced and renamed, with the
@@ -98,11 +101,11 @@ Proved:
 - **What's saved** (src/main.stet). `save` only succeeds once all four sections, as they were parsed
   from its input, have been written and synced.
 - **What loads** (src/loader.stet). If the newest generation is whole, it's returned as it was read,
-  after a sync of the folder, and nothing is written. Otherwise every generation is read from its own
-  file. The result has the most recent progress that keeps the three rules above once it has its
-  unlocks, and the newest intact preferences, and has been written and synced. `load` only starts
-  over if `--start-over` is set and nothing fits. It only says that nothing can be recovered if
-  nothing fits, and that there's no save if the folder has none.
+  and nothing is written. A sync of the folder is tried first, and can't stop it by failing.
+  Otherwise every generation is read from its own file. The result has the most recent progress that
+  keeps the three rules above once it has its unlocks, and the newest intact preferences, and has
+  been written and synced. `load` only starts over if `--start-over` is set and nothing fits. It only
+  says that nothing can be recovered if nothing fits, and that there's no save if the folder has none.
 - **Rewards are fair** (src/fairness.stet). A player who finishes everything after a recovery has
   been paid each reward once, even if they've spent it or the rules leave its quest out. That supposes
   that the game paid correctly, and that an event which the rules list with no items moves none. A
@@ -128,7 +131,7 @@ Only tested:
   fail reads.
 - That the JSON which is written and printed reads back as the save and the losses that were proved.
 - That a rebuilt save's notice lasts for as long as any of its sections does.
-- The notice's wording, the command line and the exit codes.
+- The notice's wording, the warnings, the command line and the exit codes.
 - That a valid save is accepted, and that old generations do get removed.
 - That `load` stops with exit code 3 or 6 only when a file calls for it, that no loss is listed twice,
   and that the preferences are empty if none are intact.

@@ -49,7 +49,7 @@ pub fn load(folder: Path, rules: Rules, may_start_over: Bool) -> Generation {
   // The game gets its newest save as it was. Or, if that's damaged, it gets the best that can be
   // made of all the generations, which has been saved.
   claim if succeeds {
-    (is_newest_as_read(result) and Store.sync returned _ and Store.write never called)
+    (is_newest_as_read(result) and Store.sync called and Store.write never called)
       or any read_history(_, _) returned history {
         is_damaged_history(history)
           and is_recovery(rules, history, may_start_over, result)
@@ -87,7 +87,7 @@ pub fn load(folder: Path, rules: Rules, may_start_over: Bool) -> Generation {
 
   // An undamaged save isn't judged again, so that new rules can't take progress away.
   if newest.whole() is some(whole) {
-    saves.sync()
+    saves.sync() catch e { Log.line("salvage: the folder wasn't synced: {e}") }
     return whole
   }
 

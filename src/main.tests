@@ -443,6 +443,19 @@ test "however the sync fails, an intact save loads as usual, with a warning" (
   })
 }
 
+test "a save or a rebuild fails if its file or its name can't be synced" with scenarios {
+  with_tool(() => {
+    fill_slot_and_damage()
+    before = slot_files()
+    syncs = each(0..=2)
+    main_host().edit_disk(disk => { disk.syncs_before_failure = syncs })
+
+    command = each(save_command, load_command)
+    expect run_command(command, input: json.encode(save_of())).exit_code == 3
+    expect slot_files().filter((path, _) => before.has(path)) == before
+  })
+}
+
 test "on a full disk, nothing is removed to make room" with scenarios {
   with_tool(() => {
     fill_slot_and_damage()

@@ -85,6 +85,7 @@ pub fn Store.read(self, number: Number) -> Remains {
 
 // A run that was killed may have named a generation without making that name durable.
 pub fn Store.sync(self) {
+  claim io.Folder.sync(path: "") called
   claim if succeeds { io.Folder.sync(path: "") returned _ }
 
   @folder.sync()
