@@ -416,6 +416,17 @@ test "a rebuild that was interrupted is made durable by the next load" with scen
   })
 }
 
+test "three quick read errors don't take progress back" with scenarios {
+  with_tool(() => {
+    play(save_of())
+    play(save_of(done: "rats", items: "gold"))
+    for _ in 0..3 { Disk.read_at.answer_next(:failed(:other)) }
+
+    expect loaded_save() == save_of(done: "rats", items: "gold")
+    expect slot_files().size == 2
+  })
+}
+
 test "an intact save loads from a disk that has gone read-only" with scenarios {
   with_tool(() => {
     play(save_of(items: "apple"))
