@@ -1,8 +1,7 @@
 # Notes
 
 ## Open questions about the spec
-- **How long may a read error last before it's damage?** We try three times with no pause, and can't
-  tell a bad block from a lack of memory or a timeout. We could wait longer, or ask the player.
+None.
 
 ## Rules that must always hold
 1. A recovered save never has a quest's reward while offering that quest again, even if the reward
@@ -40,8 +39,10 @@
   counts and times are those of the save that it comes with, and it leaves out what has come back.
   If nothing at all is left of the rebuilt save, the notice goes by the older generations' sections.
 - If no preferences are intact, they come back empty.
-- A block or a file counts as damaged after three I/O errors in a row. Any other failure, such as a
-  lack of permission, stops the load.
+- Only an I/O error can make a block or a file count as damaged. Any other failure, such as a lack of
+  permission, stops the load.
+- A file's one wait comes after all its blocks have been tried, so it covers each that failed. If the
+  open needed it, the blocks are tried again with no wait.
 - If the rebuilt save can't be written and synced, as on a full disk, the load fails.
 - A file system that has no way to sync a folder doesn't count as failing to, and gets no warning.
 - A generation's number is inside its file, so a file that's renamed to another number reads as

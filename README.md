@@ -92,6 +92,10 @@ Each section starts a 4 KiB block of its own and has a CRC-64 (src/frames.stet),
 costs one section, even if the disk refuses to read it. Each section of a rebuilt save carries a
 copy of its notice. The checksums catch accidents, and not cheating.
 
+When a read or an open has failed three times, the loader waits one second, and tries up to three
+times more. An error that lasts longer counts as damage, and can take progress back. It waits at most
+once for each file, and never for a wrong checksum.
+
 ## What's proved, and what's tested
 
 The proofs start from the names in the folder and the sections that were read from each file. They
@@ -120,6 +124,7 @@ Proved:
 - **What's removed.** `load` never removes or changes a generation. `save` removes one only after a
   later one has been written and synced, and only if that makes at least five later ones, whether or
   not they're damaged. Nothing else changes or removes one.
+- **Waiting** (src/bad_blocks.stet). Reading a file waits at most once, however many blocks are bad.
 
 Checked on every load:
 - Each section's checksum and generation number.
@@ -129,6 +134,7 @@ Only tested:
 - Opening the folder, reading its files and their names, and telling intact sections from damaged
   ones. The tests flip a bit in every byte of a file, cut it at every length, put in stale blocks and
   fail reads.
+- That an error of up to a second loses nothing, and that a wrong checksum isn't waited for.
 - That the JSON which is written and printed reads back as the save and the losses that were proved.
 - That a rebuilt save's notice lasts for as long as any of its sections does.
 - The notice's wording, the warnings, the command line and the exit codes.

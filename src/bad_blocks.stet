@@ -3,24 +3,53 @@
 import io
 import ./frames { block_size }
 
-// A passing error mustn't cost the player any progress.
+// A passing error mustn't cost the player any progress, so the attempts are repeated after a pause.
 const attempts = 3
+const pause = 1s
 
 // Returns the file's bytes, with zeros for each block that the disk can't read, or no bytes if it
 // can't even find the file. Other failures, such as a lack of permission, say nothing about the
 // data, so they're passed on.
 pub fn read_around(folder: io.Folder, name: Str) -> List<u8> {
-  file = unless_damaged(() => folder.open(name)) else return []
-  size = file.size()
+  // However much of a file is bad, the player waits for it once at most.
+  claim Timer.sleep.calls.size <= 1
 
-  var bytes = List<u8>()
-  for at in 0..size by block_size {
-    wanted = min(block_size, size - at)
-    block = unless_damaged(() => file.read_exact(at, wanted) else fail file.error(:changed))
-    bytes.append(block else List.filled(wanted, u8(0)))
+  var has_waited = false
+  file = unless_damaged(() => folder.open(name)) else {
+    wait_once(edit has_waited)
+    unless_damaged(() => folder.open(name)) else return []
+  }
+
+  var bytes = List.filled(file.size(), u8(0)), unread = List<Int>()
+  for at in 0..bytes.size by block_size {
+    if not read_block(file, at, edit bytes) { unread.push(at) }
+  }
+
+  // This comes last, so that a block that's really bad can't use up the wait for those after it.
+  for at in unread {
+    invariant Timer.sleep.calls.size <= if has_waited { 1 } else { 0 }
+
+    wait_once(edit has_waited)
+    _ = read_block(file, at, edit bytes)
   }
 
   bytes
+}
+
+// This program has no deadlines and cancels nothing, so the sleep can't end early.
+fn wait_once(edit has_waited: Bool) {
+  if not has_waited { _ = Timer.sleep(pause) }
+  has_waited = true
+}
+
+// Fills in the block that starts at `at`, or returns false and leaves it alone.
+fn read_block(file: io.File, at: Int, edit bytes: [u8]) -> Bool {
+  require 0 <= at < bytes.size
+
+  wanted = min(block_size, bytes.size - at)
+  block = unless_damaged(() => file.read_exact(at, wanted) else fail file.error(:changed))
+  bytes[at..at + wanted].copy_from(block else return false)
+  true
 }
 
 // A damaged folder can list a name that's missing when it's opened.

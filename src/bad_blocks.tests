@@ -82,9 +82,11 @@ test "an error of up to a second loses nothing, and a file gets one wait at most
   expect (Clock.monotonic() - began).seconds() == if is_healthy { 0 } else { 1 }
 }
 
-test "a passing error loses nothing" {
+test "one or two errors lose nothing, and aren't waited for" {
   for _ in 0..each(0..=2) { Disk.read_at.answer_next(:failed(:other)) }
+  began = Clock.monotonic()
   expect read_file("a") == blocks([1, 2]) + [3]
+  expect Clock.monotonic() - began < 1s
 }
 
 test "a file that the disk has lost is empty" { expect read_file("b").is_empty() }

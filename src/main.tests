@@ -427,6 +427,19 @@ test "three quick read errors don't take progress back" with scenarios {
   })
 }
 
+test "a wrong checksum or an empty file isn't waited for" with scenarios {
+  with_tool(() => {
+    fill_slot_and_damage()
+    write_file(path_of(4), "")
+    file = read_file_bytes(path_of(3)) else panic("that generation exists")
+    write_file(path_of(3), file.replace("apple", "grape"))
+
+    began = Clock.monotonic()
+    expect loaded_save() == save_of(items: "apple", volume: 9)
+    expect Clock.monotonic() - began < 1s
+  })
+}
+
 test "an intact save loads from a disk that has gone read-only" with scenarios {
   with_tool(() => {
     play(save_of(items: "apple"))
