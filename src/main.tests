@@ -51,6 +51,10 @@ fn damage(number: Int, sections: Str) {
   write_file(path_of(number), file)
 }
 
+fn loaded_with_no_notice(saved: Save) -> CommandResult {
+  CommandResult { stdout: `{"save":` + json.encode(saved) + `,"lost":[],"notice":[]}` + "\n" }
+}
+
 fn stopped(exit_code: Int, message: Str) -> CommandResult {
   CommandResult { exit_code, stderr: "salvage: {message}\n" }
 }
@@ -261,6 +265,39 @@ test "an unlock that may move items isn't given without its receipt" with scenar
   })
 }
 
+const after_json: [u8] = embed "../example/after.json"
+
+test "the example's save comes through an update and four ruined saves" with scenarios {
+  with_tool(() => {
+    looping = `{"island":{"unlocks":["lighthouse"]},"lighthouse":{"unlocks":["island"]}}`
+    after = save.parse(after_json)
+    play(after)
+    update_rules(looping)
+    expect run_command(load_command) == loaded_with_no_notice(after)
+
+    for number in 2..=5 { write_file(path_of(number), "") }
+    for needs_receipt in [`{"island":{"gives":["gold"]}}`, "\{}"] {
+      update_rules(needs_receipt)
+      expect run_command(load_command)
+        == stopped(5, "no progress can be recovered, and nothing was changed (see --start-over)")
+    }
+
+    update_rules(looping)
+    var unlocked = copy after
+    unlocked.world.flags.extend(["island", "lighthouse"])
+    expect loaded_save() == unlocked
+    check_only_lost(Section.all)
+    expect loaded_save() == unlocked and slot_files().size == 6
+
+    expect run_command(save_command, input: after_json) == stopped(
+      1,
+      "that save breaks the rules: quest ferry has happened, but the world lacks its unlock island",
+    )
+    play(unlocked)
+    expect slot_files().size == 5
+  })
+}
+
 test "an unlock that has paid is set again, and isn't listed as lost" with scenarios {
   with_tool(() => {
     update_rules(each("\{}", `{"island":{"gives":["gold"]}}`))
@@ -335,9 +372,7 @@ test "a quest that one rebuild kept is reported when the next one loses it" with
 test "the player's notice is in the output, and on standard error" with scenarios {
   with_tool(() => {
     play(save_of())
-    expect run_command(load_command) == CommandResult {
-      stdout: `{"save":` + json.encode(save_of()) + `,"lost":[],"notice":[]}` + "\n",
-    }
+    expect run_command(load_command) == loaded_with_no_notice(save_of())
 
     play(save_of(done: "rats", items: "gold"))
     damage(2, "q")
