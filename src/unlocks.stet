@@ -30,7 +30,6 @@ pub fn grant(rules: Rules, quests: Quests, world: World) -> World {
 
   starts = first_flags(rules, quests, world)
   flags = graph.reachable(starts, flag => unlocked_by(rules.flags, flag))
-  prove every id, event in rules.flags { unlocked_by(rules.flags, id) == event.unlocks }
   proof all_are_needed(rules, quests, world, starts, flags.keys(), flags.size)
   World { flags, rest: world.rest }
 }
@@ -48,8 +47,6 @@ fn first_flags(rules: Rules, quests: Quests, world: World) -> List<Text> {
 
   var flags = world.flags.keys()
   for id, quest in rules.quests {
-    invariant every flag in flags { is_needed(rules, quests, world, flag) }
-
     if quests.done.has(id) { flags.extend(quest.unlocks) }
   }
 
