@@ -134,7 +134,8 @@ Only tested:
 - Opening the folder, reading its files and their names, and telling intact sections from damaged
   ones. The tests flip a bit in every byte of a file, cut it at every length, put in stale blocks and
   fail reads.
-- That an error of up to a second loses nothing, and that a wrong checksum isn't waited for.
+- That an error of up to a second loses nothing, unless its file has already had its wait, and that
+  a wrong checksum isn't waited for.
 - That the JSON which is written and printed reads back as the save and the losses that were proved.
 - That a rebuilt save's notice lasts for as long as any of its sections does.
 - The notice's wording, the warnings, the command line and the exit codes.

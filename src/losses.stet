@@ -4,8 +4,8 @@ part loss_rules
 import json { Json }
 import ./generation { Dated, Generation, Remains }
 import ./rules { Rules }
-import ./unlocks { is_granted }
 import ./save { Count, Inventory, Ledger }
+import ./unlocks { is_granted }
 
 pub type Section = quests | inventory | world | preferences
 

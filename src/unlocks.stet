@@ -55,6 +55,7 @@ fn first_flags(rules: Rules, quests: Quests, world: World) -> List<Text> {
 
 fn unlocked_by(events: Events, id: Str) -> List<Text> { events.get(id)?.unlocks else [] }
 
+// The search finds a flag only after one that unlocks it, so the first `count` are all needed.
 proof fn all_are_needed(
   rules: Rules,
   quests: Quests,
