@@ -1,7 +1,10 @@
 # Notes
 
 ## Open questions about the spec
-None.
+- Early versions gave a rebuilt save the receipts of its older inventory, which can leave out a quest
+  or flag that moves no items. If such a file is still the newest and loses its log or its world, the
+  stand-in lacks that quest or flag, against rule 10. Nothing in the file shows this, so a repair goes
+  by the receipts. Should it also take such quests and flags from the older intact section?
 
 ## Rules that must always hold
 1. A recovered save never has a quest's reward while offering that quest again, even if the reward
@@ -12,13 +15,20 @@ None.
 5. Nothing of mine is changed or removed until the save that follows it is safely on the disk.
 6. Damaged data is never loaded as if it were good.
 7. If my progress goes back, I'm told what I lost.
-8. A recovery sets no flag but those of the world that it chose, and the unlocks that follow from my
-   quests and flags.
+8. A recovery sets no flag but those of the world or stand-in that it chose, and the unlocks that
+   follow from my quests and flags.
 9. Loading never removes or changes a generation.
+10. With unchanged rules, `--repair` never costs me a finished quest, a flag or an item while my
+    newest save's inventory is intact.
+11. A repair never pays me twice or leaves me unpaid, however often my save is damaged and rebuilt,
+    with or without the option.
+12. A repair marks a quest done or a flag set only if an intact section shows it, or it's an unlock
+    that follows.
 
 ## Other rules that a user would notice
 - "Most recent" means the newest quests, then the newest inventory that fits, and then the newest
-  world. Generations go by their numbers, and never by the clock.
+  world. Generations go by their numbers, and never by the clock. A stand-in is as recent as the
+  section that it replaces.
 - If no combination passes the rules, `load` changes nothing, since the player may have a copy
   elsewhere. Only `--start-over` gives up the progress, and it keeps the preferences.
 - A save that breaks the rules is refused, so that it can't push out the generations that a recovery
@@ -38,6 +48,13 @@ None.
 - If a rebuilt save is damaged before the game next saves, the new notice covers both rebuilds. Its
   counts and times are those of the save that it comes with, and it leaves out what has come back.
   If nothing at all is left of the rebuilt save, the notice goes by the older generations' sections.
+- A second rebuild passes on `restored` only if it uses the newest generation's own intact copy of
+  that section. It lists a section as restored once at most.
+- An amount in `pays` may be zero, and may have either sign for an item that's both given and taken.
+- An inventory counts as paid if it gained a receipt that it needed, even if the net sum is nothing.
+  A count of zero is dropped only if the payment names that item.
+- An intact inventory is `rolled_back` only if the one that's used differs from it both before and
+  after payment.
 - If no preferences are intact, they come back empty.
 - Only an I/O error can make a block or a file count as damaged. Any other failure, such as a lack of
   permission, stops the load.
