@@ -124,6 +124,17 @@ test "each other reason to stop has its exit code" with scenarios {
   })
 }
 
+test "both commands refuse rules with a wrong `pays`, and name the item" with scenarios {
+  with_tool(() => {
+    play(save_of())
+    wrong = each("", `,"iron_key":-1`, `,"iron_key":1.5`, `,"iron_key":"1"`, `,"iron_key":1e30`)
+    write_file("rules.json", rules_json.replace(`30, "iron_key": 1`, "30{wrong}"))
+
+    result = run_command(each(save_command, load_command), input: json.encode(save_of()))
+    expect result.exit_code == 2 and result.stdout == "" and result.stderr.contains("iron_key")
+  })
+}
+
 test "a damaged save is rebuilt once, as a new generation beside the original" with scenarios {
   with_tool(() => {
     play(save_of(items: "apple"))

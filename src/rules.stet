@@ -8,6 +8,7 @@ pub data Event {
   gives: List<Text> = [],
   takes: List<Text> = [],
   unlocks: List<Text> = [],
+  pays: Map<Text, Int>? = none,  // its exact effect on each item, if that's always the same
 }
 
 pub type Events = Map<Text, Event>
@@ -49,8 +50,76 @@ SharedReward is Shown {
   fn text(self) -> LogLine { "{@item} is given twice, so it has to be in common_items" }
 }
 
+// A way in which an event's `pays` disagrees with what it gives and takes.
+pub table Mismatch | complaint: LogLine {
+  left_out         | "is given or taken, so it has to be named"
+  not_moved        | "is neither given nor taken, so it can't be named"
+  not_given        | "isn't given, so it can't be positive"
+  not_taken        | "isn't taken, so it can't be negative"
+}
+
+pub data WrongPay { kind: EventKind, id: Text, item: Text, mismatch: Mismatch }
+
+WrongPay is Shown {
+  fn text(self) -> LogLine {
+    "in what {@kind.noun} {@id} pays, {@item} {@mismatch.complaint}"
+  }
+}
+
+pub data BadAmount { path: Text, reason: LogLine }
+
+BadAmount is Shown {
+  fn text(self) -> LogLine { "{@path} {@reason}" }
+}
+
+// If the event has `pays`, that names just the items that it moves, and moves each the right way.
+pub spec fn has_valid_pays(event: Event) -> Bool {
+  if event.pays is some(pays) {
+    (every item in event.gives { pays.has(item) })
+      and (every item in event.takes { pays.has(item) })
+      and every item, amount in pays {
+        (amount >= 0 and event.gives.has(item)) or (amount <= 0 and event.takes.has(item))
+      }
+  }
+}
+
+fn check_pays(kind: EventKind, id: Str, event: Event) {
+  claim succeeds == has_valid_pays(event)
+
+  pays = event.pays else return
+  for item in event.gives + event.takes {
+    if not pays.has(item) { fail WrongPay { kind, id, item, mismatch: :left_out } }
+  }
+
+  (given, taken) = (Set.of(event.gives), Set.of(event.takes))
+  for item, amount in pays {
+    if sign_mismatch(amount, given.has(item), taken.has(item)) is some(mismatch) {
+      fail WrongPay { kind, id, item, mismatch }
+    }
+  }
+}
+
+table sign_mismatch(amount: Int, is_given: Bool, is_taken: Bool) -> Mismatch? {
+  _   | false | false => :not_moved
+  1.. | false | _     => :not_given
+  ..0 | _     | false => :not_taken
+  _   | _     | _     => none
+}
+
 pub fn parse(source: [u8]) -> Rules {
-  rules = json.decode_strict<Rules>(source)
+  claim if succeeds {
+    (every _, quest in result.quests { has_valid_pays(quest) })
+      and every _, flag in result.flags { has_valid_pays(flag) }
+  }
+
+  rules = json.decode_strict<Rules>(source) catch e {
+    // A json.Error's own message leaves out the item's name.
+    if e.path.contains(".pays.") { fail BadAmount { path: e.path, reason: e.reason } }
+    fail e
+  }
+
+  for id, quest in rules.quests { check_pays(:quest, id, quest) }
+  for id, flag in rules.flags { check_pays(:flag, id, flag) }
 
   // With two sources for a unique item, every save made between them would be refused.
   var given = Set<Text>()

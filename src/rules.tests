@@ -59,3 +59,22 @@ test "rules with a misspelled member, or two sources for a unique item, are refu
   expect parse("\{{twice}}") fails SharedReward { item: "gem" }
   expect parse("\{{twice},\"common_items\":[\"gem\"]}").common_items.has("gem")
 }
+
+// The event gives a gem, takes a key, and may do either with gold.
+fn pays_mismatch(kind: EventKind, pays: Str) -> (Text, Mismatch)? {
+  event = `{"a":{"gives":["gem","gold"],"takes":["key","gold"],"pays":` + pays + "}}"
+  events = if kind is :quest { event } else { `{},"flags":` + event }
+  _ = parse(`{"quests":` + events + "}") catch WrongPay(e) { return (e.item, e.mismatch) }
+  none
+}
+
+test pays_mismatch {
+  :quest, `{"gem":1,"key":-1,"gold":5}`          => none
+  :quest, `{"gem":0,"key":0,"gold":-5}`          => none
+  :quest, `{"key":-1,"gold":5}`                  => ("gem", :left_out)
+  :flag, `{"gem":1,"gold":5}`                    => ("key", :left_out)
+  :flag, `{}`                                    => ("gem", :left_out)
+  :quest, `{"gem":1,"key":-1,"gold":5,"pear":0}` => ("pear", :not_moved)
+  :quest, `{"gem":1,"key":1,"gold":5}`           => ("key", :not_given)
+  :flag, `{"gem":-1,"key":-1,"gold":5}`          => ("gem", :not_taken)
+}
