@@ -39,11 +39,12 @@ spec fn is_paid_up(payouts: [Payout], income: fn(Inventory) -> Int, ledger: Ledg
 pub proof fn every_reward_is_paid_once(
   rules: Rules,
   history: [Remains],
+  may_repair: Bool,
   recovered: Generation,
   payouts: [Payout],
   income: fn(Inventory) -> Int,
 ) {
-  require has_newest_progress(rules, history, recovered)
+  require has_newest_progress(rules, history, may_repair, recovered)
   require every payout in payouts { is_possible(rules, payout) }
   require every remains in history {
     if remains.ledger is some(ledger) { is_paid_up(payouts, income, ledger.contents) }
@@ -78,18 +79,19 @@ spec fn unlocks(events: Events, id: Text, flag: Text) -> Bool {
 pub proof fn every_unlock_is_open(
   rules: Rules,
   history: [Remains],
+  may_repair: Bool,
   recovered: Generation,
   quest: Text,
   chain: [Text],
 ) {
-  require has_newest_progress(rules, history, recovered)
+  require has_newest_progress(rules, history, may_repair, recovered)
   require recovered.quests.contents.done.has(quest)
   require chain.size > 0 and unlocks(rules.quests, quest, chain[0])
   require every i in 1..chain.size { unlocks(rules.flags, chain[i - 1], chain[i]) }
   claim recovered.world.contents.flags.has(chain[chain.size - 1])
 
   if chain.size > 1 {
-    every_unlock_is_open(rules, history, recovered, quest, chain[..chain.size - 1])
+    every_unlock_is_open(rules, history, may_repair, recovered, quest, chain[..chain.size - 1])
   }
 }
 
@@ -98,12 +100,14 @@ pub proof fn every_unlock_is_open(
 pub proof fn nothing_else_is_opened(
   rules: Rules,
   history: [Remains],
+  may_repair: Bool,
   recovered: Generation,
   explained: Set<Text>,
 ) {
-  require has_newest_progress(rules, history, recovered)
+  require has_newest_progress(rules, history, may_repair, recovered)
   require every choice: Choice {
-    if is_newest(rules, history, choice) and history[choice.world].world is some(chosen) {
+    if is_newest(rules, history, may_repair, choice)
+        and world_at(history, choice.world, may_repair) is some(chosen) {
       every flag in chosen.contents.flags { explained.has(flag) }
     }
   }
@@ -125,7 +129,8 @@ pub proof fn nothing_else_is_opened(
   // The rules on unlocks can be met with just those flags.
   spec enough = World { ..recovered.world.contents, flags: explained }
   prove every choice: Choice {
-    if is_newest(rules, history, choice) and history[choice.world].world is some(chosen) {
+    if is_newest(rules, history, may_repair, choice)
+        and world_at(history, choice.world, may_repair) is some(chosen) {
       covers(rules, recovered.quests.contents, chosen.contents, enough)
     }
   }

@@ -32,27 +32,28 @@ spec fn is_damaged_history(history: [Remains]) -> Bool {
 spec fn is_recovery(
   rules: Rules,
   history: [Remains],
+  may_repair: Bool,
   may_start_over: Bool,
   rebuilt: Generation,
 ) -> Bool {
   rebuild.keeps_rules(rules, rebuilt)
     and losses.is_full_account(rules, history, rebuilt, rebuilt.losses)
     and has_newest_preferences(history, rebuilt)
-    and if is_recoverable(rules, history) {
-      has_newest_progress(rules, history, rebuilt)
+    and if is_recoverable(rules, history, may_repair) {
+      has_newest_progress(rules, history, may_repair, rebuilt)
     } else {
       may_start_over and has_no_progress(rebuilt)
     }
 }
 
-pub fn load(folder: Path, rules: Rules, may_start_over: Bool) -> Generation {
+pub fn load(folder: Path, rules: Rules, may_repair: Bool, may_start_over: Bool) -> Generation {
   // The game gets its newest save as it was. Or, if that's damaged, it gets the best that can be
   // made of all the generations, which has been saved.
   claim if succeeds {
     (is_newest_as_read(result) and Store.sync called and Store.write never called)
       or any read_history(_, _) returned history {
         is_damaged_history(history)
-          and is_recovery(rules, history, may_start_over, result)
+          and is_recovery(rules, history, may_repair, may_start_over, result)
           and any Store.write(_, _, written) returned _ { identical(written, result) }
       }
   }
@@ -75,7 +76,7 @@ pub fn load(folder: Path, rules: Rules, may_start_over: Bool) -> Generation {
 
   claim if fails LoadError.unrecoverable {
     not may_start_over and Store.write never called and any read_history(_, _) returned history {
-      is_damaged_history(history) and not is_recoverable(rules, history)
+      is_damaged_history(history) and not is_recoverable(rules, history, may_repair)
     }
   }
 
@@ -92,7 +93,7 @@ pub fn load(folder: Path, rules: Rules, may_start_over: Bool) -> Generation {
   }
 
   history = read_history(saves, newest)
-  var rebuilt = rebuild.salvage(rules, history) else {
+  var rebuilt = rebuild.salvage(rules, history, may_repair) else {
     if not may_start_over { fail LoadError.unrecoverable }
     rebuild.start_over(history)
   }

@@ -62,6 +62,7 @@ data SaveOptions {
 
 data LoadOptions {
   rules: cli.File,   // the studio's consistency rules
+  repair: Bool,      // restore a damaged section from the intact ones
   start_over: Bool,  // if no progress can be recovered, begin again with just the preferences
 }
 
@@ -125,7 +126,7 @@ fn run_load(folder: Path, options: LoadOptions) {
   ]
 
   studio = read_rules(options.rules)
-  loaded = loader.load(folder, studio, options.start_over)
+  loaded = loader.load(folder, studio, options.repair, options.start_over)
   lines = notice.lines(studio, loaded.losses)
   for line in lines { io.print_error(line) }
 

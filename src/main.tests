@@ -11,6 +11,7 @@ import ./slots { number_of, path_of }
 
 const save_command = "save slot --rules rules.json"
 const load_command = "load slot --rules rules.json"
+const repair_command = "load slot --rules rules.json --repair"
 
 fn with_tool(scene: fn()) {
   scenarios.run(main, autostart: false, files: [("rules.json", rules_json)], scene)
@@ -20,8 +21,8 @@ fn play(saved: Save) {
   expect run_command(save_command, input: json.encode(saved)) == CommandResult {}
 }
 
-fn loaded_save() -> Save {
-  result = run_command(load_command)
+fn loaded_save(command: Str = load_command) -> Save {
+  result = run_command(command)
   expect result.exit_code == 0
   json.parse(result.stdout).at("save").decode<Save>()
 }
@@ -391,6 +392,46 @@ test "the player's notice is in the output, and on standard error" with scenario
     expect result.stderr.contains("Quest to finish again: Rats in the Cellar\n")
     expect json.parse(result.stdout).at("notice").decode<List<Text>>().join("\n") + "\n"
       == result.stderr
+  })
+}
+
+const before_json: [u8] = embed "../example/before.json"
+
+fn play_example() {
+  play(save.parse(before_json))
+  play(save.parse(after_json))
+}
+
+test "a repair gets the finished quests back from the receipts" with scenarios {
+  with_tool(() => {
+    play_example()
+    damage(2, "q")
+
+    var expected = save.parse(after_json)
+    expected.quests.rest = save.parse(before_json).quests.rest
+    expect loaded_save(repair_command) == expected
+    check_only_lost([:quests])
+  })
+}
+
+test "a repair gets the only save's flags back, so there's no need to start over" with scenarios {
+  with_tool(() => {
+    play(save.parse(after_json))
+    damage(1, "w")
+    expect run_command(load_command).exit_code == 5
+
+    expected = Save { ..save.parse(after_json), world: save_of(flags: "marsh").world }
+    expect loaded_save(repair_command + each("", " --start-over")) == expected
+    check_only_lost([:world])
+  })
+}
+
+test "a repair needs an intact inventory" with scenarios {
+  with_tool(() => {
+    play(save_of(done: "rats", items: "gold iron_key", volume: 9))
+    damage(1, "i")
+    expect run_command(repair_command).exit_code == 5
+    expect loaded_save("{repair_command} --start-over") == save_of(volume: 9)
   })
 }
 

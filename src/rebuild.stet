@@ -4,6 +4,7 @@ part fairness
 import ./generation { Dated, Generation, Remains }
 import ./rules { Events, Rules, is_consistent }
 import ./save { EventKind, Inventory, Ledger, Preferences, Quests, Save, World }
+import ./stand_ins { quests_at, world_at }
 import ./unlocks { covers, is_granted }
 
 // The positions in a history that the progress sections come from.
@@ -16,14 +17,14 @@ spec fn fits(rules: Rules, quests: Quests, ledger: Ledger, world: World) -> Bool
   }
 }
 
-// The sections at these positions are intact, and fit.
-spec fn passes(rules: Rules, history: [Remains], q: Int, l: Int, w: Int) -> Bool {
+// The sections at these positions are intact or have stand-ins, and fit.
+spec fn passes(rules: Rules, history: [Remains], may_repair: Bool, q: Int, l: Int, w: Int) -> Bool {
   0 <= q < history.size
     and 0 <= l < history.size
     and 0 <= w < history.size
-    and history[q].quests is some(quests)
+    and quests_at(history, q, may_repair) is some(quests)
     and history[l].ledger is some(ledger)
-    and history[w].world is some(world)
+    and world_at(history, w, may_repair) is some(world)
     and fits(rules, quests.contents, ledger.contents, world.contents)
 }
 
@@ -33,12 +34,19 @@ spec fn is_newer(q: Int, l: Int, w: Int, than: Choice) -> Bool {
     or (q == than.quests and (l < than.ledger or (l == than.ledger and w < than.world)))
 }
 
-spec fn is_taken_from(rules: Rules, history: [Remains], choice: Choice, whole: Generation) -> Bool {
-  (history.get(choice.quests)?.quests is some(quests) and identical(whole.quests, quests))
+spec fn is_taken_from(
+  rules: Rules,
+  history: [Remains],
+  may_repair: Bool,
+  choice: Choice,
+  whole: Generation,
+) -> Bool {
+  (quests_at(history, choice.quests, may_repair) is some(quests)
+      and identical(whole.quests, quests))
     and (history.get(choice.ledger)?.ledger is some(ledger)
       and whole.ledger.saved_at == ledger.saved_at
       and identical(whole.ledger.contents.inventory, ledger.contents.inventory))
-    and (history.get(choice.world)?.world is some(world)
+    and (world_at(history, choice.world, may_repair) is some(world)
       and whole.world.saved_at == world.saved_at
       and identical(whole.world.contents.rest, world.contents.rest)
       and is_granted(rules, whole.quests.contents, world.contents, whole.world.contents))
@@ -49,29 +57,35 @@ pub spec fn keeps_rules(rules: Rules, whole: Generation) -> Bool {
 }
 
 // Some combination of the intact sections keeps the rules.
-pub spec fn is_recoverable(rules: Rules, history: [Remains]) -> Bool {
+pub spec fn is_recoverable(rules: Rules, history: [Remains], may_repair: Bool) -> Bool {
   any q in 0..history.size {
     any l in 0..history.size {
-      any w in 0..history.size { passes(rules, history, q, l, w) }
+      any w in 0..history.size { passes(rules, history, may_repair, q, l, w) }
     }
   }
 }
 
-spec fn is_newest(rules: Rules, history: [Remains], choice: Choice) -> Bool {
-  passes(rules, history, choice.quests, choice.ledger, choice.world)
+spec fn is_newest(rules: Rules, history: [Remains], may_repair: Bool, choice: Choice) -> Bool {
+  passes(rules, history, may_repair, choice.quests, choice.ledger, choice.world)
     and every q in 0..history.size {
       every l in 0..history.size {
         every w in 0..history.size {
-          if passes(rules, history, q, l, w) { not is_newer(q, l, w, choice) }
+          if passes(rules, history, may_repair, q, l, w) { not is_newer(q, l, w, choice) }
         }
       }
     }
 }
 
 // The save has the most recent progress that keeps the rules.
-pub spec fn has_newest_progress(rules: Rules, history: [Remains], whole: Generation) -> Bool {
+pub spec fn has_newest_progress(
+  rules: Rules,
+  history: [Remains],
+  may_repair: Bool,
+  whole: Generation,
+) -> Bool {
   any choice: Choice {
-    is_newest(rules, history, choice) and is_taken_from(rules, history, choice, whole)
+    is_newest(rules, history, may_repair, choice)
+      and is_taken_from(rules, history, may_repair, choice, whole)
   }
 }
 
@@ -90,18 +104,19 @@ pub spec fn has_newest_preferences(history: [Remains], whole: Generation) -> Boo
   }
 }
 
-fn unlocked_world(rules: Rules, quests: Quests, remains: Remains) -> Dated<World>? {
-  world = try remains.world
+fn unlocked_world(rules: Rules, quests: Quests, found: Dated<World>?) -> Dated<World>? {
+  world = try found
   Dated { saved_at: world.saved_at, contents: unlocks.grant(rules, quests, world.contents) }
 }
 
-fn newest_choice(rules: Rules, history: [Remains]) -> Choice? {
-  claim (result is not none) == is_recoverable(rules, history)
-  claim if result is some(choice) { is_newest(rules, history, choice) }
+fn newest_choice(rules: Rules, history: [Remains], may_repair: Bool) -> Choice? {
+  claim (result is not none) == is_recoverable(rules, history, may_repair)
+  claim if result is some(choice) { is_newest(rules, history, may_repair, choice) }
 
+  found = List.filled_by(history.size, w => stand_ins.find_world(history, w, may_repair))
   for q in 0..history.size {
-    quests = history[q].quests else continue
-    worlds = history.map(remains => unlocked_world(rules, quests.contents, remains))
+    quests = stand_ins.find_quests(history, q, may_repair) else continue
+    worlds = found.map(world => unlocked_world(rules, quests.contents, world))
     for l in 0..history.size {
       ledger = history[l].ledger else continue
       for w in 0..history.size {
@@ -117,21 +132,23 @@ fn newest_choice(rules: Rules, history: [Remains]) -> Choice? {
 }
 
 // Returns the most recent progress that keeps the rules, with the newest intact preferences.
-pub fn salvage(rules: Rules, history: [Remains]) -> Generation? {
-  claim (result is not none) == is_recoverable(rules, history)
+pub fn salvage(rules: Rules, history: [Remains], may_repair: Bool = false) -> Generation? {
+  claim (result is not none) == is_recoverable(rules, history, may_repair)
   claim if result is some(rebuilt) {
     keeps_rules(rules, rebuilt)
-      and has_newest_progress(rules, history, rebuilt)
+      and has_newest_progress(rules, history, may_repair, rebuilt)
       and has_newest_preferences(history, rebuilt)
   }
 
-  choice = try newest_choice(rules, history)
-  quests = history[choice.quests].quests else panic("the chosen quests are intact")
-  world = unlocked_world(rules, quests.contents, history[choice.world])
+  choice = try newest_choice(rules, history, may_repair)
+  quests = stand_ins.find_quests(history, choice.quests, may_repair)
+    else panic("the chosen quests were found")
+  found = stand_ins.find_world(history, choice.world, may_repair)
+  world = unlocked_world(rules, quests.contents, found)
   var whole = Generation {
     quests,
     ledger: history[choice.ledger].ledger else panic("the chosen inventory is intact"),
-    world: world else panic("the chosen world is intact"),
+    world: world else panic("the chosen world was found"),
     preferences: newest_preferences(history),
   }
 
