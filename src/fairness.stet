@@ -40,11 +40,12 @@ pub proof fn every_reward_is_paid_once(
   rules: Rules,
   history: [Remains],
   may_repair: Bool,
+  choice: Choice,
   recovered: Generation,
   payouts: [Payout],
   income: fn(Inventory) -> Int,
 ) {
-  require has_newest_progress(rules, history, may_repair, recovered)
+  require has_newest_progress(rules, history, may_repair, choice, recovered)
   require every payout in payouts { is_possible(rules, payout) }
   require every remains in history {
     if remains.ledger is some(ledger) { is_paid_up(payouts, income, ledger.contents) }
@@ -80,18 +81,27 @@ pub proof fn every_unlock_is_open(
   rules: Rules,
   history: [Remains],
   may_repair: Bool,
+  choice: Choice,
   recovered: Generation,
   quest: Text,
   chain: [Text],
 ) {
-  require has_newest_progress(rules, history, may_repair, recovered)
+  require has_newest_progress(rules, history, may_repair, choice, recovered)
   require recovered.quests.contents.done.has(quest)
   require chain.size > 0 and unlocks(rules.quests, quest, chain[0])
   require every i in 1..chain.size { unlocks(rules.flags, chain[i - 1], chain[i]) }
   claim recovered.world.contents.flags.has(chain[chain.size - 1])
 
   if chain.size > 1 {
-    every_unlock_is_open(rules, history, may_repair, recovered, quest, chain[..chain.size - 1])
+    every_unlock_is_open(
+      rules,
+      history,
+      may_repair,
+      choice,
+      recovered,
+      quest,
+      chain[..chain.size - 1],
+    )
   }
 }
 
@@ -101,15 +111,13 @@ pub proof fn nothing_else_is_opened(
   rules: Rules,
   history: [Remains],
   may_repair: Bool,
+  choice: Choice,
   recovered: Generation,
   explained: Set<Text>,
 ) {
-  require has_newest_progress(rules, history, may_repair, recovered)
-  require every choice: Choice {
-    if is_newest(rules, history, may_repair, choice)
-        and world_at(history, choice.world, may_repair) is some(chosen) {
-      every flag in chosen.contents.flags { explained.has(flag) }
-    }
+  require has_newest_progress(rules, history, may_repair, choice, recovered)
+  require if world_at(history, choice.world, may_repair) is some(chosen) {
+    every flag in chosen.contents.flags { explained.has(flag) }
   }
 
   require every id in recovered.quests.contents.done {
@@ -128,10 +136,7 @@ pub proof fn nothing_else_is_opened(
 
   // The rules on unlocks can be met with just those flags.
   spec enough = World { ..recovered.world.contents, flags: explained }
-  prove every choice: Choice {
-    if is_newest(rules, history, may_repair, choice)
-        and world_at(history, choice.world, may_repair) is some(chosen) {
-      covers(rules, recovered.quests.contents, chosen.contents, enough)
-    }
+  prove if world_at(history, choice.world, may_repair) is some(chosen) {
+    covers(rules, recovered.quests.contents, chosen.contents, enough)
   }
 }

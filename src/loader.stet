@@ -1,7 +1,9 @@
 // Loads the newest save, and rebuilds it first if it's damaged.
 import ./generation { Generation, Number, Remains, is_damaged, is_read_as }
 import ./losses
-import ./rebuild { has_newest_preferences, has_newest_progress, has_no_progress, is_recoverable }
+import ./rebuild {
+  Choice, has_newest_preferences, has_newest_progress, has_no_progress, is_recoverable,
+}
 import ./rules { Rules }
 import ./store { Store }
 
@@ -37,12 +39,16 @@ spec fn is_recovery(
   rebuilt: Generation,
 ) -> Bool {
   rebuild.keeps_rules(rules, rebuilt)
-    and losses.is_full_account(rules, history, rebuilt, rebuilt.losses)
     and has_newest_preferences(history, rebuilt)
     and if is_recoverable(rules, history, may_repair) {
-      has_newest_progress(rules, history, may_repair, rebuilt)
+      any choice: Choice {
+        has_newest_progress(rules, history, may_repair, choice, rebuilt)
+          and losses.is_full_account(rules, history, choice, rebuilt, rebuilt.losses)
+      }
     } else {
-      may_start_over and has_no_progress(rebuilt)
+      may_start_over
+        and has_no_progress(rebuilt)
+        and losses.is_full_account(rules, history, none, rebuilt, rebuilt.losses)
     }
 }
 
@@ -93,12 +99,14 @@ pub fn load(folder: Path, rules: Rules, may_repair: Bool, may_start_over: Bool) 
   }
 
   history = read_history(saves, newest)
-  var rebuilt = rebuild.salvage(rules, history, may_repair) else {
+  recovery = rebuild.salvage(rules, history, may_repair)
+  choice = recovery?.choice
+  var rebuilt = recovery?.whole else {
     if not may_start_over { fail LoadError.unrecoverable }
     rebuild.start_over(history)
   }
 
-  rebuilt.losses = losses.of(rules, history, rebuilt)
+  rebuilt.losses = losses.of(rules, history, choice, rebuilt)
   saves.add(rebuilt)
   rebuilt
 }

@@ -5,13 +5,15 @@ part of losses
 pub spec fn is_full_account(
   rules: Rules,
   history: [Remains],
+  choice: Choice?,
   rebuilt: Generation,
   lost: [Loss],
 ) -> Bool {
   (every loss in lost {
-    describes(rebuilt, loss) and has_evidence(rules, history, rebuilt, loss)
+    describes(rebuilt, loss) and has_evidence(rules, history, choice, rebuilt, loss)
   })
     and lists_sections(rules, history[0], rebuilt, lost)
+    and lists_repairs(history, choice, lost)
     and lists_quests(history, rebuilt, lost)
     and lists_flags(history, rebuilt, lost)
     and lists_items(history, rebuilt, lost)
@@ -26,11 +28,18 @@ pub spec fn describes(whole: Generation, loss: Loss) -> Bool {
     :quest(quest) => not whole.quests.contents.done.has(quest.id)
     :flag(flag) => not whole.world.contents.flags.has(flag.id)
     :item(item) => item.has == count_of(whole, item.id) and item.has < item.had
+    :restored(_) => true
   }
 }
 
 // No loss is made up.
-spec fn has_evidence(rules: Rules, history: [Remains], rebuilt: Generation, loss: Loss) -> Bool {
+spec fn has_evidence(
+  rules: Rules,
+  history: [Remains],
+  choice: Choice?,
+  rebuilt: Generation,
+  loss: Loss,
+) -> Bool {
   newest = history[0]
   match loss {
     :damaged(fallback) => {
@@ -43,6 +52,7 @@ spec fn has_evidence(rules: Rules, history: [Remains], rebuilt: Generation, loss
     :quest(quest) => had_quest(history, quest.id)
     :flag(flag) => had_flag(history, flag.id)
     :item(item) => had_items(history, item.id, item.had)
+    :restored(repair) => is_restored(history, choice, repair.section)
   }
 }
 
@@ -55,6 +65,12 @@ spec fn lists_sections(rules: Rules, newest: Remains, rebuilt: Generation, lost:
     } else if says_damaged(newest.losses, section) or says_rolled_back(newest.losses, section) {
       says_damaged(lost, section) or says_rolled_back(lost, section)
     }
+  }
+}
+
+spec fn lists_repairs(history: [Remains], choice: Choice?, lost: [Loss]) -> Bool {
+  every section: Progress {
+    if is_restored(history, choice, section) { says_restored(lost, section) }
   }
 }
 
@@ -126,6 +142,10 @@ spec fn says_rolled_back(lost: [Loss], section: Section) -> Bool {
   }
 }
 
+spec fn says_restored(lost: [Loss], section: Progress) -> Bool {
+  any loss in lost { loss is :restored(repair) and repair.section == section }
+}
+
 spec fn says_quest(lost: [Loss], id: Text) -> Bool {
   any loss in lost { loss is :quest(quest) and quest.id == id }
 }
@@ -159,6 +179,17 @@ spec fn is_replaced(rules: Rules, newest: Remains, rebuilt: Generation, section:
         and not is_granted(rules, rebuilt.quests.contents, was.contents, rebuilt.world.contents)
     }
     :preferences => newest.preferences is some(was) and was.contents != rebuilt.preferences.contents
+  }
+}
+
+// The section is a stand-in, or it's kept from a newest generation that lists it as restored.
+spec fn is_restored(history: [Remains], choice: Choice?, section: Progress) -> Bool {
+  chosen = choice else return false
+  was_restored = history.first() is some(newest) and says_restored(newest.losses, section)
+  match section {
+    :quests => history.get(chosen.quests)?.quests is none or (chosen.quests == 0 and was_restored)
+    :inventory => chosen.ledger == 0 and was_restored
+    :world => history.get(chosen.world)?.world is none or (chosen.world == 0 and was_restored)
   }
 }
 

@@ -3,11 +3,13 @@ part loss_rules
 
 import json { Json }
 import ./generation { Dated, Generation, Remains }
+import ./rebuild { Choice }
 import ./rules { Rules }
 import ./save { Count, Inventory, Ledger }
 import ./unlocks { is_granted }
 
 pub type Section = quests | inventory | world | preferences
+pub type Progress = quests | inventory | world  // the sections that a repair can restore
 
 pub type Loss =
   | damaged(Fallback)      // The newest copy of a section couldn't be read.
@@ -15,35 +17,46 @@ pub type Loss =
   | quest(Undone)
   | flag(Undone)
   | item(Shortfall)
+  | restored(Repair)  // A section was made good from the others.
 
 // `back_to` is when the copy that's now in use was saved, or none if the section starts out blank.
 pub data Fallback { section: Section, back_to: Moment? }
 pub data Undone { id: Text }
 pub data Shortfall { id: Text, had: Int, has: Int }
+pub data Repair { section: Progress }
 
 pub Loss is Json { tag = :member("kind") }
 
 // `history` is newest first. If the newest was itself rebuilt, the player may not have seen its
 // losses yet. So those count too, and are measured again, since this rebuild may end up elsewhere.
-pub fn of(rules: Rules, history: [Remains], rebuilt: Generation) -> List<Loss> {
+// `choice` says where its progress came from, and is none if it started over.
+pub fn of(rules: Rules, history: [Remains], choice: Choice?, rebuilt: Generation) -> List<Loss> {
   require history.size > 0
-  claim is_full_account(rules, history, rebuilt, result)
+  claim is_full_account(rules, history, choice, rebuilt, result)
 
   newest = history[0]
-  section_losses(rules, newest, rebuilt)
+  section_losses(rules, history, choice, rebuilt)
     + lost_quests(history, newest.losses, rebuilt.quests.contents.done)
     + lost_flags(history, newest.losses, rebuilt.world.contents.flags)
     + shortfalls(history, newest.losses, rebuilt.ledger.contents.inventory)
 }
 
-fn section_losses(rules: Rules, newest: Remains, rebuilt: Generation) -> List<Loss> {
-  claim lists_sections(rules, newest, rebuilt, result)
+fn section_losses(
+  rules: Rules,
+  history: [Remains],
+  choice: Choice?,
+  rebuilt: Generation,
+) -> List<Loss> {
+  require history.size > 0
+  claim lists_sections(rules, history[0], rebuilt, result)
+  claim lists_repairs(history, choice, result)
   claim every loss in result {
     describes(rebuilt, loss)
-      and has_evidence(rules, [newest], rebuilt, loss)
-      and loss is :damaged(_) | :rolled_back(_)
+      and has_evidence(rules, history, choice, rebuilt, loss)
+      and loss is :damaged(_) | :rolled_back(_) | :restored(_)
   }
 
+  newest = history[0]
   inventory = newest.ledger.map(ledger => without_receipts(ledger))
 
   // A world that only gained unlocks hasn't gone back.
@@ -54,8 +67,10 @@ fn section_losses(rules: Rules, newest: Remains, rebuilt: Generation) -> List<Lo
 
   [
     section_loss(:quests, newest.quests, rebuilt.quests, newest.losses),
+    restoration(:quests, history, choice),
     section_loss(:inventory, inventory, without_receipts(rebuilt.ledger), newest.losses),
     section_loss(:world, world, rebuilt.world, newest.losses),
+    restoration(:world, history, choice),
     section_loss(:preferences, newest.preferences, rebuilt.preferences, newest.losses),
   ].filter_map(loss => loss)
 }
@@ -92,6 +107,28 @@ fn section_loss<T: Equal>(
   }
 
   none
+}
+
+fn restoration(section: Progress, history: [Remains], choice: Choice?) -> Loss? {
+  claim result
+    == if is_restored(history, choice, section) { Loss.restored(Repair { section }) } else { none }
+
+  chosen = try choice
+  at = match section {
+    :quests => chosen.quests
+    :inventory => chosen.ledger
+    :world => chosen.world
+  }
+
+  source = history.get(at) else panic("the chosen sections are in the history")
+  is_repaired = match section {
+    :quests => source.quests is none
+    :inventory => false
+    :world => source.world is none
+  }
+
+  restored = Loss.restored(Repair { section })
+  if is_repaired or (at == 0 and source.losses.has(restored)) { restored } else { none }
 }
 
 fn without_receipts(ledger: Dated<Ledger>) -> Dated<Inventory> {

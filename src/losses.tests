@@ -2,8 +2,9 @@ import ./rebuild
 import ./samples { game_rules, noon, remains_of, save_of }
 import ./save { Save }
 
-fn lost_from(history: [Remains]) -> List<Loss> {
-  of(game_rules(), history, rebuild.salvage(game_rules(), history) else rebuild.start_over(history))
+fn lost_from(history: [Remains], may_repair: Bool = false) -> List<Loss> {
+  recovery = rebuild.salvage(game_rules(), history, may_repair)
+  of(game_rules(), history, recovery?.choice, recovery?.whole else rebuild.start_over(history))
 }
 
 fn back(section: Section, minute: Int) -> Fallback {
@@ -81,4 +82,44 @@ test "what a later rebuild gets back is no longer listed as lost" {
   rebuilt = Remains { ..remains_of(save_of(), 1, damaged: "qiw"), losses: first }
   expect lost_from([rebuilt, remains_of(rich(), 2), oldest])
     == [:damaged(back(:quests, 2)), :damaged(back(:inventory, 2)), :damaged(back(:world, 2))]
+}
+
+fn restored(section: Progress) -> Loss { :restored(Repair { section }) }
+
+test "each stand-in is listed after its section's own entry" {
+  history = [remains_of(rich(), 2, damaged: "qwp"), remains_of(save_of(), 1)]
+  expect lost_from(history, may_repair: true) == [
+    :damaged(back(:quests, 1)),
+    restored(:quests),
+    :damaged(back(:world, 1)),
+    restored(:world),
+    :damaged(back(:preferences, 1)),
+  ]
+}
+
+test "an older generation's stand-in is listed only if it's used" {
+  older: List<Remains> = [remains_of(rich(), 2, damaged: "q"), remains_of(save_of(), 1)]
+  newest = remains_of(rich(), 3, damaged: "p")
+  expect lost_from([newest] + older, may_repair: true) == [:damaged(back(:preferences, 2))]
+
+  slain = save_of(done: "rats dragon", flags: "mill_chest peak")
+  expect lost_from([remains_of(slain, 3, damaged: "i")] + older, may_repair: true) == [
+    :rolled_back(back(:quests, 1)),
+    restored(:quests),
+    :damaged(back(:inventory, 2)),
+    :quest(Undone { id: "dragon" }),
+  ]
+}
+
+test "a second rebuild passes a repair on only if it keeps that section" {
+  older: List<Remains> = [remains_of(rich(), 2, damaged: "qw"), remains_of(save_of(), 1)]
+  first = lost_from(older, may_repair: true)
+
+  kept = Remains { ..remains_of(rich(), 1, damaged: "p"), losses: first }
+  expect lost_from([kept] + older, may_repair: each(false, true))
+    == first + [:damaged(back(:preferences, 2))]
+
+  undone = Remains { ..remains_of(rich(), 1, damaged: "q"), losses: first }
+  expect lost_from([undone] + older, may_repair: true) == first
+  expect not lost_from([undone] + older).any(loss => loss is :restored(_))
 }

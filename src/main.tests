@@ -402,6 +402,12 @@ fn play_example() {
   play(save.parse(after_json))
 }
 
+fn check_only_restored(section: Section) {
+  expect loaded_losses() is [:damaged(fallback), :restored(repair)]
+    and fallback.section == section
+    and repair.section.name == section.name
+}
+
 test "a repair gets the finished quests back from the receipts" with scenarios {
   with_tool(() => {
     play_example()
@@ -410,7 +416,7 @@ test "a repair gets the finished quests back from the receipts" with scenarios {
     var expected = save.parse(after_json)
     expected.quests.rest = save.parse(before_json).quests.rest
     expect loaded_save(repair_command) == expected
-    check_only_lost([:quests])
+    check_only_restored(:quests)
   })
 }
 
@@ -422,7 +428,8 @@ test "a repair gets the only save's flags back, so there's no need to start over
 
     expected = Save { ..save.parse(after_json), world: save_of(flags: "marsh").world }
     expect loaded_save(repair_command + each("", " --start-over")) == expected
-    check_only_lost([:world])
+    expect json.parse(run_command(load_command).stdout).at("lost").json()
+      == `[{"kind":"damaged","section":"world"},{"kind":"restored","section":"world"}]`
   })
 }
 

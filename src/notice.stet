@@ -1,6 +1,6 @@
 // Tells the player what was lost, by the titles that the studio's rules give.
 import zone
-import ./losses { Fallback, Loss, Section }
+import ./losses { Fallback, Loss, Progress, Section }
 import ./rules { Rules }
 
 // Returns no lines if nothing was lost.
@@ -23,6 +23,7 @@ fn line(rules: Rules, loss: Loss) -> Text {
     :flag(flag) => "Reset in the world: {rules.flags.get(flag.id)?.title else flag.id}"
     :item(item) =>
       "{rules.item_titles.get(item.id) else item.id}: you had {item.had}, and now have {item.has}"
+    :restored(repair) => good_news(repair.section)
   }
 }
 
@@ -31,6 +32,12 @@ table noun(section: Section) -> Str {
   :inventory   => "inventory"
   :world       => "world"
   :preferences => "preferences"
+}
+
+table good_news(section: Progress) -> Str {
+  :quests    => "We restored your finished quests."
+  :inventory => "We brought your inventory up to date with your progress."
+  :world     => "We restored what you had opened and unlocked."
 }
 
 fn remedy(fallback: Fallback) -> Text {

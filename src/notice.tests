@@ -1,4 +1,4 @@
-import ./losses { Shortfall, Undone }
+import ./losses { Repair, Shortfall, Undone }
 import ./samples { game_rules, noon }
 
 expect lines(game_rules(), []).is_empty()
@@ -13,6 +13,9 @@ test "each kind of loss has a line, with an id where the rules have no title" {
     :flag(Undone { id: "mill_chest" }),
     :item(Shortfall { id: "gold", had: 30, has: 5 }),
     :item(Shortfall { id: "apple", had: 1, has: 0 }),
+    :restored(Repair { section: :quests }),
+    :restored(Repair { section: :inventory }),
+    :restored(Repair { section: :world }),
   ])
     == [
       "Your save was damaged, so we rebuilt it from what we could recover.",
@@ -24,5 +27,8 @@ test "each kind of loss has a line, with an id where the rules have no title" {
       "Reset in the world: The chest in the mill",
       "Gold: you had 30, and now have 5",
       "apple: you had 1, and now have 0",
+      "We restored your finished quests.",
+      "We brought your inventory up to date with your progress.",
+      "We restored what you had opened and unlocked.",
     ]
 }

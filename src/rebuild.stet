@@ -8,7 +8,9 @@ import ./stand_ins { quests_at, world_at }
 import ./unlocks { covers, is_granted }
 
 // The positions in a history that the progress sections come from.
-data Choice { quests: Size, ledger: Size, world: Size }
+pub data Choice { quests: Size, ledger: Size, world: Size }
+
+pub data Recovery { choice: Choice, whole: Generation }
 
 // The sections keep the rules together, once the world has the unlocks that it lacks.
 spec fn fits(rules: Rules, quests: Quests, ledger: Ledger, world: World) -> Bool {
@@ -81,12 +83,11 @@ pub spec fn has_newest_progress(
   rules: Rules,
   history: [Remains],
   may_repair: Bool,
+  choice: Choice,
   whole: Generation,
 ) -> Bool {
-  any choice: Choice {
-    is_newest(rules, history, may_repair, choice)
-      and is_taken_from(rules, history, may_repair, choice, whole)
-  }
+  is_newest(rules, history, may_repair, choice)
+    and is_taken_from(rules, history, may_repair, choice, whole)
 }
 
 pub spec fn has_no_progress(whole: Generation) -> Bool {
@@ -132,12 +133,12 @@ fn newest_choice(rules: Rules, history: [Remains], may_repair: Bool) -> Choice? 
 }
 
 // Returns the most recent progress that keeps the rules, with the newest intact preferences.
-pub fn salvage(rules: Rules, history: [Remains], may_repair: Bool = false) -> Generation? {
+pub fn salvage(rules: Rules, history: [Remains], may_repair: Bool = false) -> Recovery? {
   claim (result is not none) == is_recoverable(rules, history, may_repair)
-  claim if result is some(rebuilt) {
-    keeps_rules(rules, rebuilt)
-      and has_newest_progress(rules, history, may_repair, rebuilt)
-      and has_newest_preferences(history, rebuilt)
+  claim if result is some(recovery) {
+    keeps_rules(rules, recovery.whole)
+      and has_newest_progress(rules, history, may_repair, recovery.choice, recovery.whole)
+      and has_newest_preferences(history, recovery.whole)
   }
 
   choice = try newest_choice(rules, history, may_repair)
@@ -155,7 +156,7 @@ pub fn salvage(rules: Rules, history: [Remains], may_repair: Bool = false) -> Ge
   // The old receipts can differ on events that move no items. If this generation is damaged in
   // turn, its receipts may be all that shows which quests and flags it had.
   whole.ledger.contents = whole.save().ledger()
-  whole
+  Recovery { choice, whole }
 }
 
 // Returns a game with no progress, and the newest intact preferences.

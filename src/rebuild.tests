@@ -1,6 +1,6 @@
 import ./samples { game_rules, remains_of, save_of }
 
-fn salvaged(history: [Remains]) -> Save? { (try salvage(game_rules(), history)).save() }
+fn salvaged(history: [Remains]) -> Save? { (try salvage(game_rules(), history)).whole.save() }
 
 test "a damaged inventory takes a quest that paid back with it, but not the preferences" {
   history = [
