@@ -186,7 +186,7 @@ pub fn Rules.violation(self, quests: Quests, ledger: Ledger, world: World) -> Vi
 }
 
 // An event that the studio forgot to list may pay too, so it's safest to suppose that it does.
-fn moves_items(events: Events, id: Str) -> Bool {
+pub fn moves_items(events: Events, id: Str) -> Bool {
   event = events.get(id) else return true
   not event.gives.is_empty() or not event.takes.is_empty()
 }
