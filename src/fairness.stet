@@ -34,18 +34,18 @@ spec fn is_paid_up(payouts: [Payout], income: fn(Inventory) -> Int, ledger: Ledg
   income(ledger.inventory) == earned(payouts, ledger.settled_quests, ledger.settled_flags)
 }
 
-// Suppose that the game paid correctly. Then a player who finishes everything after a recovery has
-// been paid just what they would have been with no damage: nothing twice, and nothing missed.
+// Suppose that the game paid correctly. Then a player who finishes everything after a recovery with
+// no repair has been paid just what they would have been with no damage: nothing twice, and nothing
+// missed.
 pub proof fn every_reward_is_paid_once(
   rules: Rules,
   history: [Remains],
-  may_repair: Bool,
   choice: Choice,
   recovered: Generation,
   payouts: [Payout],
   income: fn(Inventory) -> Int,
 ) {
-  require has_newest_progress(rules, history, may_repair, choice, recovered)
+  require has_newest_progress(rules, history, false, choice, recovered)
   require every payout in payouts { is_possible(rules, payout) }
   require every remains in history {
     if remains.ledger is some(ledger) { is_paid_up(payouts, income, ledger.contents) }

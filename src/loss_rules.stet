@@ -12,11 +12,11 @@ pub spec fn is_full_account(
   (every loss in lost {
     describes(rebuilt, loss) and has_evidence(rules, history, choice, rebuilt, loss)
   })
-    and lists_sections(rules, history[0], rebuilt, lost)
-    and lists_repairs(history, choice, lost)
+    and lists_sections(rules, history, choice, rebuilt, lost)
+    and lists_repairs(rules, history, choice, rebuilt, lost)
     and lists_quests(history, rebuilt, lost)
     and lists_flags(history, rebuilt, lost)
-    and lists_items(history, rebuilt, lost)
+    and lists_items(history, choice, rebuilt, lost)
 }
 
 // A player who looks at the save finds it as the loss says.
@@ -46,21 +46,29 @@ spec fn has_evidence(
       is_unread(newest, fallback.section) or says_damaged(newest.losses, fallback.section)
     }
     :rolled_back(fallback) => {
-      is_replaced(rules, newest, rebuilt, fallback.section)
+      is_replaced(rules, history, choice, rebuilt, fallback.section)
         or says_rolled_back(newest.losses, fallback.section)
     }
     :quest(quest) => had_quest(history, quest.id)
     :flag(flag) => had_flag(history, flag.id)
-    :item(item) => had_items(history, item.id, item.had)
-    :restored(repair) => is_restored(history, choice, repair.section)
+    :item(item) =>
+      had_items(history, item.id, item.had) and unpaid_count(history, choice, item.id) < item.had
+    :restored(repair) => is_restored(rules, history, choice, rebuilt, repair.section)
   }
 }
 
-spec fn lists_sections(rules: Rules, newest: Remains, rebuilt: Generation, lost: [Loss]) -> Bool {
+spec fn lists_sections(
+  rules: Rules,
+  history: [Remains],
+  choice: Choice?,
+  rebuilt: Generation,
+  lost: [Loss],
+) -> Bool {
+  newest = history[0]
   every section: Section {
     if is_unread(newest, section) {
       says_damaged(lost, section)
-    } else if is_replaced(rules, newest, rebuilt, section) {
+    } else if is_replaced(rules, history, choice, rebuilt, section) {
       says_rolled_back(lost, section)
     } else if says_damaged(newest.losses, section) or says_rolled_back(newest.losses, section) {
       says_damaged(lost, section) or says_rolled_back(lost, section)
@@ -68,9 +76,15 @@ spec fn lists_sections(rules: Rules, newest: Remains, rebuilt: Generation, lost:
   }
 }
 
-spec fn lists_repairs(history: [Remains], choice: Choice?, lost: [Loss]) -> Bool {
+spec fn lists_repairs(
+  rules: Rules,
+  history: [Remains],
+  choice: Choice?,
+  rebuilt: Generation,
+  lost: [Loss],
+) -> Bool {
   every section: Progress {
-    if is_restored(history, choice, section) { says_restored(lost, section) }
+    if is_restored(rules, history, choice, rebuilt, section) { says_restored(lost, section) }
   }
 }
 
@@ -86,10 +100,17 @@ spec fn lists_flags(history: [Remains], rebuilt: Generation, lost: [Loss]) -> Bo
   }
 }
 
-spec fn lists_items(history: [Remains], rebuilt: Generation, lost: [Loss]) -> Bool {
+spec fn lists_items(
+  history: [Remains],
+  choice: Choice?,
+  rebuilt: Generation,
+  lost: [Loss],
+) -> Bool {
   every id: Text {
     every had: Int {
-      if had_items(history, id, had) and count_of(rebuilt, id) < had {
+      if had_items(history, id, had)
+          and unpaid_count(history, choice, id) < had
+          and count_of(rebuilt, id) < had {
         any loss in lost { loss is :item(item) and item.id == id and item.had >= had }
       }
     }
@@ -167,12 +188,23 @@ spec fn is_unread(newest: Remains, section: Section) -> Bool {
   }
 }
 
-// The newest copy is intact, but the rebuilt save has something else. Gained unlocks don't count.
-spec fn is_replaced(rules: Rules, newest: Remains, rebuilt: Generation, section: Section) -> Bool {
+// The newest copy is intact, but the rebuilt save has something else. Gained unlocks don't count,
+// and nor does a payment.
+spec fn is_replaced(
+  rules: Rules,
+  history: [Remains],
+  choice: Choice?,
+  rebuilt: Generation,
+  section: Section,
+) -> Bool {
+  newest = history[0]
   match section {
     :quests => newest.quests is some(was) and was.contents != rebuilt.quests.contents
     :inventory => {
-      newest.ledger is some(was) and was.contents.inventory != rebuilt.ledger.contents.inventory
+      newest.ledger is some(was)
+        and was.contents.inventory != rebuilt.ledger.contents.inventory
+        and not (chosen_ledger(history, choice) is some(unpaid)
+          and was.contents.inventory == unpaid.inventory)
     }
     :world => {
       newest.world is some(was)
@@ -182,15 +214,38 @@ spec fn is_replaced(rules: Rules, newest: Remains, rebuilt: Generation, section:
   }
 }
 
-// The section is a stand-in, or it's kept from a newest generation that lists it as restored.
-spec fn is_restored(history: [Remains], choice: Choice?, section: Progress) -> Bool {
+// The section is a stand-in or was paid, or it's kept from a newest generation that lists it as
+// restored.
+spec fn is_restored(
+  rules: Rules,
+  history: [Remains],
+  choice: Choice?,
+  rebuilt: Generation,
+  section: Progress,
+) -> Bool {
   chosen = choice else return false
   was_restored = history.first() is some(newest) and says_restored(newest.losses, section)
   match section {
     :quests => history.get(chosen.quests)?.quests is none or (chosen.quests == 0 and was_restored)
-    :inventory => chosen.ledger == 0 and was_restored
+    :inventory => {
+      (chosen_ledger(history, choice) is some(unpaid)
+          and payments.is_anything_owed(
+            rules, rebuilt.quests.contents, unpaid, rebuilt.world.contents,
+          ))
+        or (chosen.ledger == 0 and was_restored)
+    }
     :world => history.get(chosen.world)?.world is none or (chosen.world == 0 and was_restored)
   }
+}
+
+// The inventory that was chosen, before any payment. Starting over chooses none.
+spec fn chosen_ledger(history: [Remains], choice: Choice?) -> Ledger? {
+  history.get((try choice).ledger)?.ledger?.contents
+}
+
+spec fn unpaid_count(history: [Remains], choice: Choice?, id: Text) -> Int {
+  unpaid = chosen_ledger(history, choice) else return 0
+  unpaid.inventory.items.get(id) else 0
 }
 
 spec fn saved_at(whole: Generation, section: Section) -> Moment? {

@@ -3,6 +3,7 @@ part loss_rules
 
 import json { Json }
 import ./generation { Dated, Generation, Remains }
+import ./payments
 import ./rebuild { Choice }
 import ./rules { Rules }
 import ./save { Count, Inventory, Ledger }
@@ -35,10 +36,18 @@ pub fn of(rules: Rules, history: [Remains], choice: Choice?, rebuilt: Generation
   claim is_full_account(rules, history, choice, rebuilt, result)
 
   newest = history[0]
+  unpaid = unpaid_inventory(history, choice) else Inventory { items: Map() }
   section_losses(rules, history, choice, rebuilt)
     + lost_quests(history, newest.losses, rebuilt.quests.contents.done)
     + lost_flags(history, newest.losses, rebuilt.world.contents.flags)
-    + shortfalls(history, newest.losses, rebuilt.ledger.contents.inventory)
+    + shortfalls(history, newest.losses, unpaid, rebuilt.ledger.contents.inventory)
+}
+
+// The chosen inventory as it was read, before any payment.
+fn unpaid_inventory(history: [Remains], choice: Choice?) -> Inventory? {
+  chosen = try choice
+  ledger = history.get(chosen.ledger)?.ledger else panic("the chosen inventory is intact")
+  ledger.contents.inventory
 }
 
 fn section_losses(
@@ -48,8 +57,8 @@ fn section_losses(
   rebuilt: Generation,
 ) -> List<Loss> {
   require history.size > 0
-  claim lists_sections(rules, history[0], rebuilt, result)
-  claim lists_repairs(history, choice, result)
+  claim lists_sections(rules, history, choice, rebuilt, result)
+  claim lists_repairs(rules, history, choice, rebuilt, result)
   claim every loss in result {
     describes(rebuilt, loss)
       and has_evidence(rules, history, choice, rebuilt, loss)
@@ -57,9 +66,14 @@ fn section_losses(
   }
 
   newest = history[0]
-  inventory = newest.ledger.map(ledger => without_receipts(ledger))
 
-  // A world that only gained unlocks hasn't gone back.
+  // An inventory that was only paid hasn't gone back.
+  inventory = newest.ledger.map(was => {
+    is_same = was.contents.inventory == unpaid_inventory(history, choice)
+    without_receipts(if is_same { rebuilt.ledger } else { was })
+  })
+
+  // Nor has a world that only gained unlocks.
   world = newest.world.map(was => Dated {
     saved_at: was.saved_at,
     contents: unlocks.grant(rules, rebuilt.quests.contents, was.contents),
@@ -67,10 +81,11 @@ fn section_losses(
 
   [
     section_loss(:quests, newest.quests, rebuilt.quests, newest.losses),
-    restoration(:quests, history, choice),
+    restoration(:quests, rules, history, choice, rebuilt),
     section_loss(:inventory, inventory, without_receipts(rebuilt.ledger), newest.losses),
+    restoration(:inventory, rules, history, choice, rebuilt),
     section_loss(:world, world, rebuilt.world, newest.losses),
-    restoration(:world, history, choice),
+    restoration(:world, rules, history, choice, rebuilt),
     section_loss(:preferences, newest.preferences, rebuilt.preferences, newest.losses),
   ].filter_map(loss => loss)
 }
@@ -109,9 +124,19 @@ fn section_loss<T: Equal>(
   none
 }
 
-fn restoration(section: Progress, history: [Remains], choice: Choice?) -> Loss? {
+fn restoration(
+  section: Progress,
+  rules: Rules,
+  history: [Remains],
+  choice: Choice?,
+  rebuilt: Generation,
+) -> Loss? {
   claim result
-    == if is_restored(history, choice, section) { Loss.restored(Repair { section }) } else { none }
+    == if is_restored(rules, history, choice, rebuilt, section) {
+      Loss.restored(Repair { section })
+    } else {
+      none
+    }
 
   chosen = try choice
   at = match section {
@@ -123,7 +148,8 @@ fn restoration(section: Progress, history: [Remains], choice: Choice?) -> Loss? 
   source = history.get(at) else panic("the chosen sections are in the history")
   is_repaired = match section {
     :quests => source.quests is none
-    :inventory => false
+    :inventory => source.ledger is some(ledger)
+      and payments.is_due(rules, rebuilt.quests.contents, ledger.contents, rebuilt.world.contents)
     :world => source.world is none
   }
 
@@ -173,17 +199,25 @@ fn lost_flags(history: [Remains], earlier: [Loss], flags: Set<Text>) -> List<Los
   had.difference(flags).map(id => Loss.flag(Undone { id }))
 }
 
-fn shortfalls(history: [Remains], earlier: [Loss], now_held: Inventory) -> List<Loss> {
+// What a payment took isn't lost, and nor is what it made good.
+fn shortfalls(
+  history: [Remains],
+  earlier: [Loss],
+  unpaid: Inventory,
+  now_held: Inventory,
+) -> List<Loss> {
   claim every loss in result {
     loss is :item(item)
       and item.has == now_held.count(item.id)
       and item.has < item.had
+      and unpaid.count(item.id) < item.had
       and (says_items(earlier, item.id, item.had) or shows_items(history, item.id, item.had))
   }
 
   claim every id: Text {
     every had: Int {
       if (says_items(earlier, id, had) or shows_items(history, id, had))
+          and unpaid.count(id) < had
           and now_held.count(id) < had {
         any loss in result { loss is :item(item) and item.id == id and item.had >= had }
       }
@@ -201,7 +235,7 @@ fn shortfalls(history: [Remains], earlier: [Loss], now_held: Inventory) -> List<
 
   held.filter_map((id, had) => {
     has = now_held.count(id)
-    if has < had { Loss.item(Shortfall { id, had, has }) } else { none }
+    if has < had and unpaid.count(id) < had { Loss.item(Shortfall { id, had, has }) } else { none }
   })
 }
 

@@ -123,3 +123,31 @@ test "a second rebuild passes a repair on only if it keeps that section" {
   expect lost_from([undone] + older, may_repair: true) == first
   expect not lost_from([undone] + older).any(loss => loss is :restored(_))
 }
+
+test "what a payment takes isn't lost, and doesn't roll an inventory back" {
+  opened = remains_of(save_of(done: "rats", flags: "vault"), 2, damaged: "i")
+  with_key = remains_of(save_of(done: "rats", items: "iron_key"), 1)
+  expect lost_from([opened, with_key], may_repair: true)
+    == [:damaged(back(:inventory, 1)), restored(:inventory)]
+
+  // An update has the ferry open the vault.
+  var updated = game_rules()
+  updated.quests["ferry"].unlocks.push("vault")
+  history = [remains_of(save_of(done: "rats ferry", items: "iron_key", flags: "marsh"), 1, "p")]
+  recovery = rebuild.salvage(updated, history, may_repair: true) else panic("the key opens it")
+  expect recovery.whole.save().inventory.items.is_empty()
+  expect of(updated, history, recovery.choice, recovery.whole)
+    == [restored(:inventory), :damaged(Fallback { section: :preferences, back_to: none })]
+}
+
+test "an item is lost only if it's still short once it's been paid" {
+  had = each(30, 31, 32)
+  history = [
+    remains_of(save_of(done: "rats"), 3, damaged: "i"),
+    remains_of(save_of(done: "dragon", items: "gold ".repeat(had), flags: "peak"), 2),
+    remains_of(save_of(items: "gold"), 1),
+  ]
+  short: List<Loss> = if had == 32 { [:item(Shortfall { id: "gold", had, has: 31 })] } else { [] }
+  expect lost_from(history, may_repair: true)
+    == [Loss.damaged(back(:inventory, 1)), restored(:inventory)] + short
+}

@@ -4,7 +4,7 @@ import server/scenarios {
   read_file_bytes, run_command, write_file,
 }
 import ./frames { Frame }
-import ./losses { Loss, Section, Undone }
+import ./losses { Loss, Repair, Section, Undone }
 import ./samples { rules_json, save_of, standing_at }
 import ./save { Save }
 import ./slots { number_of, path_of }
@@ -417,6 +417,36 @@ test "a repair gets the finished quests back from the receipts" with scenarios {
     expected.quests.rest = save.parse(before_json).quests.rest
     expect loaded_save(repair_command) == expected
     check_only_restored(:quests)
+  })
+}
+
+test "a repair pays an older inventory, once" with scenarios {
+  with_tool(() => {
+    play_example()
+    damage(2, "i")
+    expect loaded_save(repair_command) == save.parse(after_json)
+    check_only_restored(:inventory)
+
+    // The rebuilt save is damaged in turn, and its inventory is either kept or paid afresh.
+    (wiped, command) = each(
+      ("qwp", load_command),
+      ("qwp", repair_command),
+      ("i", repair_command),
+      ("qiwpn", repair_command),
+    )
+    damage(3, wiped)
+    expect loaded_save(command).inventory == save.parse(after_json).inventory
+    expect loaded_losses().count(loss => loss == :restored(Repair { section: :inventory })) == 1
+  })
+}
+
+test "a repair offers a quest again if the rules don't say what it pays" with scenarios {
+  with_tool(() => {
+    play(save_of(items: "apple"))
+    play(save_of(done: "dragon", items: "gold ember_sword", flags: "peak"))
+    damage(2, "i")
+    expect loaded_save(repair_command) == save_of(items: "apple", flags: "peak")
+    expect not loaded_losses().any(loss => loss is :restored(_))
   })
 }
 

@@ -6,6 +6,12 @@ pub spec fn is_owed(events: Events, happened: Set<Text>, settled: Set<Text>, id:
   happened.has(id) and not settled.has(id) and not is_itemless(events, id)
 }
 
+pub spec fn is_anything_owed(rules: Rules, quests: Quests, ledger: Ledger, world: World) -> Bool {
+  (any id in quests.done {
+    is_owed(rules.quests, quests.done, ledger.settled_quests, id)
+  }) or any id in world.flags { is_owed(rules.flags, world.flags, ledger.settled_flags, id) }
+}
+
 // `paid` is the ledger once it's been paid for all that it's owed, and has those receipts.
 pub spec fn is_paid(
   rules: Rules,

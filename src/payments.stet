@@ -32,6 +32,13 @@ pub fn pay(rules: Rules, quests: Quests, ledger: Ledger, world: World) -> Ledger
   }
 }
 
+pub fn is_due(rules: Rules, quests: Quests, ledger: Ledger, world: World) -> Bool {
+  claim result == is_anything_owed(rules, quests, ledger, world)
+
+  not owed(rules.quests, quests.done, ledger.settled_quests).is_empty()
+    or not owed(rules.flags, world.flags, ledger.settled_flags).is_empty()
+}
+
 fn owed(events: Events, happened: Set<Text>, settled: Set<Text>) -> Set<Text> {
   claim every id: Text { result.has(id) == is_owed(events, happened, settled, id) }
 

@@ -2,6 +2,7 @@
 part fairness
 
 import ./generation { Dated, Generation, Remains }
+import ./payments { has_net_pay, is_paid }
 import ./rules { Events, Rules, is_consistent }
 import ./save { EventKind, Inventory, Ledger, Preferences, Quests, Save, World }
 import ./stand_ins { quests_at, world_at }
@@ -12,10 +13,27 @@ pub data Choice { quests: Size, ledger: Size, world: Size }
 
 pub data Recovery { choice: Choice, whole: Generation }
 
-// The sections keep the rules together, once the world has the unlocks that it lacks.
-spec fn fits(rules: Rules, quests: Quests, ledger: Ledger, world: World) -> Bool {
+// The sections keep the rules together. In a repair, the inventory is first paid what it's owed.
+spec fn agrees(
+  rules: Rules,
+  may_repair: Bool,
+  quests: Quests,
+  ledger: Ledger,
+  world: World,
+) -> Bool {
+  if may_repair {
+    any paid: Ledger {
+      is_paid(rules, quests, ledger, world, paid) and is_consistent(rules, quests, paid, world)
+    }
+  } else {
+    is_consistent(rules, quests, ledger, world)
+  }
+}
+
+// They agree once the world has the unlocks that it lacks.
+spec fn fits(rules: Rules, may_repair: Bool, quests: Quests, ledger: Ledger, world: World) -> Bool {
   any granted: World {
-    is_granted(rules, quests, world, granted) and is_consistent(rules, quests, ledger, granted)
+    is_granted(rules, quests, world, granted) and agrees(rules, may_repair, quests, ledger, granted)
   }
 }
 
@@ -27,13 +45,27 @@ spec fn passes(rules: Rules, history: [Remains], may_repair: Bool, q: Int, l: In
     and quests_at(history, q, may_repair) is some(quests)
     and history[l].ledger is some(ledger)
     and world_at(history, w, may_repair) is some(world)
-    and fits(rules, quests.contents, ledger.contents, world.contents)
+    and fits(rules, may_repair, quests.contents, ledger.contents, world.contents)
 }
 
 // Newer quests count for most, then a newer inventory, and then a newer world.
 spec fn is_newer(q: Int, l: Int, w: Int, than: Choice) -> Bool {
   q < than.quests
     or (q == than.quests and (l < than.ledger or (l == than.ledger and w < than.world)))
+}
+
+spec fn has_inventory_of(
+  rules: Rules,
+  may_repair: Bool,
+  ledger: Ledger,
+  whole: Generation,
+) -> Bool {
+  inventory = whole.ledger.contents.inventory
+  if may_repair {
+    has_net_pay(rules, whole.quests.contents, ledger, whole.world.contents, inventory)
+  } else {
+    identical(inventory, ledger.inventory)
+  }
 }
 
 spec fn is_taken_from(
@@ -47,7 +79,7 @@ spec fn is_taken_from(
       and identical(whole.quests, quests))
     and (history.get(choice.ledger)?.ledger is some(ledger)
       and whole.ledger.saved_at == ledger.saved_at
-      and identical(whole.ledger.contents.inventory, ledger.contents.inventory))
+      and has_inventory_of(rules, may_repair, ledger.contents, whole))
     and (world_at(history, choice.world, may_repair) is some(world)
       and whole.world.saved_at == world.saved_at
       and identical(whole.world.contents.rest, world.contents.rest)
@@ -110,6 +142,21 @@ fn unlocked_world(rules: Rules, quests: Quests, found: Dated<World>?) -> Dated<W
   Dated { saved_at: world.saved_at, contents: unlocks.grant(rules, quests, world.contents) }
 }
 
+fn can_combine(
+  rules: Rules,
+  may_repair: Bool,
+  quests: Quests,
+  ledger: Ledger,
+  world: World,
+) -> Bool {
+  claim result == agrees(rules, may_repair, quests, ledger, world)
+
+  if not may_repair { return rules.violation(quests, ledger, world) is none }
+
+  paid = payments.pay(rules, quests, ledger, world) else return false
+  rules.violation(quests, paid, world) is none
+}
+
 fn newest_choice(rules: Rules, history: [Remains], may_repair: Bool) -> Choice? {
   claim (result is not none) == is_recoverable(rules, history, may_repair)
   claim if result is some(choice) { is_newest(rules, history, may_repair, choice) }
@@ -122,7 +169,7 @@ fn newest_choice(rules: Rules, history: [Remains], may_repair: Bool) -> Choice? 
       ledger = history[l].ledger else continue
       for w in 0..history.size {
         world = worlds[w] else continue
-        if rules.violation(quests.contents, ledger.contents, world.contents) is none {
+        if can_combine(rules, may_repair, quests.contents, ledger.contents, world.contents) {
           return Choice { quests: q, ledger: l, world: w }
         }
       }
@@ -145,11 +192,19 @@ pub fn salvage(rules: Rules, history: [Remains], may_repair: Bool = false) -> Re
   quests = stand_ins.find_quests(history, choice.quests, may_repair)
     else panic("the chosen quests were found")
   found = stand_ins.find_world(history, choice.world, may_repair)
-  world = unlocked_world(rules, quests.contents, found)
+  world = unlocked_world(rules, quests.contents, found) else panic("the chosen world was found")
+  ledger = history[choice.ledger].ledger else panic("the chosen inventory is intact")
+  paid = if may_repair {
+    payments.pay(rules, quests.contents, ledger.contents, world.contents)
+      else panic("the chosen inventory can be paid")
+  } else {
+    ledger.contents
+  }
+
   var whole = Generation {
     quests,
-    ledger: history[choice.ledger].ledger else panic("the chosen inventory is intact"),
-    world: world else panic("the chosen world was found"),
+    ledger: Dated { saved_at: ledger.saved_at, contents: paid },
+    world,
     preferences: newest_preferences(history),
   }
 
