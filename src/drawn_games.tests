@@ -2,7 +2,7 @@
 // receipts, and never reads the rules file. It counts what's in the player's bag.
 import json
 import server/scenarios { read_file_bytes, run_command, write_file }
-import ./losses { Loss }
+import ./losses { Loss, Progress }
 import ./main as tool
 import ./rules { Event, Rules }
 import ./samples { save_of }
@@ -30,7 +30,8 @@ type Trade =
   | relic_swap(Deed)  // It takes another deed's relic, and pays its wage.
   | unlisted_wage     // The studio has left it out of the rules, so it unlocks nothing.
 
-data Design { trade: Trade, unlocks: Flags }
+// A vague deed has no `pays` in the rules.
+data Design { trade: Trade, unlocks: Flags, is_vague: Bool }
 type Designs = [Design; 6]
 
 fn Design.opens(self) -> List<Flag> {
@@ -59,6 +60,7 @@ fn rules_of(designs: Designs) -> Rules {
       if change > 0 { event.gives.push(item) } else { event.takes.push(item) }
     }
 
+    if not design.is_vague { event.pays = Map.of_pairs(changes(designs, deed)) }
     if deed.is_quest { studio.quests[deed.name] = event } else { studio.flags[deed.name] = event }
   }
 
@@ -137,6 +139,24 @@ fn Game.is_fair(self, designs: Designs) -> Bool {
   earned == @bag and @has_unlocks(designs)
 }
 
+// The deeds that moved items, and that `earlier` hadn't done.
+fn Game.deeds_since(self, designs: Designs, earlier: Game) -> Set<Deed> {
+  @deeds().difference(earlier.deeds()).filter(deed => not changes(designs, deed).is_empty())
+}
+
+// Pays for these deeds, if the rules say how and the player can afford them all together.
+fn Game.paid(self, designs: Designs, deeds: Set<Deed>) -> Game? {
+  var game = copy self
+  for deed in deeds {
+    design = designs[Int(deed)]
+    if design.is_vague or design.trade is :unlisted_wage { return none }
+    if design.trade is :relic and @bag.has("{deed.name}_relic") { return none }
+    for (item, change) in changes(designs, deed) { add(edit game.bag, item, change) }
+  }
+
+  if game.bag.all((_, count) => count > 0) { game } else { none }
+}
+
 fn names(deeds: Set<Deed>) -> Text { deeds.map(deed => "{deed.name}").join(" ") }
 
 fn Game.to_save(self) -> Save {
@@ -150,7 +170,13 @@ fn Game.to_save(self) -> Save {
 type Block = log | bag | land | volume | notice
 
 // For a rebuilt save, `missed` has what the player had and has no longer.
-data Slot { number: Int, game: Game, missed: Game?, damaged: List<Block> = [] }
+data Slot {
+  number: Int,
+  game: Game,
+  missed: Game?,
+  restored: List<Progress>,
+  damaged: List<Block> = [],
+}
 
 fn Slot.is_whole(self) -> Bool { @damaged.all(block => block is :notice) }
 
@@ -163,26 +189,51 @@ fn intact(slots: [Slot], block: Block) -> List<Game> {
   slots.filter(slot => not slot.damaged.has(block)).map(slot => slot.game)
 }
 
+// A repair can tell from an intact bag what its save's log and land had.
+fn usable(slots: [Slot], block: Block, may_repair: Bool) -> List<Slot> {
+  slots.filter(slot => {
+    not slot.damaged.has(block) or (may_repair and block is not :bag and not slot.damaged.has(:bag))
+  })
+}
+
+// `unpaid` is the bag as it was before any payment.
+data Outcome { game: Game, unpaid: Bag = Map(), restored: List<Progress> = [] }
+
 // `slots` is newest first, so the first fair combination is the most recent.
-fn model_load(designs: Designs, slots: [Slot], may_start_over: Bool) -> Game? {
-  if slots[0].is_whole() { return slots[0].game }
+fn model_load(designs: Designs, slots: [Slot], session: Session) -> Outcome? {
+  if slots[0].is_whole() { return Outcome { game: slots[0].game } }
 
   volume = intact(slots, :volume).first()?.volume
-  for a in intact(slots, :log) {
-    for b in intact(slots, :bag) {
-      for c in intact(slots, :land) {
-        game = Game { log: a.log, bag: b.bag, land: c.land, volume }.opened(designs)
-        if game.is_fair(designs) { return game }
+  for a in usable(slots, :log, session.may_repair) {
+    for b in usable(slots, :bag, session.may_repair) {
+      for c in usable(slots, :land, session.may_repair) {
+        mixed = Game { log: a.game.log, bag: b.game.bag, land: c.game.land, volume }.opened(designs)
+        owed = if session.may_repair { mixed.deeds_since(designs, b.game) } else { Set<Deed>() }
+        game = mixed.paid(designs, owed) else continue
+        if not game.is_fair(designs) { continue }
+
+        restored = Progress.all.filter(section => {
+          (source, is_repaired) = match section {
+            :quests => (a, a.damaged.has(:log))
+            :inventory => (b, not owed.is_empty())
+            :world => (c, c.damaged.has(:land))
+          }
+
+          is_repaired or (source.number == slots[0].number and source.restored.has(section))
+        })
+
+        return Outcome { game, unpaid: mixed.bag, restored }
       }
     }
   }
 
-  if may_start_over { Game { volume } } else { none }
+  if session.may_start_over { Outcome { game: Game { volume } } } else { none }
 }
 
 // What the loaded game lacks, of all that the player can be shown to have had. An intact bag shows
 // which deeds its save had.
-fn model_missed(slots: [Slot], loaded: Game) -> Game {
+fn model_missed(slots: [Slot], outcome: Outcome) -> Game {
+  loaded = outcome.game
   var had = slots[0].still_to_tell()
   known_log = slots.first_where(slot => not slot.damaged.has(:log) or not slot.damaged.has(:bag))
   known_land = slots.first_where(slot => not slot.damaged.has(:land) or not slot.damaged.has(:bag))
@@ -194,7 +245,9 @@ fn model_missed(slots: [Slot], loaded: Game) -> Game {
 
   Game {
     log: had.log.difference(loaded.log),
-    bag: had.bag.filter((item, count) => count > (loaded.bag.get(item) else 0)),
+    bag: had.bag.filter((item, count) => {
+      count > (loaded.bag.get(item) else 0) and count > (outcome.unpaid.get(item) else 0)
+    }),
     land: had.land.difference(loaded.land),
   }
 }
@@ -208,7 +261,7 @@ fn check_notice(output: json.Doc, missed: Game, loaded: Game) {
     })
 
   lost = output.at("lost").decode<List<Loss>>()
-  sections = lost.count(loss => loss is :damaged(_) | :rolled_back(_))
+  sections = lost.count(loss => loss is :damaged(_) | :rolled_back(_) | :restored(_))
   notice = output.at("notice").decode<List<Text>>()
   expect notice.size == if lost.is_empty() { 0 } else { 1 + lost.size }
   expect notice.last_items(lost.size - sections).sorted() == expected.sorted()
@@ -223,8 +276,19 @@ fn check_world_notice(output: json.Doc, designs: Designs, newest: Slot, loaded: 
   expect lost.any(loss => loss is :rolled_back(said) and said.section is :world) == (loaded != kept)
 }
 
-fn add_slot(edit slots: List<Slot>, game: Game, missed: Game? = none) {
-  slots.insert(0, Slot { number: (slots.first()?.number else 0) + 1, game, missed })
+fn check_repairs(output: json.Doc, restored: [Progress]) {
+  lost = output.at("lost").decode<List<Loss>>()
+  expect lost.filter_map(loss => if loss is :restored(said) { said.section } else { none })
+    == restored
+}
+
+fn add_slot(
+  edit slots: List<Slot>,
+  game: Game,
+  missed: Game? = none,
+  restored: List<Progress> = [],
+) {
+  slots.insert(0, Slot { number: (slots.first()?.number else 0) + 1, game, missed, restored })
 }
 
 fn damage(edit slot: Slot, block: Block) {
@@ -239,7 +303,7 @@ fn damage(edit slot: Slot, block: Block) {
 
 // The player saves after each move. Then some sections are damaged, and the game restarts. After a
 // session with no moves, the damage can fall on a save that has just been rebuilt.
-data Session { moves: Moves, damage: Damage, may_start_over: Bool }
+data Session { moves: Moves, damage: Damage, may_repair: Bool, may_start_over: Bool }
 type Moves = List<Move> where it.size <= 3
 type Age = Int where 0 <= it <= 4
 type Damage = List<(Age, Block)> where it.size <= 6
@@ -261,11 +325,7 @@ fn check_unlocks_are_needed(designs: Designs, game: Game) {
 // An update gives each deed new unlocks. It arrives just before the last load.
 type Update = [Flags; 6]
 
-test "a drawn game recovers fairly, and says what it lost" (
-  released: Designs,
-  sessions: Sessions,
-  update: Update?,
-) with scenarios {
+fn play_through(released: Designs, sessions: [Session], update: Update?) {
   scenarios.run(tool.main, autostart: false, () => {
     var designs = copy released
     write_file("rules.json", json.encode(rules_of(designs)))
@@ -281,25 +341,71 @@ test "a drawn game recovers fairly, and says what it lost" (
       check_unlocks_are_needed(designs, game)
       for (age, block) in session.damage { damage(edit slots[age % slots.size], block) }
 
-      if at == sessions.size - 1 and update is some(unlocks) {
+      is_updated = at == sessions.size - 1 and update is not none
+      if is_updated and update is some(unlocks) {
         for deed in Deed.all { designs[Int(deed)].unlocks = unlocks[Int(deed)] }
         write_file("rules.json", json.encode(rules_of(designs)))
       }
 
-      option = if session.may_start_over { " --start-over" } else { "" }
-      result = run_command("load slot --rules rules.json{option}")
-      game = model_load(designs, slots, session.may_start_over) else {
+      repair = if session.may_repair { " --repair" } else { "" }
+      start_over = if session.may_start_over { " --start-over" } else { "" }
+      result = run_command("load slot --rules rules.json{repair}{start_over}")
+
+      if session.may_repair and not is_updated and not slots[0].damaged.has(:bag) {
+        kept = json.parse(result.stdout).at("save").decode<Save>()
+        expect kept == Save { ..slots[0].game.to_save(), preferences: kept.preferences }
+      }
+
+      outcome = model_load(designs, slots, session) else {
         expect result.exit_code == 5
         return
       }
 
+      game = copy outcome.game
       output = json.parse(result.stdout)
       expect output.at("save").decode<Save>() == game.to_save()
       check_world_notice(output, designs, slots[0], game)
 
-      if not slots[0].is_whole() { add_slot(edit slots, game, model_missed(slots, game)) }
+      if not slots[0].is_whole() {
+        add_slot(edit slots, game, model_missed(slots, outcome), outcome.restored)
+      }
 
       check_notice(output, slots[0].still_to_tell(), game)
+      check_repairs(output, slots[0].restored)
     }
   })
+}
+
+test "a drawn game recovers fairly, and says what it lost" (
+  released: Designs,
+  sessions: Sessions,
+  update: Update?,
+) with scenarios {
+  play_through(released, sessions, update)
+}
+
+// Those sessions seldom call for a payment. Here the player does two deeds and loses the bags that
+// were paid for them. After a repair, the rebuilt save is damaged too.
+data Mishap { deeds: [Deed; 2], wiped: [Block; 2], may_repair: Bool }
+
+test "a drawn game that keeps losing its inventory is paid just once" (
+  released: Designs,
+  mishaps: [Mishap; 3],
+  update: Update?,
+) with scenarios {
+  sessions = mishaps.flat_map(mishap => [
+    Session {
+      moves: [:buy_candles, :attempt(mishap.deeds[0]), :attempt(mishap.deeds[1])],
+      damage: [(0, :bag), (1, :bag)],
+      may_repair: true,
+      may_start_over: true,
+    },
+    Session {
+      moves: [],
+      damage: [(0, mishap.wiped[0]), (0, mishap.wiped[1])],
+      may_repair: mishap.may_repair,
+      may_start_over: true,
+    },
+  ])
+  play_through(released, sessions, update)
 }
