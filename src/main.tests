@@ -472,6 +472,50 @@ test "a repair needs an intact inventory" with scenarios {
   })
 }
 
+// An update in which the island pays 5 gold, and unlocks a bridge with this toll.
+fn charge_toll(gold: Int) {
+  update_rules(
+    `{"island":{"gives":["gold"],"pays":{"gold":5},"unlocks":["bridge"]},`
+      + `"bridge":{"takes":["gold"],"pays":{"gold":@}}}`.replace("@", "{-gold}")
+  )
+}
+
+test "the example's save is paid for an update's unlocks, if it can afford them" with scenarios {
+  with_tool(() => {
+    unrecovered =
+      stopped(5, "no progress can be recovered, and nothing was changed (see --start-over)")
+    news = "We brought your inventory up to date with your progress.\n"
+    paying = `{"island":{"gives":["gold"],"pays":{"gold":5}}}`
+
+    var expected = save.parse(after_json)
+    play(expected)
+    update_rules(paying)
+    expect run_command(repair_command) == loaded_with_no_notice(expected)
+
+    write_file(path_of(2), "")
+    expect run_command(load_command) == unrecovered
+    update_rules(`{"island":{"gives":["gold"]}}`)
+    expect run_command(repair_command) == unrecovered
+
+    update_rules(paying)
+    expect run_command(repair_command).stderr.contains(news)
+    expected.world.flags.add("island")
+    expected.inventory.items["gold"] = 47
+    expect loaded_save() == expected
+
+    write_file(path_of(4), "")
+    charge_toll(48)
+    expect run_command(repair_command) == unrecovered
+
+    charge_toll(47)
+    expect run_command(repair_command).stderr.contains(news)
+    expected.world.flags.add("bridge")
+    expected.inventory = save_of(items: "iron_key").inventory
+    expect loaded_save() == expected
+    expect not loaded_losses().any(loss => loss is :item(_))
+  })
+}
+
 // Five generations, so that the next save removes the oldest. The newest has a damaged inventory.
 fn fill_slot_and_damage() {
   for volume in 1..=4 { play(save_of(items: "apple", volume: volume)) }
@@ -485,6 +529,18 @@ test "whatever fails during a save, the old one or the new one loads" with scena
     check_all_or_nothing(save_command, input: json.encode(save_of(done: "rats")), reads: [
       load_command,
     ])
+  })
+}
+
+test "whatever fails during a repair, the player is paid once" with scenarios {
+  with_tool(() => {
+    for _ in 0..2 { play(save.parse(before_json)) }
+    for _ in 0..2 { play(save.parse(after_json)) }
+    for number in 3..=4 { damage(number, "i") }
+
+    _ = simulate(() => run_command(repair_command))
+    power_loss()
+    expect loaded_save(repair_command) == save.parse(after_json)
   })
 }
 
@@ -619,8 +675,8 @@ test "two commands at once act as if one ran after the other" with scenarios {
   with_tool(() => {
     fill_slot_and_damage()
     check_concurrent(
-      each(save_command, load_command),
-      each(save_command, load_command),
+      each(save_command, load_command, repair_command),
+      each(save_command, load_command, repair_command),
       reads: [load_command],
       first_input: json.encode(save_of(items: "pear")),
       second_input: json.encode(save_of(items: "plum")),

@@ -14,6 +14,8 @@ save() { "$PROGRAM" save "$1" --rules rules; }
 load() { "$PROGRAM" load "$1" --rules rules > out 2> err; }
 stop() { echo "$1"; exit 1; }
 expect_text() { grep -qF -- "$2" "$1" || stop "expected '$2' in $1, but got: $(head -c 500 "$1")"; }
+damage_at() { printf X | dd of="$1" bs=1 seek="$2" conv=notrunc status=none; }
+damage_inventory() { damage_at "$1" "$(grep -abo '"gold"' "$1" | cut -d : -f 1)"; }
 
 # A file that a power cut left short loses the sections past the cut.
 game '' 1 5 | save slot
@@ -40,16 +42,30 @@ wait
 # combination is slow to turn down, and only the oldest inventory is left.
 quests=$(seq -f '"quest_%.0f"' -s , 200000)
 for last in 1 2 3 4 5; do game "$quests,\"last_$last\"" "$last" "$last" | save large; done
-for number in 2 3 4 5; do
-  file=$(ls large/"$number"?????????.save)
-  at=$(grep -abo '"gold"' "$file" | cut -d : -f 1)
-  printf X | dd of="$file" bs=1 seek="$at" conv=notrunc status=none
-done
+for file in large/[2-5]?????????.save; do damage_inventory "$file"; done
+cp -R large unpaid
 load large
 expect_text out '"last_1"]},"inventory":{"items":{"gold":1}}'
 expect_text out '"volume":5'
 expect_text err 'Quest to finish again: last_5'
 [ "$(ls -A large | wc -l)" = 6 ] || stop "$(ls -A large)"
+
+# A repair can't pay for any of those last quests, so it ends up with the same one.
+"$PROGRAM" load unpaid --rules rules --repair > out 2> err
+expect_text out '"last_1"]},"inventory":{"items":{"gold":1}}'
+
+# It pays for 200,000 quests at once, and then gets them all back from the receipts.
+pays=$(seq -f '"quest_%.0f":{"gives":["gold"],"pays":{"gold":2}}' -s , 200000)
+printf '{"quests":{%s},"common_items":["gold"]}' "$pays" > paying
+game '' 1 5 | save repaired
+game "$quests" 400001 9 | save repaired
+damage_inventory repaired/2?????????.save
+"$PROGRAM" load repaired --rules paying --repair > out 2> err
+expect_text out '"quest_200000"]},"inventory":{"items":{"gold":400001}}'
+for file in repaired/[23]?????????.save; do damage_at "$file" 40; done
+"$PROGRAM" load repaired --rules paying --repair > out 2> err
+expect_text out '"quest_200000"]},"inventory":{"items":{"gold":400001}}'
+expect_text err 'We restored your finished quests.'
 
 # An update gives a finished quest a chain of 200,000 unlocks, which it lists from the far end.
 for volume in 5 9; do game '"rats"' 11 "$volume" | save updated; done
