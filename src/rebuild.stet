@@ -137,8 +137,16 @@ pub spec fn has_newest_preferences(history: [Remains], whole: Generation) -> Boo
   }
 }
 
-fn unlocked_world(rules: Rules, quests: Quests, found: Dated<World>?) -> Dated<World>? {
-  world = try found
+fn unlocked_world(
+  rules: Rules,
+  quests: Quests,
+  history: [Remains],
+  at: Size,
+  may_repair: Bool,
+) -> Dated<World>? {
+  require at < history.size
+
+  world = history[at].world else try stand_ins.for_world(history, at, may_repair)
   Dated { saved_at: world.saved_at, contents: unlocks.grant(rules, quests, world.contents) }
 }
 
@@ -161,10 +169,12 @@ fn newest_choice(rules: Rules, history: [Remains], may_repair: Bool) -> Choice? 
   claim (result is not none) == is_recoverable(rules, history, may_repair)
   claim if result is some(choice) { is_newest(rules, history, may_repair, choice) }
 
-  found = List.filled_by(history.size, w => stand_ins.find_world(history, w, may_repair))
   for q in 0..history.size {
-    quests = stand_ins.find_quests(history, q, may_repair) else continue
-    worlds = found.map(world => unlocked_world(rules, quests.contents, world))
+    quests = history[q].quests else stand_ins.for_quests(history, q, may_repair) else continue
+    worlds = List.filled_by(
+      history.size,
+      w => unlocked_world(rules, quests.contents, history, w, may_repair),
+    )
     for l in 0..history.size {
       ledger = history[l].ledger else continue
       for w in 0..history.size {
@@ -189,10 +199,11 @@ pub fn salvage(rules: Rules, history: [Remains], may_repair: Bool = false) -> Re
   }
 
   choice = try newest_choice(rules, history, may_repair)
-  quests = stand_ins.find_quests(history, choice.quests, may_repair)
+  quests = history[choice.quests].quests
+    else stand_ins.for_quests(history, choice.quests, may_repair)
     else panic("the chosen quests were found")
-  found = stand_ins.find_world(history, choice.world, may_repair)
-  world = unlocked_world(rules, quests.contents, found) else panic("the chosen world was found")
+  world = unlocked_world(rules, quests.contents, history, choice.world, may_repair)
+    else panic("the chosen world was found")
   ledger = history[choice.ledger].ledger else panic("the chosen inventory is intact")
   paid = if may_repair {
     payments.pay(rules, quests.contents, ledger.contents, world.contents)

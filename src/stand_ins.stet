@@ -26,12 +26,11 @@ pub spec fn world_at(history: [Remains], at: Int, may_repair: Bool) -> Dated<Wor
   }
 }
 
-// Returns a generation's quest log, or its stand-in, or none if it has neither.
-pub fn find_quests(history: [Remains], at: Size, may_repair: Bool) -> Dated<Quests>? {
+// Returns the stand-in for a damaged quest log, if it has one.
+pub fn for_quests(history: [Remains], at: Size, may_repair: Bool) -> Dated<Quests>? {
   require at < history.size
-  claim identical(result, quests_at(history, at, may_repair))
+  claim if history[at].quests is none { identical(result, quests_at(history, at, may_repair)) }
 
-  if history[at].quests is some(intact) { return intact }
   if not may_repair { return none }
 
   ledger = try history[at].ledger
@@ -43,12 +42,11 @@ pub fn find_quests(history: [Remains], at: Size, may_repair: Bool) -> Dated<Ques
   }
 }
 
-// Does the same for its world.
-pub fn find_world(history: [Remains], at: Size, may_repair: Bool) -> Dated<World>? {
+// Does the same for a damaged world.
+pub fn for_world(history: [Remains], at: Size, may_repair: Bool) -> Dated<World>? {
   require at < history.size
-  claim identical(result, world_at(history, at, may_repair))
+  claim if history[at].world is none { identical(result, world_at(history, at, may_repair)) }
 
-  if history[at].world is some(intact) { return intact }
   if not may_repair { return none }
 
   ledger = try history[at].ledger
