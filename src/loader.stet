@@ -107,6 +107,12 @@ pub fn load(folder: Path, rules: Rules, may_repair: Bool, may_start_over: Bool) 
   }
 
   rebuilt.losses = losses.of(rules, history, choice, rebuilt)
+  prove if choice is some(chosen) {
+    has_newest_progress(rules, history, may_repair, chosen, rebuilt)
+  }
+
+  prove losses.is_full_account(rules, history, choice, rebuilt, rebuilt.losses)
+  prove is_recovery(rules, history, may_repair, may_start_over, rebuilt)
   saves.add(rebuilt)
   rebuilt
 }

@@ -7,6 +7,7 @@ import ./generation { Generation, UnknownFormat }
 import ./loader { LoadError }
 import ./losses
 import ./notice
+import ./payments
 import ./rebuild
 import ./rules { Rules }
 import ./save
@@ -115,6 +116,9 @@ fn run_save(folder: Path, options: SaveOptions) {
 fn run_load(folder: Path, options: LoadOptions) {
   // Progress is only given up if the game asked for that.
   claim if not options.start_over { rebuild.start_over never called }
+
+  // Nor is anything paid.
+  claim if not options.repair { payments.pay never called }
 
   // Loading never removes or changes a generation. A write can only add one.
   claim never uses files except [

@@ -106,3 +106,28 @@ pub spec fn amount_of(event: Event, item: Text) -> Int {
 }
 
 pub spec fn count_in(inventory: Inventory, item: Text) -> Int { inventory.items.get(item) else 0 }
+
+spec fn change_in(changes: Changes, item: Text) -> Int { changes.get(item) else 0 }
+
+spec fn total_of(events: [MapEntry<Text, Event>], ids: Set<Text>, item: Text) -> Int {
+  events.sum(entry => if ids.has(entry.key) { amount_of(entry.value, item) } else { 0 })
+}
+
+// The order of a world's flags makes no difference to a payment.
+pub proof fn ignores_order(
+  rules: Rules,
+  quests: Quests,
+  ledger: Ledger,
+  a: World,
+  b: World,
+  paid: Ledger,
+) {
+  require every flag: Text { a.flags.has(flag) == b.flags.has(flag) }
+  require is_paid(rules, quests, ledger, a, paid)
+  claim is_paid(rules, quests, ledger, b, paid)
+
+  prove every item: Text {
+    amount_owed(rules.flags, a.flags, ledger.settled_flags, item)
+      == amount_owed(rules.flags, b.flags, ledger.settled_flags, item)
+  }
+}

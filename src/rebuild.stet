@@ -145,9 +145,27 @@ fn unlocked_world(
   may_repair: Bool,
 ) -> Dated<World>? {
   require at < history.size
+  claim (result is none) == (world_at(history, at, may_repair) is none)
+  claim if result is some(unlocked) and world_at(history, at, may_repair) is some(found) {
+    unlocked.saved_at == found.saved_at
+      and identical(unlocked.contents.rest, found.contents.rest)
+      and is_granted(rules, quests, found.contents, unlocked.contents)
+      and every ledger: Ledger {
+        fits(rules, may_repair, quests, ledger, found.contents)
+          == agrees(rules, may_repair, quests, ledger, unlocked.contents)
+      }
+  }
 
   world = history[at].world else try stand_ins.for_world(history, at, may_repair)
-  Dated { saved_at: world.saved_at, contents: unlocks.grant(rules, quests, world.contents) }
+  granted = unlocks.grant(rules, quests, world.contents)
+  prove every ledger: Ledger {
+    fits(rules, may_repair, quests, ledger, world.contents)
+      == agrees(rules, may_repair, quests, ledger, granted)
+  } by {
+    any_grant_will_do(rules, may_repair, quests, ledger, world.contents, granted)
+  }
+
+  Dated { saved_at: world.saved_at, contents: granted }
 }
 
 fn can_combine(
@@ -163,6 +181,36 @@ fn can_combine(
 
   paid = payments.pay(rules, quests, ledger, world) else return false
   rules.violation(quests, paid, world) is none
+}
+
+// A world can only be granted its unlocks in one way, apart from the order of its flags.
+proof fn any_grant_will_do(
+  rules: Rules,
+  may_repair: Bool,
+  quests: Quests,
+  ledger: Ledger,
+  world: World,
+  granted: World,
+) {
+  require is_granted(rules, quests, world, granted)
+  claim fits(rules, may_repair, quests, ledger, world)
+    == agrees(rules, may_repair, quests, ledger, granted)
+
+  prove every other: World {
+    if is_granted(rules, quests, world, other)
+        and agrees(rules, may_repair, quests, ledger, other) {
+      agrees(rules, may_repair, quests, ledger, granted)
+    }
+  } by {
+    prove every flag: Text { other.flags.has(flag) == granted.flags.has(flag) }
+    prove every paid: Ledger {
+      if is_paid(rules, quests, ledger, other, paid) {
+        is_paid(rules, quests, ledger, granted, paid)
+      }
+    } by {
+      payments.ignores_order(rules, quests, ledger, other, granted, paid)
+    }
+  }
 }
 
 fn newest_choice(rules: Rules, history: [Remains], may_repair: Bool) -> Choice? {
