@@ -1,9 +1,9 @@
 // Builds a whole generation from what's left of several. Each `history` is newest first.
-part fairness
+part fairness, fair_repairs
 
 import ./generation { Dated, Generation, Remains }
-import ./payments { has_net_pay, is_paid }
-import ./rules { Events, Rules, is_consistent }
+import ./payments { amount_of, amount_owed, count_in, has_net_pay, is_paid }
+import ./rules { Events, Rules, is_consistent, is_itemless }
 import ./save { EventKind, Inventory, Ledger, Preferences, Quests, Save, World }
 import ./stand_ins { quests_at, world_at }
 import ./unlocks { covers, is_granted }
