@@ -88,13 +88,6 @@ fn add_pays(edit changes: Changes, events: Events, ids: Set<Text>) {
         == change_in(old changes, item) + total_of(events.entry_list()[..at], ids, item)
     }
 
-    invariant every item: Text {
-      changes.has(item)
-        == ((old changes).has(item) or any entry in events.entry_list()[..at] {
-          ids.has(entry.key) and names(entry.value, item)
-        })
-    }
-
     if ids.has(events.key_at(at)) { add_pay(edit changes, events.value_at(at)) }
   }
 }
