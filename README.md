@@ -6,7 +6,7 @@ finds the most recent combination of intact sections that keeps the studio's rul
 new generation, and tells the player what was lost.
 
     salvage save FOLDER --rules RULES < SAVE
-    salvage load FOLDER --rules RULES [--start-over]
+    salvage load FOLDER --rules RULES [--repair] [--start-over]
 
 ## Try it
 
@@ -27,7 +27,14 @@ Quest to finish again: Rats in the Cellar
 ```
 
 The quest's reward went with the inventory, so the quest is offered again. The player is still in
-the cellar, with the volume turned down.
+the cellar, with the volume turned down. Had that `load` been given `--repair`, it would have paid
+the older inventory for the quest, and after.json would have come back whole:
+
+```text
+Your save was damaged, so we rebuilt it from what we could recover.
+We couldn't read your latest inventory, so we went back to 8 Jan 2027, 12:00 UTC.
+We brought your inventory up to date with your progress.
+```
 
 ## What the game hands over
 
@@ -36,9 +43,9 @@ the cellar, with the volume turned down.
 item in the inventory section, even one in a stash, since the rules can't see it anywhere else.
 
 **The rules** are JSON, like example/rules.json. Each quest, and each flag such as an opened chest,
-has a `title`, the items that it `gives` and `takes`, and the flags that it `unlocks`. All are
-optional. An item that can be had in more than one way, such as gold, goes in `common_items`.
-Sections fit together when:
+has a `title`, the items that it `gives` and `takes`, and the flags that it `unlocks`. It may
+also say what it `pays`, for repairs. All are optional. An item that can be had in more than one way,
+such as gold, goes in `common_items`. Sections fit together when:
 
 - The inventory has been paid for just the quests that are done and the flags that are set. The
   loader stores receipts with each inventory, so this holds even for gold that's been spent. A quest
@@ -49,11 +56,42 @@ Sections fit together when:
 A recovery first gives each combination the unlocks that it lacks, down any chain or loop of flags,
 and then judges it. A flag that gives or takes items, or that the rules don't list, still needs its
 receipt, or the combination fails. So if an update adds such an unlock to a finished quest, a
-recovery can't keep that quest until the game has set the flag and saved. An undamaged save gains
-nothing, and `save` refuses one that lacks an unlock.
+recovery can't keep that quest until the game has set the flag and saved, unless a repair can pay for
+the flag. An undamaged save gains nothing, and `save` refuses one that lacks an unlock.
 
 An item that's handed over partway through a quest needs a flag for that step, which `gives` or
 `takes` it. Otherwise a recovery can keep the step and lose the item, or the reverse.
+
+## Repairs
+
+`load --repair` restores a damaged section from the intact ones. It makes no difference to an
+undamaged save, or to one that's been rebuilt already, so pass it on every load or on none.
+
+**Quests and flags come back from receipts.** If a generation's quest log is damaged and its
+inventory is intact, a stand-in takes the log's place in the search. Its `done` is that inventory's
+receipts. Its other members and its time are those of the newest older log that's intact, or are
+absent if there's none. The same goes for the world and its `flags`.
+
+**Rewards are paid again.** A quest or flag may state its exact effect, as in
+`"pays": {"gold": 30, "iron_key": 1}`, or `{"iron_key": -1}` for a door that takes the key. That has
+to name every item that it gives or takes and no other, positive only if given and negative only if
+taken. Amounts are whole numbers, with no point or exponent. Otherwise both commands exit with 2.
+
+Once a combination has its unlocks, its inventory is paid one net sum for all the quests and flags
+that still need a receipt, and gets those receipts. An item that this leaves at zero is dropped.
+Then the combination is judged as usual.
+
+The limits:
+- The game has to cope with a finished quest that its log still shows as active, and with a log or a
+  world that has nothing but `done` or `flags`.
+- A combination fails if something that needs paying has no `pays`, as with random loot. It also
+  fails if a count would end below zero or above 2^63 - 1, or if the inventory already holds one of
+  those rewards that isn't common. The search then goes on to older sections.
+- A payment is never taken back. What was found, bought or spent since an older inventory was saved
+  isn't restored.
+- With no intact inventory, nothing can be recovered. `--start-over` applies only if no repair fits.
+- A repair trusts `pays`, and `save` doesn't check it against what the game paid.
+- An earlier version of this program exits with 6 if it has to read a repaired generation.
 
 ## What it gets back
 
@@ -62,10 +100,11 @@ also go to standard error. `lost` has the same facts, for a game to translate:
 
 | `kind` | Members | Meaning |
 |-|-|-|
-| `damaged` | `section`, `back_to` | It couldn't be read. Without `back_to`, it starts out blank |
-| `rolled_back` | `section`, `back_to` | It was intact, but didn't fit with the others. Gaining unlocks doesn't count |
+| `damaged` | `section`, `back_to` | It couldn't be read. Without `back_to`, it starts out blank, apart from what's restored |
+| `rolled_back` | `section`, `back_to` | It was intact, but didn't fit with the others. Gaining unlocks or being paid doesn't count |
+| `restored` | `section` | It's a stand-in, or an inventory that was paid. This follows the section's own entry, if it has one |
 | `quest`, `flag` | `id` | It's no longer done, or no longer set |
-| `item` | `id`, `had`, `has` | There are fewer than in the last inventory that could be read, or than a notice that's passed on said |
+| `item` | `id`, `had`, `has` | There are fewer than in the last inventory that could be read, or than a notice that's passed on said, both before and after any payment |
 
 | Exit code | Meaning |
 |-|-|
@@ -108,18 +147,34 @@ Proved:
   and nothing is written. A sync of the folder is tried first, and can't stop it by failing.
   Otherwise every generation is read from its own file. The result has the most recent progress that
   keeps the three rules above once it has its unlocks, and the newest intact preferences, and has
-  been written and synced. `load` only starts over if `--start-over` is set and nothing fits. It only
-  says that nothing can be recovered if nothing fits, and that there's no save if the folder has none.
-- **Rewards are fair** (src/fairness.stet). A player who finishes everything after a recovery has
-  been paid each reward once, even if they've spent it or the rules leave its quest out. That supposes
-  that the game paid correctly, and that an event which the rules list with no items moves none. A
-  finished quest has all its listed unlocks, down any chain of flags. No flag is set but those of
-  the chosen world, and the unlocks that follow from those and the finished quests.
+  been written and synced. With `--repair` that counts stand-ins and payments, and without it there
+  are none. `load` only starts over if `--start-over` is set and nothing fits. It only says that
+  nothing can be recovered if nothing fits, and that there's no save if the folder has none.
+- **Rewards are fair** (src/fairness.stet). A player who finishes everything after a recovery without
+  `--repair` has been paid each reward once, even if they've spent it or the rules leave its quest
+  out. That supposes that the game paid correctly, and that an event which the rules list with no
+  items moves none. With or without the option, a finished quest has all its listed unlocks, down any
+  chain of flags. No flag is set but those of the chosen world or stand-in, and the unlocks that
+  follow from those and the finished quests.
+- **Payments** (src/payment_rules.stet). A payment changes each count by just the net sum that's
+  owed, and is refused only for the reasons above. Rules whose `pays` has a missing item, an extra
+  one or a wrong sign are refused (src/rules.stet).
+- **Repairs are fair** (src/fair_repairs.stet).
+  - If the newest inventory is intact and the rules haven't changed, a repair is found, and it has
+    just the quests, flags and counts that were written with that inventory.
+  - With or without the option, a recovery leaves the player with the stated `pays` of just the quests
+    and flags that they now have, on top of what else the chosen inventory held. Any other event that
+    may move items has happened if and only if that inventory has its receipt. The rebuilt save gets
+    its own receipts, so this carries through any number of rebuilds under the same rules.
+  - Each finished quest is in an intact log or an intact inventory's receipts. Each flag is in an
+    intact world or those receipts, or is an unlock that follows.
 - **The losses** (src/loss_rules.stet). A rebuild lists each section of the newest generation that
-  it couldn't read or had to replace, but not a world that only gained unlocks. It lists each quest,
-  flag and item that the player had and now lacks, going by the newest intact section that shows
-  those, and by the newest generation's own notice. It lists nothing else, and each count and time is
-  that of the save that it comes with.
+  it couldn't read or had to replace, but not one that only gained unlocks or was paid. It lists each
+  quest, flag and item that the player had and now lacks, going by the newest intact section that
+  shows those, and by the newest generation's own notice. An item has to have been short before any
+  payment too. It lists as restored each stand-in that it used, an inventory that it paid, and a
+  restored section that it kept from the newest generation. It lists nothing else, and each count and
+  time is that of the save that it comes with.
 - **What's written** keeps the three rules, and has receipts for just its own quests and flags.
 - **What's removed.** `load` never removes or changes a generation. `save` removes one only after a
   later one has been written and synced, and only if that makes at least five later ones, whether or
@@ -138,13 +193,14 @@ Only tested:
   a wrong checksum isn't waited for.
 - That the JSON which is written and printed reads back as the save and the losses that were proved.
 - That a rebuilt save's notice lasts for as long as any of its sections does.
-- The notice's wording, the warnings, the command line and the exit codes.
+- The notice's wording and order, the warnings, the command line and the exit codes.
 - That a valid save is accepted, and that old generations do get removed.
 - That `load` stops with exit code 3 or 6 only when a file calls for it, that no loss is listed twice,
   and that the preferences are empty if none are intact.
 - All of it together. The example game, and games with drawn rules, are played through the real
   commands with damage between sessions. What loads is compared with a model that counts what's in
-  the player's bag, and in a drawn game so are the lost quests, flags and items.
+  the player's bag, and in a drawn game so are the lost quests, flags and items. Drawn games also
+  use `--repair`, and check which sections were restored.
 - Kills, power cuts, a full or failing disk and commands that run at once, on a simulated machine.
   test/run.sh tries locks, kills and a save with 200,000 quests on a real disk.
 
@@ -152,3 +208,5 @@ Not caught:
 - A newest generation whose very name is gone from the folder. The one before it loads with no notice.
 - In a file from an earlier version, with no random digits in its name: a stale block with the same
   number, if it agrees with the receipts or the file is a rebuilt one. Five saves replace those files.
+- In a rebuilt save from an early version, with no receipts of its own: a stand-in can lack a quest
+  or flag that moves no items. NOTES.md has this as an open question.
