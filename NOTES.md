@@ -1,10 +1,7 @@
 # Notes
 
 ## Open questions about the spec
-- Early versions gave a rebuilt save the receipts of its older inventory, which can leave out a quest
-  or flag that moves no items. If such a file is still the newest and loses its log or its world, the
-  stand-in lacks that quest or flag, against rule 10. What's left of the file doesn't say which are
-  missing, so a repair goes by the receipts. Should it add those that an older intact section has?
+None.
 
 ## Rules that must always hold
 1. A recovered save never has a quest's reward while offering that quest again, even if the reward

@@ -209,4 +209,4 @@ Not caught:
 - In a file from an earlier version, with no random digits in its name: a stale block with the same
   number, if it agrees with the receipts or the file is a rebuilt one. Five saves replace those files.
 - In a rebuilt save from an early version, with no receipts of its own: a stand-in can lack a quest
-  or flag that moves no items. NOTES.md has this as an open question.
+  or flag that moves no items. A repair goes by the receipts, and adds nothing from older sections.
