@@ -1,7 +1,13 @@
 # Notes
 
 ## Open questions about the spec
-None.
+- `at_least` may name a reward that isn't common, such as the iron key. To top that up while its quest
+  or flag is still to come would break rule 1, and `save` would refuse the result. So that item is
+  left as it is. Once its quest or flag has happened it's topped up like any other, even if it was
+  spent. Should such rules be refused instead?
+- A rebuilt save holds its topped-up counts, and doesn't say which they are. So a later repair can
+  take a payment from them, as from any other items, and keep a quest or flag that it otherwise
+  couldn't. Rule 14 is taken to be about one recovery, from the files that it finds. Is that enough?
 
 ## Rules that must always hold
 1. A recovered save never has a quest's reward while offering that quest again, even if the reward
@@ -21,6 +27,8 @@ None.
     with or without the option.
 12. A repair marks a quest done or a flag set only if an intact section shows it, or it's an unlock
     that follows.
+13. A top-up never lowers a count, and never raises one above its minimum.
+14. The minimums never change which quests and flags a recovery gives me back.
 
 ## Other rules that a user would notice
 - "Most recent" means the newest quests, then the newest inventory that fits, and then the newest
@@ -50,8 +58,9 @@ None.
 - An amount in `pays` may be zero, and may have either sign for an item that's both given and taken.
 - An inventory counts as paid if it gained a receipt that it needed, even if the net sum is nothing.
   A count of zero is dropped only if the payment names that item.
-- An intact inventory is `rolled_back` only if the one that's used differs from it both before and
-  after payment.
+- An intact inventory is `rolled_back` only if the one that's used differs from it before payment,
+  after payment and after the top-up.
+- An item with a count of zero is topped up in its place. One that a payment dropped goes at the end.
 - If no preferences are intact, they come back empty.
 - Only an I/O error can make a block or a file count as damaged. Any other failure, such as a lack of
   permission, stops the load.
