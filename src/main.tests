@@ -136,6 +136,34 @@ test "both commands refuse rules with a wrong `pays`, and name the item" with sc
   })
 }
 
+// Adds `at_least` to the example's rules.
+fn set_minimums(at_least: Str) {
+  member = `"common_items"`
+  write_file("rules.json", rules_json.replace(member, `"at_least":` + "{at_least},{member}"))
+}
+
+test "both commands refuse rules with a wrong minimum, and name the item" with scenarios {
+  with_tool(() => {
+    item = each("torch", "pine torch", "torch.lit", "факел")
+    for wrong in ["0", "-1", "1.5", "1.0", "1e1", `"1"`, "null", "9223372036854775808"] {
+      set_minimums(`{"arrow":20,"` + item + `":` + wrong + "}")
+      for command in [save_command, load_command] {
+        result = run_command(command, input: json.encode(save_of()))
+        expect result.exit_code == 2 and result.stdout == "" and result.stderr.contains(item)
+      }
+    }
+  })
+}
+
+test "counts below their minimums are saved, and load as they are if undamaged" with scenarios {
+  with_tool(() => {
+    set_minimums(`{"arrow":20,"torch":1}`)
+    play(save_of(items: "arrow"))
+    expect run_command(each(load_command, repair_command) + each("", " --start-over"))
+      == loaded_with_no_notice(save_of(items: "arrow"))
+  })
+}
+
 test "a damaged save is rebuilt once, as a new generation beside the original" with scenarios {
   with_tool(() => {
     play(save_of(items: "apple"))

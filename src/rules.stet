@@ -12,12 +12,14 @@ pub data Event {
 }
 
 pub type Events = Map<Text, Event>
+pub type Minimum = Int where it >= 1
 
 // An item that an event gives can only come from that event, unless it's one of the common items.
 pub data Rules {
   quests: Events,
   flags: Events = Map(),
   common_items: Set<Text> = Set(),
+  at_least: Map<Text, Minimum> = Map(),  // what a rebuilt save's counts are topped up to
   item_titles: Map<Text, Text> = Map(),
 }
 
@@ -114,7 +116,8 @@ pub fn parse(source: [u8]) -> Rules {
 
   rules = json.decode_strict<Rules>(source) catch e {
     // A json.Error's own message leaves out the item's name.
-    if e.path.contains(".pays.") { fail BadAmount { path: e.path, reason: e.reason } }
+    is_amount = e.path.contains(".pays.") or e.path.starts_with("at_least.")
+    if is_amount { fail BadAmount { path: e.path, reason: e.reason } }
     fail e
   }
 
