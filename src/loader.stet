@@ -6,6 +6,7 @@ import ./rebuild {
 }
 import ./rules { Rules }
 import ./store { Store }
+import ./top_ups
 
 pub type LoadError = no_save | unrecoverable
 
@@ -106,7 +107,10 @@ pub fn load(folder: Path, rules: Rules, may_repair: Bool, may_start_over: Bool) 
     rebuild.start_over(history)
   }
 
-  rebuilt.losses = losses.of(rules, history, choice, rebuilt)
+  // The top-up comes last, so that it can't sway the choice or cover a payment.
+  paid = rebuilt.ledger.contents.inventory
+  top_ups.apply(rules, edit rebuilt)
+  rebuilt.losses = losses.of(rules, history, choice, paid, rebuilt)
   prove if choice is some(chosen) {
     has_newest_progress(rules, history, may_repair, chosen, rebuilt)
   }

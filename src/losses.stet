@@ -31,13 +31,20 @@ pub Loss is Json { tag = :member("kind") }
 // `history` is newest first. If the newest was itself rebuilt, the player may not have seen its
 // losses yet. So those count too, and are measured again, since this rebuild may end up elsewhere.
 // `choice` says where its progress came from, and is none if it started over.
-pub fn of(rules: Rules, history: [Remains], choice: Choice?, rebuilt: Generation) -> List<Loss> {
+// `paid` is its inventory as it was before the top-up.
+pub fn of(
+  rules: Rules,
+  history: [Remains],
+  choice: Choice?,
+  paid: Inventory,
+  rebuilt: Generation,
+) -> List<Loss> {
   require history.size > 0
   claim is_full_account(rules, history, choice, rebuilt, result)
 
   newest = history[0]
   unpaid = unpaid_inventory(history, choice) else Inventory { items: Map() }
-  section_losses(rules, history, choice, rebuilt)
+  section_losses(rules, history, choice, paid, rebuilt)
     + lost_quests(history, newest.losses, rebuilt.quests.contents.done)
     + lost_flags(history, newest.losses, rebuilt.world.contents.flags)
     + shortfalls(history, newest.losses, unpaid, rebuilt.ledger.contents.inventory)
@@ -54,6 +61,7 @@ fn section_losses(
   rules: Rules,
   history: [Remains],
   choice: Choice?,
+  paid: Inventory,
   rebuilt: Generation,
 ) -> List<Loss> {
   require history.size > 0
@@ -67,9 +75,10 @@ fn section_losses(
 
   newest = history[0]
 
-  // An inventory that was only paid hasn't gone back.
+  // An inventory that was only paid or topped up hasn't gone back.
   inventory = newest.ledger.map(was => {
-    is_same = was.contents.inventory == unpaid_inventory(history, choice)
+    is_same =
+      was.contents.inventory == unpaid_inventory(history, choice) or was.contents.inventory == paid
     without_receipts(if is_same { rebuilt.ledger } else { was })
   })
 
@@ -199,7 +208,7 @@ fn lost_flags(history: [Remains], earlier: [Loss], flags: Set<Text>) -> List<Los
   had.difference(flags).map(id => Loss.flag(Undone { id }))
 }
 
-// What a payment took isn't lost, and nor is what it made good.
+// What a payment took isn't lost, and nor is what a payment or a top-up made good.
 fn shortfalls(
   history: [Remains],
   earlier: [Loss],

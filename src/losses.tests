@@ -1,10 +1,18 @@
 import ./rebuild
 import ./samples { game_rules, noon, remains_of, save_of }
 import ./save { Save }
+import ./top_ups
 
-fn lost_from(history: [Remains], may_repair: Bool = false) -> List<Loss> {
-  recovery = rebuild.salvage(game_rules(), history, may_repair)
-  of(game_rules(), history, recovery?.choice, recovery?.whole else rebuild.start_over(history))
+fn lost_from(
+  history: [Remains],
+  may_repair: Bool = false,
+  studio: Rules = game_rules(),
+) -> List<Loss> {
+  recovery = rebuild.salvage(studio, history, may_repair)
+  var rebuilt = copy recovery?.whole else rebuild.start_over(history)
+  paid = rebuilt.save().inventory
+  top_ups.apply(studio, edit rebuilt)
+  of(studio, history, recovery?.choice, paid, rebuilt)
 }
 
 fn back(section: Section, minute: Int) -> Fallback {
@@ -136,7 +144,7 @@ test "what a payment takes isn't lost, and doesn't roll an inventory back" {
   history = [remains_of(save_of(done: "rats ferry", items: "iron_key", flags: "marsh"), 1, "p")]
   recovery = rebuild.salvage(updated, history, may_repair: true) else panic("the key opens it")
   expect recovery.whole.save().inventory.items.is_empty()
-  expect of(updated, history, recovery.choice, recovery.whole)
+  expect lost_from(history, may_repair: true, studio: updated)
     == [restored(:inventory), :damaged(Fallback { section: :preferences, back_to: none })]
 }
 
@@ -150,4 +158,58 @@ test "an item is lost only if it's still short once it's been paid" {
   short: List<Loss> = if had == 32 { [:item(Shortfall { id: "gold", had, has: 31 })] } else { [] }
   expect lost_from(history, may_repair: true)
     == [Loss.damaged(back(:inventory, 1)), restored(:inventory)] + short
+}
+
+fn with_arrows(minimum: rules.Minimum) -> Rules {
+  Rules { ..game_rules(), at_least: Map.of_pairs([("arrow", minimum)]) }
+}
+
+test "an item is lost only if it's still short once it's been topped up" {
+  minimum = each(2, 3, 4)
+  history = [
+    remains_of(save_of(done: "rats", items: "arrow arrow arrow gold"), 2, damaged: "q"),
+    remains_of(save_of(items: "arrow gold gold"), 1),
+  ]
+  short: List<Loss> = if minimum == 2 {
+    [:item(Shortfall { id: "arrow", had: 3, has: 2 })]
+  } else {
+    []
+  }
+
+  expect lost_from(history, studio: with_arrows(minimum))
+    == [
+      Loss.damaged(back(:quests, 1)),
+      :rolled_back(back(:inventory, 1)),
+      :quest(Undone { id: "rats" }),
+    ] + short
+}
+
+test "a top-up doesn't make an inventory rolled back or restored" {
+  history = [remains_of(rich(), 2, damaged: "p"), remains_of(save_of(), 1)]
+  expect lost_from(history, may_repair: each(false, true), studio: with_arrows(20))
+    == [:damaged(back(:preferences, 1))]
+}
+
+test "nor does a top-up roll back an inventory that an older one equals once it's paid" {
+  history = [
+    remains_of(save_of(done: "rats", flags: "vault mill_chest"), 3, damaged: "p"),
+    remains_of(save_of(done: "rats", flags: "vault"), 2, damaged: "i"),
+    remains_of(save_of(done: "rats", items: "iron_key"), 1),
+  ]
+
+  // After an update, the chest has an unlock that can't be paid for.
+  var updated = with_arrows(20)
+  updated.flags["mill_chest"].unlocks.push("unlisted")
+  expect lost_from(history, may_repair: true, studio: updated) == [
+    restored(:inventory),
+    :rolled_back(back(:world, 2)),
+    :damaged(back(:preferences, 2)),
+    :flag(Undone { id: "mill_chest" }),
+  ]
+}
+
+test "starting over doesn't roll back a bag that was empty, or held just an earlier top-up" {
+  history = [remains_of(save_of(items: each("", "arrow arrow")), 1, damaged: "q")]
+  expect lost_from(history, studio: with_arrows(2))
+    == [:damaged(Fallback { section: :quests, back_to: none })]
 }
