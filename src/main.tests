@@ -136,10 +136,10 @@ test "both commands refuse rules with a wrong `pays`, and name the item" with sc
   })
 }
 
-// Adds `at_least` to the example's rules.
-fn set_minimums(at_least: Str) {
+// Adds `at_least` to the example's rules, or to an update of them.
+fn set_minimums(at_least: Str, source: [u8] = rules_json) {
   member = `"common_items"`
-  write_file("rules.json", rules_json.replace(member, `"at_least":` + "{at_least},{member}"))
+  write_file("rules.json", source.replace(member, `"at_least":` + "{at_least},{member}"))
 }
 
 test "both commands refuse rules with a wrong minimum, and name the item" with scenarios {
@@ -541,6 +541,75 @@ test "the example's save is paid for an update's unlocks, if it can afford them"
     expected.inventory = save_of(items: "iron_key").inventory
     expect loaded_save() == expected
     expect not loaded_losses().any(loss => loss is :item(_))
+  })
+}
+
+// The items are given as JSON, which shows their order.
+fn loaded_items(command: Str = load_command) -> Text {
+  json.encode(loaded_save(command).inventory.items)
+}
+
+test "starting over gives the minimums, which are saved and not announced" with scenarios {
+  with_tool(() => {
+    write_file(path_of(1), "")
+    set_minimums(`{"torch":1,"arrow":20}`)
+    first = run_command("{load_command} --start-over")
+
+    set_minimums(`{"torch":3,"arrow":50}`)
+    expect run_command(load_command) == first
+    expect loaded_items() == `{"torch":1,"arrow":20}`
+    check_only_lost(Section.all)
+    expect first.stderr.lines().size == 5
+  })
+}
+
+test "a top-up can't cover a payment, and a loss gives the final count" with scenarios {
+  with_tool(() => {
+    set_minimums(`{"arrow":20,"torch":1}`)
+    early = save_of(done: "ferry", items: "arrow ".repeat(5) + "gold ".repeat(12), flags: "marsh")
+    play(early)
+    expect run_command(repair_command) == loaded_with_no_notice(early)
+
+    items = "arrow ".repeat(900) + "gold ".repeat(42) + "iron_key"
+    play(save_of(done: "ferry rats", items: items, flags: "marsh"))
+    write_file(path_of(3), "")
+
+    // An update has the ferry light a beacon, which takes a torch.
+    with_beacon = rules_json
+      .replace(`["marsh"]`, `["marsh","beacon"]`)
+      .replace(`"flags": {`, `"flags": {"beacon":{"takes":["torch"],"pays":{"torch":-1}},`)
+    set_minimums(`{"arrow":20,"torch":1}`, with_beacon)
+    expect run_command(repair_command)
+      == stopped(5, "no progress can be recovered, and nothing was changed (see --start-over)")
+
+    // Another has the rats unlock a flag that it doesn't list.
+    with_sewer = rules_json.replace(`"rats": {`, `"rats": {"unlocks":["sewer"],`)
+    set_minimums(`{"arrow":777,"torch":1}`, with_sewer)
+    expect run_command(load_command).stderr.contains("arrow: you had 900, and now have 777\n")
+    expect loaded_items() == `{"arrow":777,"gold":12,"torch":1}`
+  })
+}
+
+test "a top-up follows the payment, and isn't added again by a second rebuild" with scenarios {
+  with_tool(() => {
+    set_minimums(`{"gold":50}`)
+    play_example()
+    damage(2, "i")
+    expect loaded_items(repair_command) == `{"gold":50,"iron_key":1}`
+    check_only_restored(:inventory)
+
+    damage(3, each("q", "i", "qiwpn"))
+    expect loaded_items(repair_command) == `{"gold":50,"iron_key":1}`
+  })
+}
+
+test "a top-up holds back a reward that's on offer again, so the game can save" with scenarios {
+  with_tool(() => {
+    set_minimums(`{"iron_key":1,"torch":1}`)
+    play_example()
+    damage(2, "i")
+    expect loaded_items() == `{"gold":12,"torch":1}`
+    play(loaded_save())
   })
 }
 
