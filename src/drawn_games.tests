@@ -49,8 +49,23 @@ fn changes(designs: Designs, deed: Deed) -> List<(Text, Int)> {
   }
 }
 
-fn rules_of(designs: Designs) -> Rules {
+// The items that the studio may give a minimum. No deed gives or takes arrows.
+type Supply = gold | arrow | relic(Deed) | herb(Deed)
+type Amount = Int where 1 <= it <= 9
+type Minimums = Map<Supply, Amount> where it.size <= 4
+
+fn Supply.item(self) -> Text {
+  match self {
+    :gold => "gold"
+    :arrow => "arrow"
+    :relic(deed) => "{deed.name}_relic"
+    :herb(deed) => "{deed.name}_herb"
+  }
+}
+
+fn rules_of(designs: Designs, minimums: Minimums) -> Rules {
   var studio = Rules { quests: Map(), common_items: Set.of(["gold"]) }
+  for supply, amount in minimums { studio.at_least[supply.item()] = amount }
   for deed in Deed.all {
     design = designs[Int(deed)]
     if design.trade is :unlisted_wage { continue }
@@ -69,7 +84,14 @@ fn rules_of(designs: Designs) -> Rules {
 
 type Bag = Map<Text, Int>
 
-data Game { log: Set<Deed> = Set(), bag: Bag = Map(), land: Set<Deed> = Set(), volume: Int? = none }
+// `gifts` is all that top-ups have put in this bag, whether it's still there or has been spent.
+data Game {
+  log: Set<Deed> = Set(),
+  bag: Bag = Map(),
+  gifts: Bag = Map(),
+  land: Set<Deed> = Set(),
+  volume: Int? = none,
+}
 
 fn add(edit bag: Bag, item: Str, change: Int) {
   bag.get_or_insert(item, 0) += change
@@ -124,9 +146,9 @@ fn Game.opened(self, designs: Designs) -> Game {
   game
 }
 
-// The player has all that they've earned and nothing more, and nothing that they've opened is shut.
+// The player has just what they've earned or been given, and nothing that they've opened is shut.
 fn Game.is_fair(self, designs: Designs) -> Bool {
-  var earned = Bag()
+  var earned = copy @gifts
   for deed in @deeds() {
     for (item, change) in changes(designs, deed) { add(edit earned, item, change) }
   }
@@ -155,6 +177,22 @@ fn Game.paid(self, designs: Designs, deeds: Set<Deed>) -> Game? {
   }
 
   if game.bag.all((_, count) => count > 0) { game } else { none }
+}
+
+fn Game.topped_up(self, designs: Designs, minimums: Minimums) -> Game {
+  var game = copy self
+  for supply, amount in minimums {
+    if supply is :relic(deed) and designs[Int(deed)].trade is :relic and not @deeds().has(deed) {
+      continue
+    }
+
+    while (game.bag.get(supply.item()) else 0) < amount {
+      add(edit game.bag, supply.item(), 1)
+      add(edit game.gifts, supply.item(), 1)
+    }
+  }
+
+  game
 }
 
 fn names(deeds: Set<Deed>) -> Text { deeds.map(deed => "{deed.name}").join(" ") }
@@ -200,14 +238,14 @@ fn usable(slots: [Slot], block: Block, may_repair: Bool) -> List<Slot> {
 data Outcome { game: Game, unpaid: Bag = Map(), restored: List<Progress> = [] }
 
 // `slots` is newest first, so the first fair combination is the most recent.
-fn model_load(designs: Designs, slots: [Slot], session: Session) -> Outcome? {
+fn model_load(designs: Designs, minimums: Minimums, slots: [Slot], session: Session) -> Outcome? {
   if slots[0].is_whole() { return Outcome { game: slots[0].game } }
 
   volume = intact(slots, :volume).first()?.volume
   for a in usable(slots, :log, session.may_repair) {
     for b in usable(slots, :bag, session.may_repair) {
       for c in usable(slots, :land, session.may_repair) {
-        mixed = Game { log: a.game.log, bag: b.game.bag, land: c.game.land, volume }.opened(designs)
+        mixed = Game { ..b.game, log: a.game.log, land: c.game.land, volume }.opened(designs)
         owed = if session.may_repair { mixed.deeds_since(designs, b.game) } else { Set<Deed>() }
         game = mixed.paid(designs, owed) else continue
         if not game.is_fair(designs) { continue }
@@ -222,12 +260,13 @@ fn model_load(designs: Designs, slots: [Slot], session: Session) -> Outcome? {
           is_repaired or (source.number == slots[0].number and source.restored.has(section))
         })
 
-        return Outcome { game, unpaid: mixed.bag, restored }
+        return Outcome { game: game.topped_up(designs, minimums), unpaid: mixed.bag, restored }
       }
     }
   }
 
-  if session.may_start_over { Outcome { game: Game { volume } } } else { none }
+  if not session.may_start_over { return none }
+  Outcome { game: Game { volume }.topped_up(designs, minimums) }
 }
 
 // What the loaded game lacks, of all that the player can be shown to have had. An intact bag shows
@@ -325,10 +364,10 @@ fn check_unlocks_are_needed(designs: Designs, game: Game) {
 // An update gives each deed new unlocks. It arrives just before the last load.
 type Update = [Flags; 6]
 
-fn play_through(released: Designs, sessions: [Session], update: Update?) {
+fn play_through(released: Designs, minimums: Minimums, sessions: [Session], update: Update?) {
   scenarios.run(tool.main, autostart: false, () => {
     var designs = copy released
-    write_file("rules.json", json.encode(rules_of(designs)))
+    write_file("rules.json", json.encode(rules_of(designs, minimums)))
     var game = Game {}, slots = List<Slot>()
     for at, session in sessions {
       for move in if slots.is_empty() { [Move.turn_up] + session.moves } else { session.moves } {
@@ -344,7 +383,7 @@ fn play_through(released: Designs, sessions: [Session], update: Update?) {
       is_updated = at == sessions.size - 1 and update is not none
       if is_updated and update is some(unlocks) {
         for deed in Deed.all { designs[Int(deed)].unlocks = unlocks[Int(deed)] }
-        write_file("rules.json", json.encode(rules_of(designs)))
+        write_file("rules.json", json.encode(rules_of(designs, minimums)))
       }
 
       repair = if session.may_repair { " --repair" } else { "" }
@@ -353,10 +392,12 @@ fn play_through(released: Designs, sessions: [Session], update: Update?) {
 
       if session.may_repair and not is_updated and not slots[0].damaged.has(:bag) {
         kept = json.parse(result.stdout).at("save").decode<Save>()
-        expect kept == Save { ..slots[0].game.to_save(), preferences: kept.preferences }
+        newest = slots[0].game
+        due = if slots[0].is_whole() { newest } else { newest.topped_up(designs, minimums) }
+        expect kept == Save { ..due.to_save(), preferences: kept.preferences }
       }
 
-      outcome = model_load(designs, slots, session) else {
+      outcome = model_load(designs, minimums, slots, session) else {
         expect result.exit_code == 5
         return
       }
@@ -378,10 +419,11 @@ fn play_through(released: Designs, sessions: [Session], update: Update?) {
 
 test "a drawn game recovers fairly, and says what it lost" (
   released: Designs,
+  minimums: Minimums,
   sessions: Sessions,
   update: Update?,
 ) with scenarios {
-  play_through(released, sessions, update)
+  play_through(released, minimums, sessions, update)
 }
 
 // Those sessions seldom call for a payment. Here the player does two deeds and loses the bags that
@@ -390,6 +432,7 @@ data Mishap { deeds: [Deed; 2], wiped: [Block; 2], may_repair: Bool }
 
 test "a drawn game that keeps losing its inventory is paid just once" (
   released: Designs,
+  minimums: Minimums,
   mishaps: [Mishap; 3],
   update: Update?,
 ) with scenarios {
@@ -407,5 +450,5 @@ test "a drawn game that keeps losing its inventory is paid just once" (
       may_start_over: true,
     },
   ])
-  play_through(released, sessions, update)
+  play_through(released, minimums, sessions, update)
 }
