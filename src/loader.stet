@@ -1,4 +1,6 @@
 // Loads the newest save, and rebuilds it first if it's damaged.
+part fair_top_ups
+
 import ./generation { Generation, Number, Remains, is_damaged, is_read_as }
 import ./losses
 import ./rebuild {
@@ -6,7 +8,7 @@ import ./rebuild {
 }
 import ./rules { Rules }
 import ./store { Store }
-import ./top_ups
+import ./top_ups { is_topped_up }
 
 pub type LoadError = no_save | unrecoverable
 
@@ -32,24 +34,28 @@ spec fn is_damaged_history(history: [Remains]) -> Bool {
     }
 }
 
+// `found` is the save as it was before the top-up. The proofs of fairness are about that.
 spec fn is_recovery(
   rules: Rules,
   history: [Remains],
   may_repair: Bool,
   may_start_over: Bool,
+  found: Generation,
   rebuilt: Generation,
 ) -> Bool {
+  paid = found.ledger.contents.inventory
   rebuild.keeps_rules(rules, rebuilt)
     and has_newest_preferences(history, rebuilt)
+    and is_topped_up(rules, found, rebuilt)
     and if is_recoverable(rules, history, may_repair) {
       any choice: Choice {
-        has_newest_progress(rules, history, may_repair, choice, rebuilt)
-          and losses.is_full_account(rules, history, choice, rebuilt, rebuilt.losses)
+        has_newest_progress(rules, history, may_repair, choice, found)
+          and losses.is_full_account(rules, history, choice, paid, rebuilt, rebuilt.losses)
       }
     } else {
       may_start_over
-        and has_no_progress(rebuilt)
-        and losses.is_full_account(rules, history, none, rebuilt, rebuilt.losses)
+        and has_no_progress(found)
+        and losses.is_full_account(rules, history, none, paid, rebuilt, rebuilt.losses)
     }
 }
 
@@ -60,7 +66,9 @@ pub fn load(folder: Path, rules: Rules, may_repair: Bool, may_start_over: Bool) 
     (is_newest_as_read(result) and Store.sync called and Store.write never called)
       or any read_history(_, _) returned history {
         is_damaged_history(history)
-          and is_recovery(rules, history, may_repair, may_start_over, result)
+          and (any found: Generation {
+            is_recovery(rules, history, may_repair, may_start_over, found, result)
+          })
           and any Store.write(_, _, written) returned _ { identical(written, result) }
       }
   }
@@ -108,15 +116,17 @@ pub fn load(folder: Path, rules: Rules, may_repair: Bool, may_start_over: Bool) 
   }
 
   // The top-up comes last, so that it can't sway the choice or cover a payment.
+  spec found = rebuilt
   paid = rebuilt.ledger.contents.inventory
   top_ups.apply(rules, edit rebuilt)
   rebuilt.losses = losses.of(rules, history, choice, paid, rebuilt)
   prove if choice is some(chosen) {
-    has_newest_progress(rules, history, may_repair, chosen, rebuilt)
+    has_newest_progress(rules, history, may_repair, chosen, found)
   }
 
-  prove losses.is_full_account(rules, history, choice, rebuilt, rebuilt.losses)
-  prove is_recovery(rules, history, may_repair, may_start_over, rebuilt)
+  prove is_topped_up(rules, found, rebuilt)
+  prove losses.is_full_account(rules, history, choice, paid, rebuilt, rebuilt.losses)
+  prove is_recovery(rules, history, may_repair, may_start_over, found, rebuilt)
   saves.add(rebuilt)
   rebuilt
 }

@@ -1,18 +1,19 @@
 // What a list of losses has to say. Only claims use this. Each `history` is newest first.
 part of losses
 
-// The list has all that was lost, and nothing else.
+// The list has all that was lost, and nothing else. `paid` is the inventory before its top-up.
 pub spec fn is_full_account(
   rules: Rules,
   history: [Remains],
   choice: Choice?,
+  paid: Inventory,
   rebuilt: Generation,
   lost: [Loss],
 ) -> Bool {
   (every loss in lost {
-    describes(rebuilt, loss) and has_evidence(rules, history, choice, rebuilt, loss)
+    describes(rebuilt, loss) and has_evidence(rules, history, choice, paid, rebuilt, loss)
   })
-    and lists_sections(rules, history, choice, rebuilt, lost)
+    and lists_sections(rules, history, choice, paid, rebuilt, lost)
     and lists_repairs(rules, history, choice, rebuilt, lost)
     and lists_quests(history, rebuilt, lost)
     and lists_flags(history, rebuilt, lost)
@@ -37,6 +38,7 @@ spec fn has_evidence(
   rules: Rules,
   history: [Remains],
   choice: Choice?,
+  paid: Inventory,
   rebuilt: Generation,
   loss: Loss,
 ) -> Bool {
@@ -46,7 +48,7 @@ spec fn has_evidence(
       is_unread(newest, fallback.section) or says_damaged(newest.losses, fallback.section)
     }
     :rolled_back(fallback) => {
-      is_replaced(rules, history, choice, rebuilt, fallback.section)
+      is_replaced(rules, history, choice, paid, rebuilt, fallback.section)
         or says_rolled_back(newest.losses, fallback.section)
     }
     :quest(quest) => had_quest(history, quest.id)
@@ -61,6 +63,7 @@ spec fn lists_sections(
   rules: Rules,
   history: [Remains],
   choice: Choice?,
+  paid: Inventory,
   rebuilt: Generation,
   lost: [Loss],
 ) -> Bool {
@@ -68,7 +71,7 @@ spec fn lists_sections(
   every section: Section {
     if is_unread(newest, section) {
       says_damaged(lost, section)
-    } else if is_replaced(rules, history, choice, rebuilt, section) {
+    } else if is_replaced(rules, history, choice, paid, rebuilt, section) {
       says_rolled_back(lost, section)
     } else if says_damaged(newest.losses, section) or says_rolled_back(newest.losses, section) {
       says_damaged(lost, section) or says_rolled_back(lost, section)
@@ -189,11 +192,12 @@ spec fn is_unread(newest: Remains, section: Section) -> Bool {
 }
 
 // The newest copy is intact, but the rebuilt save has something else. Gained unlocks don't count,
-// and nor does a payment.
+// and nor does a payment or a top-up.
 spec fn is_replaced(
   rules: Rules,
   history: [Remains],
   choice: Choice?,
+  paid: Inventory,
   rebuilt: Generation,
   section: Section,
 ) -> Bool {
@@ -203,6 +207,7 @@ spec fn is_replaced(
     :inventory => {
       newest.ledger is some(was)
         and was.contents.inventory != rebuilt.ledger.contents.inventory
+        and was.contents.inventory != paid
         and not (chosen_ledger(history, choice) is some(unpaid)
           and was.contents.inventory == unpaid.inventory)
     }

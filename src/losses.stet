@@ -40,7 +40,7 @@ pub fn of(
   rebuilt: Generation,
 ) -> List<Loss> {
   require history.size > 0
-  claim is_full_account(rules, history, choice, rebuilt, result)
+  claim is_full_account(rules, history, choice, paid, rebuilt, result)
 
   newest = history[0]
   unpaid = unpaid_inventory(history, choice) else Inventory { items: Map() }
@@ -65,11 +65,11 @@ fn section_losses(
   rebuilt: Generation,
 ) -> List<Loss> {
   require history.size > 0
-  claim lists_sections(rules, history, choice, rebuilt, result)
+  claim lists_sections(rules, history, choice, paid, rebuilt, result)
   claim lists_repairs(rules, history, choice, rebuilt, result)
   claim every loss in result {
     describes(rebuilt, loss)
-      and has_evidence(rules, history, choice, rebuilt, loss)
+      and has_evidence(rules, history, choice, paid, rebuilt, loss)
       and loss is :damaged(_) | :rolled_back(_) | :restored(_)
   }
 

@@ -213,6 +213,32 @@ proof fn any_grant_will_do(
   }
 }
 
+// The minimums have no say in which progress is the most recent.
+pub proof fn ignores_minimums(
+  rules: Rules,
+  other: Rules,
+  history: [Remains],
+  may_repair: Bool,
+  choice: Choice,
+  whole: Generation,
+) {
+  require identical(other, Rules { ..rules, at_least: other.at_least })
+  require has_newest_progress(rules, history, may_repair, choice, whole)
+  claim has_newest_progress(other, history, may_repair, choice, whole)
+
+  prove every quests: Quests {
+    every ledger: Ledger {
+      every world: World {
+        fits(rules, may_repair, quests, ledger, world)
+          == fits(other, may_repair, quests, ledger, world)
+      }
+    }
+  }
+
+  prove is_newest(other, history, may_repair, choice)
+  prove is_taken_from(other, history, may_repair, choice, whole)
+}
+
 fn newest_choice(rules: Rules, history: [Remains], may_repair: Bool) -> Choice? {
   claim (result is not none) == is_recoverable(rules, history, may_repair)
   claim if result is some(choice) { is_newest(rules, history, may_repair, choice) }
