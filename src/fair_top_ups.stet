@@ -46,6 +46,8 @@ pub proof fn minimums_change_no_progress(
     }
   } by {
     rebuild.ignores_minimums(other, rules, history, may_repair, other_choice, other_found)
+
+    // Both are then the newest choice under the same rules, and there's only one of those.
     prove choice == other_choice
     prove identical(found.quests, other_found.quests)
     prove every flag: Text {
