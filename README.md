@@ -45,7 +45,8 @@ item in the inventory section, even one in a stash, since the rules can't see it
 **The rules** are JSON, like example/rules.json. Each quest, and each flag such as an opened chest,
 has a `title`, the items that it `gives` and `takes`, and the flags that it `unlocks`. It may
 also say what it `pays`, for repairs. All are optional. An item that can be had in more than one way,
-such as gold, goes in `common_items`. Sections fit together when:
+such as gold, goes in `common_items`. `at_least` gives minimums, for top-ups. Sections fit together
+when:
 
 - The inventory has been paid for just the quests that are done and the flags that are set. The
   loader stores receipts with each inventory, so this holds even for gold that's been spent. A quest
@@ -93,6 +94,29 @@ The limits:
 - A repair trusts `pays`, and `save` doesn't check it against what the game paid.
 - An earlier version of this program exits with 6 if it has to read a repaired generation.
 
+## Top-ups
+
+So that a recovered player has enough to play on, the rules may give minimums, beside `common_items`:
+
+```json
+"at_least": { "arrow": 20, "torch": 1 }
+```
+
+Each is a whole number from 1 up, written as in `pays`. Otherwise both commands exit with 2.
+
+Whenever `load` rebuilds a save, with either option or none, it raises each count that's below its
+minimum to that minimum, and the new generation holds those counts. An item that the inventory lacks
+goes at its end, in the order of `at_least`. This comes after the combination has been chosen and
+paid, so it can't cover that payment. It has no entry in `lost` and no line in the notice. An
+undamaged save isn't topped up, and `save` accepts counts below the minimum.
+
+The limits:
+- A reward that isn't in `common_items` isn't topped up while the quest or flag that gives it is
+  still to come, since no save may hold it then.
+- Once they're saved, topped-up items are like any others. A later repair can take a payment from
+  them, and a later rebuild can list them as lost.
+- An earlier version of this program exits with 2 if the rules have `at_least`.
+
 ## What it gets back
 
 `load` prints `{"save": …, "lost": […], "notice": […]}`. `notice` has the lines for the player, which
@@ -100,11 +124,11 @@ also go to standard error. `lost` has the same facts, for a game to translate:
 
 | `kind` | Members | Meaning |
 |-|-|-|
-| `damaged` | `section`, `back_to` | It couldn't be read. Without `back_to`, it starts out blank, apart from what's restored |
-| `rolled_back` | `section`, `back_to` | It was intact, but didn't fit with the others. Gaining unlocks or being paid doesn't count |
+| `damaged` | `section`, `back_to` | It couldn't be read. Without `back_to`, it starts out blank, apart from what's restored or topped up |
+| `rolled_back` | `section`, `back_to` | It was intact, but didn't fit with the others. Gaining unlocks, being paid or being topped up doesn't count |
 | `restored` | `section` | It's a stand-in, or an inventory that was paid. This follows the section's own entry, if it has one |
 | `quest`, `flag` | `id` | It's no longer done, or no longer set |
-| `item` | `id`, `had`, `has` | There are fewer than in the last inventory that could be read, or than a notice that's passed on said, both before and after any payment |
+| `item` | `id`, `had`, `has` | There are fewer than in the last inventory that could be read, or than a notice that's passed on said, both before and after any payment and top-up. `has` is the final count |
 
 | Exit code | Meaning |
 |-|-|
@@ -113,7 +137,7 @@ also go to standard error. `lost` has the same facts, for a game to translate:
 | 2 | The command line or the rules are wrong |
 | 3 | A file or the output failed, as on a full disk. Try again |
 | 4 | There's no save yet |
-| 5 | No progress can be recovered. `--start-over` then gives blank progress, with the preferences |
+| 5 | No progress can be recovered. `--start-over` then gives blank progress, with the preferences and any top-up |
 | 6 | The save needs a newer version of this program |
 
 If the folder can't be synced, as on a disk that has gone read-only, an undamaged save still loads,
@@ -147,9 +171,14 @@ Proved:
   and nothing is written. A sync of the folder is tried first, and can't stop it by failing.
   Otherwise every generation is read from its own file. The result has the most recent progress that
   keeps the three rules above once it has its unlocks, and the newest intact preferences, and has
-  been written and synced. With `--repair` that counts stand-ins and payments, and without it there
-  are none. `load` only starts over if `--start-over` is set and nothing fits. It only says that
-  nothing can be recovered if nothing fits, and that there's no save if the folder has none.
+  been topped up, written and synced. With `--repair` that counts stand-ins and payments, and without
+  it there are none. `load` only starts over if `--start-over` is set and nothing fits. It only says
+  that nothing can be recovered if nothing fits, and that there's no save if the folder has none.
+- **Top-ups** (src/top_ups.stet, src/fair_top_ups.stet). A top-up raises each count that's below its
+  minimum to just that, apart from a reward that's held back as above. It changes no other count,
+  and nothing else in the save. From the same files, rules that differ only in their minimums
+  recover the same quests and flags, or both find nothing that fits. The counts in the next three
+  points are those before the top-up.
 - **Rewards are fair** (src/fairness.stet). A player who finishes everything after a recovery without
   `--repair` has been paid each reward once, even if they've spent it or the rules leave its quest
   out. That supposes that the game paid correctly, and that an event which the rules list with no
@@ -169,12 +198,12 @@ Proved:
   - Each finished quest is in an intact log or an intact inventory's receipts. Each flag is in an
     intact world or those receipts, or is an unlock that follows.
 - **The losses** (src/loss_rules.stet). A rebuild lists each section of the newest generation that
-  it couldn't read or had to replace, but not one that only gained unlocks or was paid. It lists each
-  quest, flag and item that the player had and now lacks, going by the newest intact section that
-  shows those, and by the newest generation's own notice. An item has to have been short before any
-  payment too. It lists as restored each stand-in that it used, an inventory that it paid, and a
-  restored section that it kept from the newest generation. It lists nothing else, and each count and
-  time is that of the save that it comes with.
+  it couldn't read or had to replace, but not one that only gained unlocks or was paid or topped up.
+  It lists each quest, flag and item that the player had and now lacks, going by the newest intact
+  section that shows those, and by the newest generation's own notice. An item has to have been short
+  before any payment too. It lists as restored each stand-in that it used, an inventory that it paid,
+  and a restored section that it kept from the newest generation. It lists nothing else, and each
+  count and time is that of the save that it comes with.
 - **What's written** keeps the three rules, and has receipts for just its own quests and flags.
 - **What's removed.** `load` never removes or changes a generation. `save` removes one only after a
   later one has been written and synced, and only if that makes at least five later ones, whether or
@@ -194,13 +223,14 @@ Only tested:
 - That the JSON which is written and printed reads back as the save and the losses that were proved.
 - That a rebuilt save's notice lasts for as long as any of its sections does.
 - The notice's wording and order, the warnings, the command line and the exit codes.
+- The order of topped-up items, and that a wrong minimum is refused with its item's name.
 - That a valid save is accepted, and that old generations do get removed.
 - That `load` stops with exit code 3 or 6 only when a file calls for it, that no loss is listed twice,
   and that the preferences are empty if none are intact.
 - All of it together. The example game, and games with drawn rules, are played through the real
   commands with damage between sessions. What loads is compared with a model that counts what's in
   the player's bag, and in a drawn game so are the lost quests, flags and items. Drawn games also
-  use `--repair`, and check which sections were restored.
+  use `--repair` and minimums, and check which sections were restored.
 - Kills, power cuts, a full or failing disk and commands that run at once, on a simulated machine.
   test/run.sh tries locks, kills and a save with 200,000 quests on a real disk.
 
