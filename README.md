@@ -161,60 +161,68 @@ once for each file, and never for a wrong checksum.
 
 ## What's proved, and what's tested
 
-The proofs start from the names in the folder and the sections that were read from each file. They
-end at the save and the losses that `load` returns, and at the calls that write and remove files.
+The proofs start from the rules as they were parsed, the names in the folder and the sections that
+were read from each file. They end at the save and the losses that `load` returns, and at the calls
+that write and remove files. So "intact" below means that a section was read and passed its checks.
+A good section can count as damaged if reading it kept failing.
 
 Proved:
 - **What's saved** (src/main.stet). `save` only succeeds once all four sections, as they were parsed
-  from its input, have been written and synced.
-- **What loads** (src/loader.stet). If the newest generation is whole, it's returned as it was read,
-  and nothing is written. A sync of the folder is tried first, and can't stop it by failing.
-  Otherwise every generation is read from its own file. The result has the most recent progress that
-  keeps the three rules above once it has its unlocks, and the newest intact preferences, and has
-  been topped up, written and synced. With `--repair` that counts stand-ins and payments, and without
-  it there are none. `load` only starts over if `--start-over` is set and nothing fits. It only says
-  that nothing can be recovered if nothing fits, and that there's no save if the folder has none.
-- **Top-ups** (src/top_ups.stet, src/fair_top_ups.stet). A top-up raises each count that's below its
-  minimum to just that, apart from a reward that's held back as above. It changes no other count,
-  and nothing else in the save. From the same files, rules that differ only in their minimums
-  recover the same quests and flags, or both find nothing that fits. The counts in the next three
-  points are those before the top-up.
-- **Rewards are fair** (src/fairness.stet). A player who finishes everything after a recovery without
-  `--repair` has been paid each reward once, even if they've spent it or the rules leave its quest
-  out. That supposes that the game paid correctly, and that an event which the rules list with no
-  items moves none. With or without the option, a finished quest has all its listed unlocks, down any
-  chain of flags. No flag is set but those of the chosen world or stand-in, and the unlocks that
-  follow from those and the finished quests.
+  from its input, have been written and synced. In whatever `save` or `load` writes, the sections fit
+  together (see "What the game hands over"), and the receipts list just that save's quests and flags.
+- **What loads** (src/loader.stet).
+  - An undamaged newest save is returned as it was read, and nothing is written. `load` first tries
+    to sync the folder, and goes on if that fails.
+  - Otherwise every generation is read. The player gets the newest intact preferences, and the most
+    recent progress that fits together once it has its unlocks: the newest quests, then the newest
+    inventory, then the newest world. That save has been topped up, written and synced.
+  - The search includes stand-ins and payments with `--repair`, and never without it.
+  - `load` only starts over if `--start-over` is set and nothing fits. It only says that nothing can
+    be recovered if nothing fits, and that there's no save if it found no folder or no generation.
+- **Top-ups** (src/top_ups.stet, src/fair_top_ups.stet).
+  - Each count that's below its minimum is raised to just that, and nothing else changes. A reward
+    that isn't common is left out while its quest or flag is still to come.
+  - From the same files, the minimums make no difference to which quests and flags are recovered, or
+    to whether anything fits. That's for one recovery: a later repair can spend topped-up items, and
+    so keep a quest that it otherwise couldn't.
+- **Rewards are fair** (src/fairness.stet, src/fair_repairs.stet). This is proved of the counts before
+  the top-up, which is extra. A top-up can give back a reward that was spent, even one that isn't common.
+  - A player who finishes everything after a recovery without `--repair` has been paid each reward
+    once, even if they've spent it or the rules leave its quest out. That supposes that the game paid
+    correctly, and that a quest or flag which the rules list with no items moves none.
+  - With or without `--repair`, the player has the `pays` of just the quests and flags that they now
+    have, on top of what else the chosen inventory held. One that may move items and has no `pays` is
+    kept if and only if that inventory has its receipt. This holds through any number of rebuilds
+    under the same rules.
+  - If the newest inventory is intact and the rules haven't changed, `--repair` finds just the quests,
+    flags and counts that were saved with that inventory.
+- **Unlocks are kept, and no progress is made up** (the same files). After a recovery, each finished
+  quest has all its unlocks, down any chain of flags. Each finished quest comes from an intact log or
+  an intact inventory's receipts. Each flag comes from the chosen world or stand-in, or is an unlock
+  that follows from those quests and flags.
 - **Payments** (src/payment_rules.stet). A payment changes each count by just the net sum that's
-  owed, and is refused only for the reasons above. Rules whose `pays` has a missing item, an extra
-  one or a wrong sign are refused (src/rules.stet).
-- **Repairs are fair** (src/fair_repairs.stet).
-  - If the newest inventory is intact and the rules haven't changed, a repair is found, and it has
-    just the quests, flags and counts that were written with that inventory.
-  - With or without the option, a recovery leaves the player with the stated `pays` of just the quests
-    and flags that they now have, on top of what else the chosen inventory held. Any other event that
-    may move items has happened if and only if that inventory has its receipt. The rebuilt save gets
-    its own receipts, so this carries through any number of rebuilds under the same rules.
-  - Each finished quest is in an intact log or an intact inventory's receipts. Each flag is in an
-    intact world or those receipts, or is an unlock that follows.
-- **The losses** (src/loss_rules.stet). A rebuild lists each section of the newest generation that
-  it couldn't read or had to replace, but not one that only gained unlocks or was paid or topped up.
-  It lists each quest, flag and item that the player had and now lacks, going by the newest intact
-  section that shows those, and by the newest generation's own notice. An item has to have been short
-  before any payment too. It lists as restored each stand-in that it used, an inventory that it paid,
-  and a restored section that it kept from the newest generation. It lists nothing else, and each
-  count and time is that of the save that it comes with.
-- **What's written** keeps the three rules, and has receipts for just its own quests and flags.
-- **What's removed.** `load` never removes or changes a generation. `save` removes one only after a
-  later one has been written and synced, and only if that makes at least five later ones, whether or
-  not they're damaged. Nothing else changes or removes one.
+  owed, and is refused only for the reasons under "Repairs". Rules whose `pays` has a missing item, an
+  extra one or a wrong sign are refused (src/rules.stet).
+- **The losses** (src/loss_rules.stet). A rebuild lists just these, and each `has` and `back_to` is
+  true of the rebuilt save:
+  - Each section of the newest generation that was damaged or had to be replaced. Gaining unlocks,
+    being paid or being topped up doesn't count.
+  - Each quest, flag and item that the player had and now lacks, going by the newest intact section
+    that shows those. So an item that was only in a damaged inventory isn't named. Nor is one that's
+    short only because a payment took it.
+  - As restored, each stand-in that it used and an inventory that it paid.
+  - Whatever still applies from the newest generation's own list, if that was a rebuild too.
+- **What's removed** (src/main.stet). `load` never removes or changes a generation. `save` removes one
+  only after a later one has been written and synced, and only if that makes at least five later ones,
+  whether or not they're damaged. Nothing else changes or removes one.
 - **Waiting** (src/bad_blocks.stet). Reading a file waits at most once, however many blocks are bad.
 
 Checked on every load:
 - Each section's checksum and generation number.
-- That the quests and flags in a save of the game's agree with its receipts.
+- That a save's quests and flags agree with its receipts, unless it's a rebuilt one.
 
 Only tested:
+- That the rules and the save are read correctly from their JSON.
 - Opening the folder, reading its files and their names, and telling intact sections from damaged
   ones. The tests flip a bit in every byte of a file, cut it at every length, put in stale blocks and
   fail reads.
