@@ -79,3 +79,93 @@ All of this went through the built program, and was right:
   mixed saves and loads.
 - A million quests, flags, items or preferences, a 300 MB world, and a quest that pays 200,000 items.
   No command that I timed took more than four seconds.
+
+## 8 January 2027, at 009000f
+
+A second review of the same code, which looks where the first didn't. Two more bugs, both minor, and
+neither loses data. The first point for the owner does.
+
+### Bugs
+
+**1. The player is told that their quest log starts afresh, when it has all their finished quests.**
+
+```sh
+rules="--rules example/rules.json"
+tmp/main save tmp/slot $rules < example/after.json
+dd if=/dev/zero of="$(ls tmp/slot/1*.save)" bs=4096 count=1 conv=notrunc status=none
+tmp/main load tmp/slot $rules --repair
+tmp/main save tmp/slot $rules < example/after.json
+truncate -s 0 tmp/slot/3*.save
+tmp/main load tmp/slot $rules --repair
+```
+
+- The last load rightly returns ferry and rats as done, so it shouldn't report the log as blank.
+  README.md says: "Without `back_to`, it starts out blank, apart from what's restored or topped up".
+- It lists `{"kind":"damaged","section":"quests"}`, with no `back_to` and no `restored`. All that the
+  player hears of their quests is "We couldn't read your latest quest log, so we had to start afresh."
+- The world does the same. So does `rolled_back`, if the second `save` has the dragon done and only
+  its inventory is wiped.
+
+**2. A read error on the rules file is reported as wrong rules.** With any save in tmp/slot:
+
+```sh
+strace -o /dev/null -P "$(realpath example/rules.json)" -e inject=read:error=EIO:when=1 \
+  tmp/main load tmp/slot --rules example/rules.json
+```
+
+- It should exit with 3, "A file or the output failed… Try again". The rules are right, only one read
+  failed, and a second try works.
+- It exits with 2, "The command line or the rules are wrong", so a game has no reason to try again.
+  `save` does the same.
+
+### For the owner to decide
+
+I saw each of these. Nothing rules them out, but they could hurt a player.
+
+1. **If two saves overlap, the earlier one can become the newest.** Both exit with 0, and the next
+   load has gone back, with no notice. README.md doesn't tell a game to wait for one save before it
+   starts another. With any save in tmp/slot, this loses the rats quest every time:
+
+   ```sh
+   save="tmp/main save tmp/slot --rules example/rules.json"
+   strace -o /dev/null -e inject=fsync:delay_enter=1s:when=1 $save < example/before.json &
+   sleep 0.5; $save < example/after.json; wait
+   ```
+
+   Two saves that began a second apart, and both waited for the lock, swapped places 12 times in 20.
+2. **A draft that can't be removed stops every save and recovery.** It's the file that a power cut is
+   most likely to damage. Kill a rebuild before its rename, and have the removal of `.salvage-draft`
+   fail with EIO or EUCLEAN. While that lasts, both commands exit with 3, even with `--start-over`,
+   though only the preferences were damaged and other files can be written.
+3. **A new game is mixed with the old one in the same slot.** Save before.json, after.json and then a
+   blank game. With its quest log wiped, `load` gives the old game's quests, gold and key, at the new
+   game's position. With its inventory wiped, it gets 12 gold, and is told that it lost the iron key.
+4. **`--repair` can cost far more than a plain load.** `boat` has `"pays": {"gold": -50}`. Save with
+   100 gold, then with 40 gold, armor and 500 gems, and then with `boat` done. Wipe the last inventory.
+   A plain load loses just `boat`. A repair goes back to the inventory that can pay for it, and loses
+   the armor and the gems. The player is told.
+5. **A backup that's named by its date is taken for a generation.** `save` deletes `20270108.save`
+   from the slot as an old one. `20270108120000.save` counts as the newest, so `load` tells a player
+   whose save is intact that all four sections were damaged, and tops them up.
+6. **`--start-over` can remove the only whole copy of the progress.** Save before.json, kill a save of
+   after.json just before its rename, and wipe the first inventory. `load --repair` exits with 5,
+   though the draft is complete and synced, and `--start-over` then removes it.
+7. **A disk that's slow to fail holds up a load for minutes.** With a 1 MB save whose reads each take
+   100 ms to give EIO, `load` tried 1,488 reads and took 151 seconds.
+8. **A save is lost if the folder is replaced while it waits for the lock**, as by a cloud restore.
+   It exits with 0, and the next load returns the save before it.
+
+### What else I tried
+
+All of this went through the built program, and showed nothing else:
+- 1,010 runs that failed each file call of a save, a load and a repair in turn. Each error number on a
+  read: ENODEV, ENOMEDIUM and ENOTCONN are among the many that do as in the first review's bug 1.
+- 11,937 rebuilds in 900 random games. No reward was doubled or stranded, no unlock or minimum was
+  missing, the newest intact preferences survived, and no loss was listed twice.
+- Four earlier versions of the program, built from the history, sharing a slot with this one.
+- A system without `renameat2`, `openat2`, `statx`, hard links or a way to sync a folder. Without
+  `flock`, both commands exit with 3.
+- Names that aren't UTF-8, a slot inside a slot or behind a linked parent, rules from a pipe or inside
+  the slot, closed and non-blocking streams, and a limit on file size.
+- Escaped and look-alike member names, 200,000 of the game's own members in one section, and a
+  recovery among 200 generations, which took a second.
