@@ -1,0 +1,49 @@
+#!/bin/sh
+# Has the real system calls of the built program, $PROGRAM, fail. It runs in an empty folder.
+set -eu
+
+if ! strace -o /dev/null true 2> /dev/null; then
+  echo 'it needs strace, to inject the errors' > "$SKIP_FILE"
+  exit 0
+fi
+
+echo '{"quests": {"rats": {"gives": ["gold"]}}, "common_items": ["gold"]}' > rules
+rest='"world":{"flags":[]},"preferences":{}}'
+before='{"quests":{"done":[]},"inventory":{"items":{"gold":12}},'$rest
+after='{"quests":{"done":["rats"]},"inventory":{"items":{"gold":42}},'$rest
+
+stop() { echo "$1"; exit 1; }
+expect_text() { grep -qF -- "$2" "$1" || stop "expected '$2' in $1, but got: $(cat "$1")"; }
+
+fill_slot() {
+  rm -rf slot
+  for game in "$before" "$after"; do echo "$game" | "$PROGRAM" save slot --rules rules; done
+}
+
+# Usage: expect_exit CODE FILE FAULT ARGUMENTS...
+expect_exit() {
+  expected=$1 file=$2 fault=$3 code=0
+  shift 3
+  strace -o /dev/null -P "$(basename "$file")" -P "$(realpath "$file")" -e inject="$fault" \
+    "$PROGRAM" "$@" > out 2> err || code=$?
+  [ "$code" = "$expected" ] || stop "$1 exited with $code after $fault: $(cat err)"
+}
+
+# An error that says nothing about the data stops a load, and the next one has all the progress.
+for call in openat2 pread64; do
+  fill_slot
+  for error in ENOMEM ENOKEY ENODEV ETIMEDOUT; do
+    expect_exit 3 slot/2*.save "$call:error=$error" load slot --rules rules --repair --start-over
+  done
+
+  [ "$(ls -A slot | wc -l)" = 2 ] || stop "$(ls -A slot)"
+  expect_exit 0 slot/2*.save "$call:error=ENOMEM:when=1..5" load slot --rules rules
+  expect_text out "$after"',"lost":[]'
+done
+
+# These are damage.
+for fault in openat2:error=ENOENT openat2:error=EUCLEAN pread64:error=EIO pread64:error=EBADMSG; do
+  fill_slot
+  expect_exit 0 slot/2*.save "$fault" load slot --rules rules
+  expect_text out "$before"
+done
