@@ -1,4 +1,5 @@
 import system { At, FakeDisk, FileAccess, OpenFile, OpenMode }
+import ./faults { Call, Fault, FaultyDisk, eio, enomem }
 
 fn blocks(fillers: [u8]) -> List<u8> { fillers.flat_map(filler => List.filled(block_size, filler)) }
 
@@ -87,6 +88,22 @@ test "one or two errors lose nothing, and aren't waited for" {
   began = Clock.monotonic()
   expect read_file("a") == blocks([1, 2]) + [3]
   expect Clock.monotonic() - began < 1s
+}
+
+test "mixed errors are damage only if each attempt after the wait says so" {
+  var errors = List<faults.Errno>()
+  for _ in 0..each(0..=6) { errors.push(each(eio, enomem)) }
+
+  Fs.files["slot/small"] = [7]
+  with Disk, FileInfo = FaultyDisk(Fault { file: "small", call: each(Call.all), errors }) {
+    if errors.size < 6 {
+      expect read_file("small") == [7]
+    } else if errors[3..].has(enomem) {
+      expect read_file("small") fails io.Error { reason: :other, .. }
+    } else {
+      expect not read_file("small").has(7)
+    }
+  }
 }
 
 test "a file that the disk has lost is empty" { expect read_file("b").is_empty() }

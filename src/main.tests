@@ -3,6 +3,7 @@ import server/scenarios {
   CommandResult, check_all_or_nothing, check_concurrent, main_host, power_loss, read_file,
   read_file_bytes, run_command, write_file,
 }
+import ./faults { Call, Fault, FaultyDisk, ebadmsg, eio, enoent, euclean }
 import ./frames { Frame }
 import ./losses { Loss, Repair, Section, Undone }
 import ./samples { rules_json, save_of, standing_at }
@@ -701,6 +702,37 @@ test "three quick read errors don't take progress back" with scenarios {
 
     expect loaded_save() == save_of(done: "rats", items: "gold")
     expect slot_files().size == 2
+  })
+}
+
+// The program named "faulty" is this one, on a disk that has the fault.
+fn with_faulty_tool(fault: Fault, scene: fn()) {
+  scenarios.run(
+    main,
+    autostart: false,
+    files: [("rules.json", rules_json)],
+    other_programs: _ => with Disk, FileInfo = FaultyDisk(fault) { main() },
+    scene,
+  )
+}
+
+test "no lasting error costs progress, unless it says that the data is bad" with scenarios {
+  (errno, call, failing) = (each(1..=133), each(Call.all), each("3", "2"))
+  with_faulty_tool(Fault { file: failing, call, lasting: errno }, () => {
+    for volume in 1..=3 { play(save_of(volume: volume)) }
+    if failing == "2" { damage(3, "p") }  // Only a recovery reads an older generation.
+    before = slot_files()
+
+    if errno == eio or errno == ebadmsg or errno == euclean or (errno == enoent and call is :open) {
+      expect run_command(load_command, program: "faulty").exit_code == 0
+      expect loaded_save() == save_of(volume: if failing == "3" { 2 } else { 1 })
+      return
+    }
+
+    for options in ["", " --repair", " --start-over", " --repair --start-over"] {
+      result = run_command(load_command + options, program: "faulty")
+      expect result.exit_code == 3 and result.stdout == "" and slot_files() == before
+    }
   })
 }
 
