@@ -29,6 +29,7 @@
     that follows.
 13. A top-up never lowers a count, and never raises one above its minimum.
 14. The minimums never change which quests and flags a recovery gives me back.
+15. An error that says nothing about my save's data never costs me progress.
 
 ## Other rules that a user would notice
 - "Most recent" means the newest quests, then the newest inventory that fits, and then the newest
@@ -62,8 +63,10 @@
   after payment and after the top-up.
 - An item with a count of zero is topped up in its place. One that a payment dropped goes at the end.
 - If no preferences are intact, they come back empty.
-- Only an I/O error can make a block or a file count as damaged. Any other failure, such as a lack of
-  permission, stops the load.
+- An open or a read counts as damage only if all of its last three attempts say so. A mix of errors
+  stops the load. So does ENOENT from a file that's already open, or a failure to get its size.
+- An error with a plain cause, such as a lack of permission or too many open files, stops the load at
+  once, with no retry.
 - A file's one wait comes after all its blocks have been tried, so it covers each that failed. If the
   open needed it, the blocks are tried again with no wait.
 - If the rebuilt save can't be written and synced, as on a full disk, the load fails.

@@ -156,15 +156,17 @@ costs one section, even if the disk refuses to read it. Each section of a rebuil
 copy of its notice. The checksums catch accidents, and not cheating.
 
 When a read or an open has failed three times, the loader waits one second, and tries up to three
-times more. An error that lasts longer counts as damage, and can take progress back. It waits at most
-once for each file, and never for a wrong checksum.
+times more. It waits at most once for each file, and never for a wrong checksum. Of the errors that
+last longer, only EIO, EBADMSG, EUCLEAN and a listed file that's missing count as damage, and can take
+progress back. Any other, such as a shortage of memory, stops the load with exit code 3, whatever its
+options, and nothing is written.
 
 ## What's proved, and what's tested
 
 The proofs start from the rules as they were parsed, the names in the folder and the sections that
 were read from each file. They end at the save and the losses that `load` returns, and at the calls
 that write and remove files. So "intact" below means that a section was read and passed its checks.
-A good section can count as damaged if reading it kept failing.
+A good section can count as damaged if reading it kept failing with one of those errors.
 
 Proved:
 - **What's saved** (src/main.stet). `save` only succeeds once all four sections, as they were parsed
@@ -228,6 +230,8 @@ Only tested:
   fail reads.
 - That an error of up to a second loses nothing, unless its file has already had its wait, and that
   a wrong checksum isn't waited for.
+- That an error which says nothing about the data costs no progress. The tests fail an open and a read
+  with each of Linux's errors.
 - That the JSON which is written and printed reads back as the save and the losses that were proved.
 - That a rebuilt save's notice lasts for as long as any of its sections does.
 - The notice's wording and order, the warnings, the command line and the exit codes.
@@ -240,7 +244,8 @@ Only tested:
   the player's bag, and in a drawn game so are the lost quests, flags and items. Drawn games also
   use `--repair` and minimums, and check which sections were restored.
 - Kills, power cuts, a full or failing disk and commands that run at once, on a simulated machine.
-  test/run.sh tries locks, kills and a save with 200,000 quests on a real disk.
+  test/run.sh tries locks, kills and a save with 200,000 quests on a real disk, and test/errors.sh
+  has real system calls fail, if strace is there.
 
 Not caught:
 - A newest generation whose very name is gone from the folder. The one before it loads with no notice.

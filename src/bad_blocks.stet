@@ -1,28 +1,33 @@
 // Reads a file from a failing disk. A sector that lost power mid-write often can't be read at all,
 // and an ordinary read would then give up on the whole file.
 import io
+import unix { FileInfo }
 import ./frames { block_size }
 
 // A passing error mustn't cost the player any progress, so the attempts are repeated after a pause.
 const attempts = 3
 const pause = 1s
 
+// The attempts before the pause, and those after it.
+type Round = first | last
+type Call = open | read
+
 // Returns the file's bytes, with zeros for each block that the disk can't read, or no bytes if it
-// can't even find the file. Other failures, such as a lack of permission, say nothing about the
-// data, so they're passed on.
+// can't even find the file. Other failures, such as a lack of memory, say nothing about the data,
+// so they're passed on.
 pub fn read_around(folder: io.Folder, name: Str) -> List<u8> {
   // However much of a file is bad, the player waits for it once at most.
   claim Timer.sleep.calls.size <= 1
 
   var has_waited = false
-  file = unless_damaged(() => folder.open(name)) else {
+  file = unless_damaged(:open, :first, () => folder.open(name)) else {
     wait_once(edit has_waited)
-    unless_damaged(() => folder.open(name)) else return []
+    unless_damaged(:open, :last, () => folder.open(name)) else return []
   }
 
   var bytes = List.filled(file.size(), u8(0)), unread = List<Int>()
   for at in 0..bytes.size by block_size {
-    if not read_block(file, at, edit bytes) { unread.push(at) }
+    if not read_block(file, at, :first, edit bytes) { unread.push(at) }
   }
 
   // This comes last, so that a block that's really bad can't use up the wait for those after it.
@@ -30,7 +35,7 @@ pub fn read_around(folder: io.Folder, name: Str) -> List<u8> {
     invariant Timer.sleep.calls.size <= if has_waited { 1 } else { 0 }
 
     wait_once(edit has_waited)
-    _ = read_block(file, at, edit bytes)
+    _ = read_block(file, at, :last, edit bytes)
   }
 
   bytes
@@ -43,20 +48,39 @@ fn wait_once(edit has_waited: Bool) {
 }
 
 // Fills in the block that starts at `at`, or returns false and leaves it alone.
-fn read_block(file: io.File, at: Int, edit bytes: [u8]) -> Bool {
+fn read_block(file: io.File, at: Int, round: Round, edit bytes: [u8]) -> Bool {
   require 0 <= at < bytes.size
 
   wanted = min(block_size, bytes.size - at)
-  block = unless_damaged(() => file.read_exact(at, wanted) else fail file.error(:changed))
+  block = unless_damaged(:read, round, () => {
+    file.read_exact(at, wanted) else fail file.error(:changed)
+  })
+
   bytes[at..at + wanted].copy_from(block else return false)
   true
 }
 
-// A damaged folder can list a name that's missing when it's opened.
-fn unless_damaged<T: Owned>(operation: fn() -> T fails io.Error) -> T? {
+// Returns none if each attempt fails. After the last round that stands for damage, so if any of its
+// errors was of another kind, this fails with that one instead.
+fn unless_damaged<T: Owned>(call: Call, round: Round, operation: fn() -> T fails io.Error) -> T? {
+  var unexplained: io.Error? = none
   for _ in 0..attempts {
-    return operation() catch io.Error { reason: :other | :missing, .. } { continue }
+    FileInfo.forget_causes()
+    return operation() catch e {
+      if e.reason is not :other | :missing { fail e }
+      if not is_damage(call, e) { unexplained = e }
+      continue
+    }
   }
 
+  if round is :last and unexplained is some(error) { fail error }
   none
+}
+
+// A damaged folder can list a name that's missing when it's opened. For the rest, only the system's
+// own error tells a bad block from a shortage of memory, since io calls them both `other`.
+fn is_damage(call: Call, error: io.Error) -> Bool {
+  if error.reason is :missing { return call is :open }
+
+  FileInfo.take_cause(error.reason)?.name() is some("EIO" | "EBADMSG" | "EUCLEAN")
 }

@@ -1,5 +1,6 @@
 import system { At, FakeDisk, FileAccess, OpenFile, OpenMode }
-import ./faults { Call, Fault, FaultyDisk, eio, enomem }
+import unix { SystemError }
+import ./faults { Fault, FaultyDisk, eio, enomem }
 
 fn blocks(fillers: [u8]) -> List<u8> { fillers.flat_map(filler => List.filled(block_size, filler)) }
 
@@ -55,9 +56,17 @@ FailingDisk is Disk {
   forward keep_open, free_space, close, real_path
 }
 
+FailingDisk is FileInfo {
+  fn take_cause(self, _failure: system.FsError) -> SystemError? { SystemError { number: eio } }
+
+  forward stat, stat_of, id_of, open_parent, read_folder, read_names, read_link_in, disk_space
+  forward get_attribute, read_attributes, check_access, has_writer_in, real_path_of, forget_causes
+  forward are_new_files_private
+}
+
 fn read_despite(entry: Health, healths: [Health]) -> List<u8> {
   folder = io.Folder.open_to_read("slot")
-  with Disk = FailingDisk(entry, healths) { read_around(folder, "a") }
+  with Disk, FileInfo = FailingDisk(entry, healths) { read_around(folder, "a") }
 }
 
 test "a block that can't be read comes back as zeros, and the rest are read" {
@@ -95,7 +104,7 @@ test "mixed errors are damage only if each attempt after the wait says so" {
   for _ in 0..each(0..=6) { errors.push(each(eio, enomem)) }
 
   Fs.files["slot/small"] = [7]
-  with Disk, FileInfo = FaultyDisk(Fault { file: "small", call: each(Call.all), errors }) {
+  with Disk, FileInfo = FaultyDisk(Fault { file: "small", call: each(faults.Call.all), errors }) {
     if errors.size < 6 {
       expect read_file("small") == [7]
     } else if errors[3..].has(enomem) {
@@ -111,6 +120,12 @@ test "a file that the disk has lost is empty" { expect read_file("b").is_empty()
 test "a lack of permission isn't damage" {
   Fs.denied = ["slot/a"]
   expect read_file("a") fails io.Error { reason: :denied, .. }
+}
+
+test "nor is an error that the system gave no cause for" {
+  Fs.files["slot/small"] = [7]
+  for _ in 0..6 { Disk.read_at.answer_next(:failed(:other)) }
+  expect read_file("small") fails io.Error { reason: :other, .. }
 }
 
 test "nor is a failure to get an open file's size" {

@@ -12,6 +12,8 @@ rest='"world":{"flags":[]},"preferences":{}}'
 before='{"quests":{"done":[]},"inventory":{"items":{"gold":12}},'$rest
 after='{"quests":{"done":["rats"]},"inventory":{"items":{"gold":42}},'$rest
 
+reads=read,pread64,preadv2  # Which of these it uses is up to the runtime.
+
 stop() { echo "$1"; exit 1; }
 expect_text() { grep -qF -- "$2" "$1" || stop "expected '$2' in $1, but got: $(cat "$1")"; }
 
@@ -30,7 +32,7 @@ expect_exit() {
 }
 
 # An error that says nothing about the data stops a load, and the next one has all the progress.
-for call in openat2 pread64; do
+for call in openat2 $reads; do
   fill_slot
   for error in ENOMEM ENOKEY ENODEV ETIMEDOUT; do
     expect_exit 3 slot/2*.save "$call:error=$error" load slot --rules rules --repair --start-over
@@ -42,7 +44,7 @@ for call in openat2 pread64; do
 done
 
 # These are damage.
-for fault in openat2:error=ENOENT openat2:error=EUCLEAN pread64:error=EIO pread64:error=EBADMSG; do
+for fault in openat2:error=ENOENT openat2:error=EUCLEAN $reads:error=EIO $reads:error=EBADMSG; do
   fill_slot
   expect_exit 0 slot/2*.save "$fault" load slot --rules rules
   expect_text out "$before"
