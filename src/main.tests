@@ -156,6 +156,39 @@ test "both commands refuse rules with a wrong minimum, and name the item" with s
   })
 }
 
+test "both commands refuse a minimum for a unique reward, and name the item" with scenarios {
+  with_tool(() => {
+    play_example()
+    if each(false, true) { play(save_of(done: "ferry rats", flags: "marsh vault")) }
+    damage(slot_files().size, "p")
+    before = slot_files()
+
+    set_minimums(each(`{"arrow":20,"iron_key":3}`, `{"iron_key":1}`))
+    command = each(save_command, load_command, "{repair_command} --start-over")
+    result = run_command(command, input: after_json)
+    expect result.exit_code == 2 and result.stdout == "" and result.stderr.contains("iron_key")
+    expect slot_files() == before
+  })
+}
+
+test "a flag's reward may have a minimum if it's common, as may what's only taken" with scenarios {
+  with_tool(() => {
+    write_file(path_of(1), "")
+    updated = rules_json
+      .replace(`"gives": ["gold"]`, `"gives": ["gold","gem"]`)
+      .replace(`"flags": {`, `"flags": {"beacon":{"takes":["torch"]},`)
+
+    set_minimums(`{"torch":2,"gem":1}`, updated)
+    result = run_command("{load_command} --start-over")
+    expect result.exit_code == 2 and result.stdout == "" and result.stderr.contains("gem")
+
+    common = updated.replace(`"common_items": ["gold"]`, `"common_items": ["gold","gem"]`)
+    set_minimums(`{"torch":2,"gem":1}`, common)
+    expect loaded_items("{load_command} --start-over") == `{"torch":2,"gem":1}`
+    check_only_lost(Section.all)
+  })
+}
+
 test "counts below their minimums are saved, and load as they are if undamaged" with scenarios {
   with_tool(() => {
     set_minimums(`{"arrow":20,"torch":1}`)
