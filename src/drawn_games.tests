@@ -63,6 +63,10 @@ fn Supply.item(self) -> Text {
   }
 }
 
+fn Supply.is_unique(self, designs: Designs) -> Bool {
+  self is :relic(deed) and designs[Int(deed)].trade is :relic
+}
+
 fn rules_of(designs: Designs, minimums: Minimums) -> Rules {
   var studio = Rules { quests: Map(), common_items: Set.of(["gold"]) }
   for supply, amount in minimums { studio.at_least[supply.item()] = amount }
@@ -182,10 +186,6 @@ fn Game.paid(self, designs: Designs, deeds: Set<Deed>) -> Game? {
 fn Game.topped_up(self, designs: Designs, minimums: Minimums) -> Game {
   var game = copy self
   for supply, amount in minimums {
-    if supply is :relic(deed) and designs[Int(deed)].trade is :relic and not @deeds().has(deed) {
-      continue
-    }
-
     while (game.bag.get(supply.item()) else 0) < amount {
       add(edit game.bag, supply.item(), 1)
       add(edit game.gifts, supply.item(), 1)
@@ -361,12 +361,31 @@ fn check_unlocks_are_needed(designs: Designs, game: Game) {
   }
 }
 
+// Rules that would top up a deed's relic are refused, so the studio has to drop those minimums.
+fn accepted_minimums(designs: Designs, wanted: Minimums) -> Minimums {
+  accepted = wanted.filter((supply, _) => not supply.is_unique(designs))
+  for supply, amount in wanted {
+    if accepted.has(supply) { continue }
+
+    var minimums = copy accepted
+    minimums[supply] = amount
+    write_file("rules.json", json.encode(rules_of(designs, minimums)))
+    for command in ["save", "load"] {
+      result = run_command("{command} slot --rules rules.json", input: json.encode(save_of()))
+      expect result.exit_code == 2 and result.stderr.contains(supply.item())
+    }
+  }
+
+  accepted
+}
+
 // An update gives each deed new unlocks. It arrives just before the last load.
 type Update = [Flags; 6]
 
-fn play_through(released: Designs, minimums: Minimums, sessions: [Session], update: Update?) {
+fn play_through(released: Designs, wanted: Minimums, sessions: [Session], update: Update?) {
   scenarios.run(tool.main, autostart: false, () => {
     var designs = copy released
+    minimums = accepted_minimums(designs, wanted)
     write_file("rules.json", json.encode(rules_of(designs, minimums)))
     var game = Game {}, slots = List<Slot>()
     for at, session in sessions {

@@ -2,7 +2,7 @@
 part of rebuild
 
 // Each section that's left is as it was written.
-spec fn is_left_of(remains: Remains, written: Generation) -> Bool {
+pub spec fn is_left_of(remains: Remains, written: Generation) -> Bool {
   (remains.ledger is some(ledger) and identical(ledger, written.ledger))
     and (remains.quests is none or identical(remains.quests, some(written.quests)))
     and (remains.world is none or identical(remains.world, some(written.world)))
@@ -71,7 +71,7 @@ spec fn stated_pay(events: Events, ids: Set<Text>, item: Text) -> Int {
 
 // What the player has found, bought or spent, apart from the stated pay for these quests and flags.
 // To pay one twice would raise this, and to miss one would lower it.
-spec fn own_doing(
+pub spec fn own_doing(
   rules: Rules,
   inventory: Inventory,
   done: Set<Text>,

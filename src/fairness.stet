@@ -6,20 +6,20 @@ part of rebuild
 pub spec data Payout { kind: EventKind, id: Text, amount: Int }
 
 // The studio hasn't listed the event as one that gives and takes nothing. It may have left it out.
-spec fn is_possible(rules: Rules, payout: Payout) -> Bool {
+pub spec fn is_possible(rules: Rules, payout: Payout) -> Bool {
   events = if payout.kind is :quest { rules.quests } else { rules.flags }
   not (events.get(payout.id) is some(event) and event.gives.size + event.takes.size == 0)
 }
 
-spec fn is_due(payout: Payout, done: Set<Text>, flags: Set<Text>) -> Bool {
+pub spec fn is_due(payout: Payout, done: Set<Text>, flags: Set<Text>) -> Bool {
   if payout.kind is :quest { done.has(payout.id) } else { flags.has(payout.id) }
 }
 
-spec fn earned(payouts: [Payout], done: Set<Text>, flags: Set<Text>) -> Int {
+pub spec fn earned(payouts: [Payout], done: Set<Text>, flags: Set<Text>) -> Int {
   payouts.sum(payout => if is_due(payout, done, flags) { payout.amount } else { 0 })
 }
 
-spec fn still_on_offer(payouts: [Payout], whole: Generation) -> Int {
+pub spec fn still_on_offer(payouts: [Payout], whole: Generation) -> Int {
   payouts.sum(payout => {
     if is_due(payout, whole.quests.contents.done, whole.world.contents.flags) {
       0

@@ -1,12 +1,16 @@
 // Loads the newest save, and rebuilds it first if it's damaged.
-part fair_top_ups
+part fair_rewards, fair_top_ups
 
 import ./generation { Generation, Number, Remains, is_damaged, is_read_as }
 import ./losses
+import ./payments { count_in }
 import ./rebuild {
-  Choice, has_newest_preferences, has_newest_progress, has_no_progress, is_recoverable,
+  Choice, Payout, earned, has_newest_preferences, has_newest_progress, has_no_progress,
+  is_recoverable, own_doing,
 }
-import ./rules { Rules }
+import ./rules { Rules, is_unique_reward }
+import ./save { Ledger }
+import ./stand_ins
 import ./store { Store }
 import ./top_ups { is_topped_up }
 
@@ -34,7 +38,7 @@ spec fn is_damaged_history(history: [Remains]) -> Bool {
     }
 }
 
-// `found` is the save as it was before the top-up. The proofs of fairness are about that.
+// `found` is the save as it was before the top-up.
 spec fn is_recovery(
   rules: Rules,
   history: [Remains],
@@ -47,6 +51,9 @@ spec fn is_recovery(
   rebuild.keeps_rules(rules, rebuilt)
     and has_newest_preferences(history, rebuilt)
     and is_topped_up(rules, found, rebuilt)
+    and (every item: Text {
+      if is_unique_reward(rules, item) { held(rebuilt, item) == held(found, item) }
+    })
     and if is_recoverable(rules, history, may_repair) {
       any choice: Choice {
         has_newest_progress(rules, history, may_repair, choice, found)

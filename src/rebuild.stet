@@ -184,7 +184,7 @@ fn can_combine(
 }
 
 // A world can only be granted its unlocks in one way, apart from the order of its flags.
-proof fn any_grant_will_do(
+pub proof fn any_grant_will_do(
   rules: Rules,
   may_repair: Bool,
   quests: Quests,

@@ -74,6 +74,13 @@ BadAmount is Shown {
   fn text(self) -> LogLine { "{@path} {@reason}" }
 }
 
+// Some quest or flag gives the item, and there's no other way to get it.
+pub spec fn is_unique_reward(rules: Rules, item: Text) -> Bool {
+  not rules.common_items.has(item)
+    and ((any _, quest in rules.quests { quest.gives.has(item) })
+      or any _, flag in rules.flags { flag.gives.has(item) })
+}
+
 // If the event has `pays`, that names just the items that it moves, and moves each the right way.
 pub spec fn has_valid_pays(event: Event) -> Bool {
   if event.pays is some(pays) {
