@@ -1,13 +1,7 @@
 # Notes
 
 ## Open questions about the spec
-- `at_least` may name a reward that isn't common, such as the iron key. To top that up while its quest
-  or flag is still to come would break rule 1, and `save` would refuse the result. So that item is
-  left as it is. Once its quest or flag has happened it's topped up like any other, even if it was
-  spent. Should such rules be refused instead?
-- A rebuilt save holds its topped-up counts, and doesn't say which they are. So a later repair can
-  take a payment from them, as from any other items, and keep a quest or flag that it otherwise
-  couldn't. Rule 14 is taken to be about one recovery, from the files that it finds. Is that enough?
+None.
 
 ## Rules that must always hold
 1. A recovered save never has a quest's reward while offering that quest again, even if the reward
@@ -28,8 +22,10 @@
 12. A repair marks a quest done or a flag set only if an intact section shows it, or it's an unlock
     that follows.
 13. A top-up never lowers a count, and never raises one above its minimum.
-14. The minimums never change which quests and flags a recovery gives me back.
+14. From the files that it finds, the minimums never change which quests and flags a recovery gives
+    me back.
 15. An error that says nothing about my save's data never costs me progress.
+16. A recovery never gives me a second copy of a reward that isn't common, even one that I've spent.
 
 ## Other rules that a user would notice
 - "Most recent" means the newest quests, then the newest inventory that fits, and then the newest

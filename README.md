@@ -102,7 +102,9 @@ So that a recovered player has enough to play on, the rules may give minimums, b
 "at_least": { "arrow": 20, "torch": 1 }
 ```
 
-Each is a whole number from 1 up, written as in `pays`. Otherwise both commands exit with 2.
+Each is a whole number from 1 up, written as in `pays`. An item that any quest or flag gives can only
+have one if it's in `common_items`, though an item that's only taken always can. Otherwise both
+commands exit with 2, and name the item.
 
 Whenever `load` rebuilds a save, with either option or none, it raises each count that's below its
 minimum to that minimum, and the new generation holds those counts. An item that the inventory lacks
@@ -111,10 +113,8 @@ paid, so it can't cover that payment. It has no entry in `lost` and no line in t
 undamaged save isn't topped up, and `save` accepts counts below the minimum.
 
 The limits:
-- A reward that isn't in `common_items` isn't topped up while the quest or flag that gives it is
-  still to come, since no save may hold it then.
 - Once they're saved, topped-up items are like any others. A later repair can take a payment from
-  them, and a later rebuild can list them as lost.
+  them, and so keep a quest or flag that it otherwise couldn't. A later rebuild can list them as lost.
 - An earlier version of this program exits with 2 if the rules have `at_least`.
 
 ## What it gets back
@@ -182,13 +182,15 @@ Proved:
   - `load` only starts over if `--start-over` is set and nothing fits. It only says that nothing can
     be recovered if nothing fits, and that there's no save if it found no folder or no generation.
 - **Top-ups** (src/top_ups.stet, src/fair_top_ups.stet).
-  - Each count that's below its minimum is raised to just that, and nothing else changes. A reward
-    that isn't common is left out while its quest or flag is still to come.
+  - Each count that's below its minimum is raised to just that, and nothing else changes.
+  - Rules that give a minimum to a reward that isn't common are refused (src/rules.stet).
   - From the same files, the minimums make no difference to which quests and flags are recovered, or
     to whether anything fits. That's for one recovery: a later repair can spend topped-up items, and
     so keep a quest that it otherwise couldn't.
-- **Rewards are fair** (src/fairness.stet, src/fair_repairs.stet). This is proved of the counts before
-  the top-up, which is extra. A top-up can give back a reward that was spent, even one that isn't common.
+- **Rewards are fair** (src/fair_rewards.stet, src/fairness.stet, src/fair_repairs.stet). This is
+  proved of the save that `load` returns, for every reward that the rules list and that isn't common,
+  and for any other item that has no minimum. For an item with a minimum, it's proved of the count
+  before the top-up, which is extra.
   - A player who finishes everything after a recovery without `--repair` has been paid each reward
     once, even if they've spent it or the rules leave its quest out. That supposes that the game paid
     correctly, and that a quest or flag which the rules list with no items moves none.
@@ -198,6 +200,7 @@ Proved:
     under the same rules.
   - If the newest inventory is intact and the rules haven't changed, `--repair` finds just the quests,
     flags and counts that were saved with that inventory.
+  - A player who starts over holds no reward.
 - **Unlocks are kept, and no progress is made up** (the same files). After a recovery, each finished
   quest has all its unlocks, down any chain of flags. Each finished quest comes from an intact log or
   an intact inventory's receipts. Each flag comes from the chosen world or stand-in, or is an unlock
@@ -235,7 +238,7 @@ Only tested:
 - That the JSON which is written and printed reads back as the save and the losses that were proved.
 - That a rebuilt save's notice lasts for as long as any of its sections does.
 - The notice's wording and order, the warnings, the command line and the exit codes.
-- The order of topped-up items, and that a wrong minimum is refused with its item's name.
+- The order of topped-up items, and that a refused minimum's item is named.
 - That a valid save is accepted, and that old generations do get removed.
 - That `load` stops with exit code 3 or 6 only when a file calls for it, that no loss is listed twice,
   and that the preferences are empty if none are intact.

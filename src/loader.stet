@@ -8,7 +8,7 @@ import ./rebuild {
   Choice, Payout, earned, has_newest_preferences, has_newest_progress, has_no_progress,
   is_recoverable, own_doing,
 }
-import ./rules { Rules, is_unique_reward }
+import ./rules { Rules, has_fair_minimums, is_unique_reward }
 import ./save { Ledger }
 import ./stand_ins
 import ./store { Store }
@@ -67,6 +67,8 @@ spec fn is_recovery(
 }
 
 pub fn load(folder: Path, rules: Rules, may_repair: Bool, may_start_over: Bool) -> Generation {
+  proved require has_fair_minimums(rules)
+
   // The game gets its newest save as it was. Or, if that's damaged, it gets the best that can be
   // made of all the generations, which has been saved.
   claim if succeeds {

@@ -637,9 +637,9 @@ test "a top-up follows the payment, and isn't added again by a second rebuild" w
   })
 }
 
-test "a top-up holds back a reward that's on offer again, so the game can save" with scenarios {
+test "the game can save what a top-up gave it" with scenarios {
   with_tool(() => {
-    set_minimums(`{"iron_key":1,"torch":1}`)
+    set_minimums(`{"torch":1}`)
     play_example()
     damage(2, "i")
     expect loaded_items() == `{"gold":12,"torch":1}`

@@ -52,6 +52,14 @@ SharedReward is Shown {
   fn text(self) -> LogLine { "{@item} is given twice, so it has to be in common_items" }
 }
 
+pub data FreeReward { item: Text }
+
+FreeReward is Shown {
+  fn text(self) -> LogLine {
+    "{@item} is a reward that isn't in common_items, so it can't be in at_least"
+  }
+}
+
 // A way in which an event's `pays` disagrees with what it gives and takes.
 pub table Mismatch | complaint: LogLine {
   left_out         | "is given or taken, so it has to be named"
@@ -79,6 +87,11 @@ pub spec fn is_unique_reward(rules: Rules, item: Text) -> Bool {
   not rules.common_items.has(item)
     and ((any _, quest in rules.quests { quest.gives.has(item) })
       or any _, flag in rules.flags { flag.gives.has(item) })
+}
+
+// A top-up of a unique reward would give the player a second copy, or one that they haven't earned.
+pub spec fn has_fair_minimums(rules: Rules) -> Bool {
+  every item, _ in rules.at_least { not is_unique_reward(rules, item) }
 }
 
 // If the event has `pays`, that names just the items that it moves, and moves each the right way.
@@ -115,11 +128,25 @@ table sign_mismatch(amount: Int, is_given: Bool, is_taken: Bool) -> Mismatch? {
   _   | _     | _     => none
 }
 
+fn check_minimums(rules: Rules, events: Events) {
+  claim succeeds == every _, event in events {
+    every item in event.gives { rules.common_items.has(item) or not rules.at_least.has(item) }
+  }
+
+  for _, event in events {
+    for item in event.gives {
+      if rules.at_least.has(item) and not rules.common_items.has(item) { fail FreeReward { item } }
+    }
+  }
+}
+
 pub fn parse(source: [u8]) -> Rules {
   claim if succeeds {
     (every _, quest in result.quests { has_valid_pays(quest) })
       and every _, flag in result.flags { has_valid_pays(flag) }
   }
+
+  claim if succeeds { has_fair_minimums(result) }
 
   rules = json.decode_strict<Rules>(source) catch e {
     // A json.Error's own message leaves out the item's name.
@@ -130,6 +157,8 @@ pub fn parse(source: [u8]) -> Rules {
 
   for id, quest in rules.quests { check_pays(:quest, id, quest) }
   for id, flag in rules.flags { check_pays(:flag, id, flag) }
+  check_minimums(rules, rules.quests)
+  check_minimums(rules, rules.flags)
 
   // With two sources for a unique item, every save made between them would be refused.
   var given = Set<Text>()

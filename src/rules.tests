@@ -60,6 +60,17 @@ test "rules with a misspelled member, or two sources for a unique item, are refu
   expect parse("\{{twice},\"common_items\":[\"gem\"]}").common_items.has("gem")
 }
 
+test "a minimum is refused for a reward that isn't common, whatever else moves it or it pays" {
+  event = each(
+    `{"a":{"gives":["gem"]}}`,
+    `{"a":{"gives":["gem"],"takes":["gem"],"pays":{"gem":-1}}}`,
+    `{"a":{"takes":["gem"]},"b":{"gives":["key","gem"]}}`,
+  )
+  members = `"at_least":{"arrow":1,"gem":1},"quests":` + each("", `{},"flags":`) + event
+  expect parse("\{{members}}") fails FreeReward { item: "gem" }
+  expect parse("\{{members},\"common_items\":[\"gem\"]}").at_least.has("gem")
+}
+
 // The event gives a gem, takes a key, and may do either with gold.
 fn pays_mismatch(kind: EventKind, pays: Str) -> (Text, Mismatch)? {
   event = `{"a":{"gives":["gem","gold"],"takes":["key","gold"],"pays":` + pays + "}}"

@@ -75,14 +75,22 @@ printf '{"quests":{"rats":{"unlocks":["flag_200000"]}},"flags":{"flag_0":{}%s}}'
 "$PROGRAM" load updated --rules update > out 2> err
 expect_text out '"flag_1","flag_0"]},"preferences":{"volume":5}'
 
-# Of 200,000 items with minimums, the first half are the rewards of quests that are still on offer.
+# Of 200,000 items with minimums, the first half are quests' rewards, so they have to be common.
 game '' 1 5 | save topped
 truncate -s 12288 topped/1?????????.save
 offers=$(seq 100000 | sed 's/.*/"quest_&":{"gives":["item_&"]}/' | paste -sd ,)
 minimums=$(seq -f '"item_%.0f":3' -s , 200000)
-printf '{"quests":{%s},"at_least":{%s}}' "$offers" "$minimums" > generous
+common=$(seq -f '"item_%.0f"' -s , 99999)
+generous() {
+  printf '{"quests":{%s},"at_least":{%s},"common_items":[%s]}' "$offers" "$minimums" "$1" > generous
+}
+
+generous "$common"
+"$PROGRAM" load topped --rules generous > out 2> err || [ $? = 2 ]
+expect_text err '"item_100000" is a reward'
+generous "$common"',"item_100000"'
 "$PROGRAM" load topped --rules generous > out 2> err
-expect_text out '"items":{"gold":1,"item_100001":3,'
+expect_text out '"items":{"gold":1,"item_1":3,'
 expect_text out '"item_200000":3}}'
 
 # A kill at any time leaves a whole save, and the next save clears away what it left.
