@@ -684,6 +684,28 @@ test "the next save clears away what an interrupted one left" with scenarios {
   })
 }
 
+// A folder with a file in it can't be removed.
+const stuck_draft = "slot/.salvage-draft/stuck"
+
+test "a draft that can't be removed stops no save or recovery, and is left alone" with scenarios {
+  with_tool(() => {
+    warning = `salvage: an old draft wasn't removed: "slot/.salvage-draft": the folder isn't empty`
+    after = save.parse(after_json)
+    write_file(stuck_draft, "x")
+    expect run_command(save_command, input: after_json) == CommandResult { stderr: warning + "\n" }
+    expect run_command(load_command) == loaded_with_no_notice(after)
+
+    starts_over = each(false, true)
+    write_file(path_of(if starts_over { 1 } else { 2 }), "")
+    result = run_command(if starts_over { "{load_command} --start-over" } else { load_command })
+    notice = json.parse(result.stdout).at("notice").decode<List<Text>>()
+    expect result.exit_code == 0 and result.stderr == "{warning}\n{notice.join("\n")}\n"
+    expect loaded_save()
+      == if starts_over { Save { ..save_of(), preferences: Map() } } else { after }
+    expect read_file(stuck_draft) == "x"
+  })
+}
+
 fn blocks_read() -> Int {
   Disk.read_at.calls.count(call => call.result is :ok(n) and n == frames.block_size)
 }

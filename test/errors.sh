@@ -49,3 +49,14 @@ for fault in openat2:error=ENOENT openat2:error=EUCLEAN $reads:error=EIO $reads:
   expect_exit 0 slot/2*.save "$fault" load slot --rules rules
   expect_text out "$before"
 done
+
+# A draft that can't be removed stops neither a save nor a recovery.
+fill_slot
+echo stuck > slot/.salvage-draft
+echo "$after" | expect_exit 0 slot/.salvage-draft unlinkat:error=EIO save slot --rules rules
+expect_text err .salvage-draft
+truncate -s 0 slot/3*.save
+expect_exit 0 slot/.salvage-draft unlinkat:error=EIO load slot --rules rules
+expect_text err .salvage-draft
+expect_text out "$after"
+expect_text slot/.salvage-draft stuck
