@@ -657,6 +657,7 @@ fn fill_slot_and_damage() {
 test "whatever fails during a save, the old one or the new one loads" with scenarios {
   with_tool(() => {
     for volume in 1..=5 { play(save_of(volume: volume)) }
+    if each(false, true) { write_file(stuck_draft, "x") }
     check_all_or_nothing(save_command, input: json.encode(save_of(done: "rats")), reads: [
       load_command,
     ])
@@ -668,6 +669,7 @@ test "whatever fails during a repair, the player is paid once" with scenarios {
     for _ in 0..2 { play(save.parse(before_json)) }
     for _ in 0..2 { play(save.parse(after_json)) }
     for number in 3..=4 { damage(number, "i") }
+    if each(false, true) { write_file(stuck_draft, "x") }
 
     _ = simulate(() => run_command(repair_command))
     power_loss()

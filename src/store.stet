@@ -114,6 +114,10 @@ fn number_after(newest: Number?) -> Number? {
 }
 
 fn Store.write(self, number: Number, added: Generation) {
+  // Only trouble with its own draft can stop it, and not one that an earlier run left.
+  claim if fails { io.Folder.stage failed _ or io.Folder.rename_new failed _ }
+  claim before io.Folder.stage(_, _, _, at, _, _, _) { io.Folder.remove(path: at) never failed _ }
+
   claim if succeeds { io.Folder.rename_new(durable: true) returned _ }
   claim before io.Folder.rename_new(_, from, to, _, _) {
     from == draft_name and to == file_name(number) and io.Folder.stage(durable: true) returned _
