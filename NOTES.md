@@ -26,6 +26,7 @@ None.
     me back.
 15. An error that says nothing about my save's data never costs me progress.
 16. A recovery never gives me a second copy of a reward that isn't common, even one that I've spent.
+17. A leftover draft never keeps me from saving or recovering.
 
 ## Other rules that a user would notice
 - "Most recent" means the newest quests, then the newest inventory that fits, and then the newest
@@ -42,7 +43,8 @@ None.
 - An older generation that's in a newer format, or that we may not read, stops a recovery, even if
   later ones would do.
 - An unlock may outlast its quest, so an area can stay open while its quest is offered again.
-- Other files in the folder are left alone, apart from `.salvage-draft`, which the next save replaces.
+- Other files in the folder are left alone, unless they have a draft's name. An undamaged save's load
+  neither removes a draft nor warns of one.
 - A save that's interrupted is kept whole or not at all. If it isn't kept, the one before it loads
   with no notice, since the game was never told that it had been saved.
 - The notice is repeated at each load until the game next saves. It names only the losses that an

@@ -151,6 +151,11 @@ second might be `2830417562.save`. Every section repeats the number. That gives 
 from another slot or an interrupted save, but for a chance of one in a billion. A rebuild only adds
 a file, so the folder can hold more than five until the next `save` leaves the newest five.
 
+No draft is ever loaded. Each save or rebuild first removes those that interrupted runs have left. If
+one can't be removed, it's left alone, with a warning on standard error that isn't part of `notice`.
+The new draft then takes the first free name of `.salvage-draft`, `.salvage-draft-2`,
+`.salvage-draft-3` and so on.
+
 Each section starts a 4 KiB block of its own and has a CRC-64 (src/frames.stet), so a bad block
 costs one section, even if the disk refuses to read it. Each section of a rebuilt save carries a
 copy of its notice. The checksums catch accidents, and not cheating.
@@ -220,6 +225,8 @@ Proved:
 - **What's removed** (src/main.stet). `load` never removes or changes a generation. `save` removes one
   only after a later one has been written and synced, and only if that makes at least five later ones,
   whether or not they're damaged. Nothing else changes or removes one.
+- **Drafts** (src/store.stet). Failing to remove a draft never fails a save or a rebuild, and that
+  draft's name isn't then used. No name that a draft is written under is read as a generation's.
 - **Waiting** (src/bad_blocks.stet). Reading a file waits at most once, however many blocks are bad.
 
 Checked on every load:
@@ -239,7 +246,7 @@ Only tested:
 - That a rebuilt save's notice lasts for as long as any of its sections does.
 - The notice's wording and order, the warnings, the command line and the exit codes.
 - The order of topped-up items, and that a refused minimum's item is named.
-- That a valid save is accepted, and that old generations do get removed.
+- That a valid save is accepted, and that old generations and drafts do get found and removed.
 - That `load` stops with exit code 3 or 6 only when a file calls for it, that no loss is listed twice,
   and that the preferences are empty if none are intact.
 - All of it together. The example game, and games with drawn rules, are played through the real

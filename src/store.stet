@@ -11,18 +11,21 @@ const generations_kept = 5
 // which may have had the same count.
 const numbers_per_count = 1_000_000_000
 
-// Every generation is first written under this name, so interrupted saves can't pile up.
-const draft_name = ".salvage-draft"
+// Every generation is first written under this name. If a draft that can't be removed has it, the
+// name gets -2 at its end, or -3, and so on.
+const usual_draft = ".salvage-draft"
 
 // The folder stays locked for as long as its Store lives, so runs take turns.
 pub type Store {
   folder: io.Folder,
   _lock: io.Lock,
   pub readonly numbers: List<Number>,  // newest first
+  drafts: List<Text>,                  // what interrupted runs have left
 }
   claim every i in 0..@numbers.size {
     every newer in 0..i { @numbers[newer] > @numbers[i] }
   }
+  claim every name in @drafts { is_draft(name) }
 
 // Returns none if there's no such folder.
 pub fn open(path: Path) -> Store? {
@@ -48,15 +51,16 @@ fn lock_and_list(take folder: io.Folder) -> Store {
   }
 
   lock = folder.lock()
-  var numbers = folder.list_names().filter_map(name => number_of(name))
+  listed = folder.list_names()
+  var numbers = listed.filter_map(name => number_of(name))
   numbers.sort_by(number => -number)
   numbers.dedup()  // A name that was listed twice would count as two of the generations kept.
-  Store { folder, _lock: lock, numbers }
+  Store { folder, _lock: lock, numbers, drafts: listed.filter(name => is_draft(name)) }
 }
 
 fn file_name(number: Number) -> Text { "{number.zero_pad(6)}.save" }
 
-// Any other file in the folder isn't ours, and is left alone.
+// A file that's neither a generation nor a draft isn't ours, and is left alone.
 fn number_of(name: Str) -> Number? {
   number = try Number.of(try (try name.strip_suffix(".save")).to_int())
   if name == file_name(number) { number } else { none }
@@ -70,6 +74,30 @@ test number_of {
   "+00012.save"     => none
   "000012.save.bak" => none
 }
+
+fn draft_name(nth: Int) -> Text {
+  if nth == 1 { usual_draft } else { "{usual_draft}-{nth}" }
+}
+
+fn is_draft(name: Str) -> Bool {
+  name == usual_draft
+    or (name.strip_prefix("{usual_draft}-")?.to_int() is some(nth)
+      and nth > 1
+      and name == draft_name(nth))
+}
+
+test is_draft {
+  ".salvage-draft"       => true
+  ".salvage-draft-2"     => true
+  ".salvage-draft-10"    => true
+  ".salvage-draft-1"     => false
+  ".salvage-draft-02"    => false
+  ".salvage-draft--2"    => false
+  ".salvage-draft-notes" => false
+  ".salvage-draft.bak"   => false
+}
+
+spec fn cannot_load(name: Text) -> Bool { number_of(name) is none }
 
 pub fn Store.read(self, number: Number) -> Remains {
   claim if succeeds {
@@ -120,19 +148,42 @@ fn Store.write(self, number: Number, added: Generation) {
 
   claim if succeeds { io.Folder.rename_new(durable: true) returned _ }
   claim before io.Folder.rename_new(_, from, to, _, _) {
-    from == draft_name and to == file_name(number) and io.Folder.stage(durable: true) returned _
+    to == file_name(number) and io.Folder.stage(at: from, durable: true) returned _
   }
 
   claim before io.Folder.stage(_, _, bytes, at, _, _, _) {
-    at == draft_name and bytes == added.encode(number)
+    is_draft(at) and cannot_load(at) and bytes == added.encode(number)
   }
 
-  claim before io.Folder.remove(_, name, _) { name == draft_name }
+  claim before io.Folder.remove(_, name, _) { is_draft(name) and cannot_load(name) }
   claim never uses files except [io.Folder.remove, io.Folder.stage, io.Folder.rename_new]
 
-  @folder.remove(draft_name, durable: false)
-  @folder.stage(file_name(number), added.encode(number), at: draft_name)
-  @folder.rename_new(draft_name, file_name(number))
+  draft = first_free_name(@clear_drafts())
+  @folder.stage(file_name(number), added.encode(number), at: draft)
+  @folder.rename_new(draft, file_name(number))
+}
+
+// Removes every draft, so that interrupted saves can't pile up. Returns those that are stuck.
+fn Store.clear_drafts(self) -> Set<Text> {
+  var stuck = Set<Text>()
+  for draft in @drafts {
+    invariant every io.Folder.remove(_, name, _) failed _ { stuck.has(name) }
+
+    @folder.remove(draft, durable: false) catch e {
+      Log.line("salvage: an old draft wasn't removed: {e}")
+      stuck.add(draft)
+    }
+  }
+
+  stuck
+}
+
+fn first_free_name(stuck: Set<Text>) -> Text {
+  claim not stuck.has(result) and is_draft(result) and cannot_load(result)
+
+  var nth = 1
+  while stuck.has(draft_name(nth)) { nth += 1 }
+  draft_name(nth)
 }
 
 fn Store.remove(self, number: Number) {
