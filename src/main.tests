@@ -525,6 +525,54 @@ test "a repair gets the only save's flags back, so there's no need to start over
   })
 }
 
+fn loaded_notice(command: Str) -> List<Text> {
+  json.parse(run_command(command).stdout).at("notice").decode<List<Text>>()
+}
+
+test "a log or a world that was made from receipts alone isn't said to start afresh"
+    with scenarios {
+  with_tool(() => {
+    (section, noun, news) = each(
+      ("q", "quest log", "We restored your finished quests."),
+      ("w", "world", "We restored what you had opened and unlocked."),
+    )
+    expected: List<Text> = [
+      "We couldn't read your latest {noun}, so we had to rebuild it without its details.",
+      "{news}",
+    ]
+
+    play(save.parse(after_json))
+    damage(1, section)
+    expect loaded_notice(repair_command)[1..] == expected
+    repaired = loaded_save()
+
+    // The second of these rebuilds takes the section from the first.
+    command = each(load_command, repair_command)
+    for number in [3, 5] {
+      play(save.parse(after_json))
+      write_file(path_of(number), "")
+      expect loaded_notice(command).join("\n").contains(expected.join("\n"))
+      expect loaded_losses().count(loss => loss is :restored(_)) == 1
+      expect loaded_save() == repaired
+    }
+  })
+}
+
+test "nor is such a log when it's rolled back to" with scenarios {
+  with_tool(() => {
+    play(save.parse(after_json))
+    damage(1, "q")
+    _ = loaded_save(repair_command)
+    play(save_of(done: "ferry rats dragon", flags: "marsh peak"))
+    damage(3, "i")
+
+    expect loaded_notice(each(load_command, repair_command))[1..3] == [
+      "To keep your quest log in step with the rest, we had to rebuild it without its details.",
+      "We restored your finished quests.",
+    ]
+  })
+}
+
 test "a repair needs an intact inventory" with scenarios {
   with_tool(() => {
     play(save_of(done: "rats", items: "gold iron_key", volume: 9))
