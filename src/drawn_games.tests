@@ -207,12 +207,21 @@ fn Game.to_save(self) -> Save {
 // A file's blocks, in order. Only a rebuilt save has the last.
 type Block = log | bag | land | volume | notice
 
+// Where a log's or a land's details came from, if it has any.
+type Origin = saved | receipts_alone | blank
+data Origins { log: Origin = :saved, land: Origin = :saved }
+
+fn Origins.of(self, block: Block) -> Origin {
+  if block is :log { @log } else { @land }
+}
+
 // For a rebuilt save, `missed` has what the player had and has no longer.
 data Slot {
   number: Int,
   game: Game,
   missed: Game?,
   restored: List<Progress>,
+  origins: Origins,
   damaged: List<Block> = [],
 }
 
@@ -234,8 +243,21 @@ fn usable(slots: [Slot], block: Block, may_repair: Bool) -> List<Slot> {
   })
 }
 
+// A stand-in has the details of the newest older section that's intact.
+fn origin_of(slots: [Slot], source: Slot, block: Block) -> Origin {
+  if not source.damaged.has(block) { return source.origins.of(block) }
+
+  older = slots.first_where(slot => slot.number < source.number and not slot.damaged.has(block))
+  if older is some(slot) and slot.origins.of(block) is :saved { :saved } else { :receipts_alone }
+}
+
 // `unpaid` is the bag as it was before any payment.
-data Outcome { game: Game, unpaid: Bag = Map(), restored: List<Progress> = [] }
+data Outcome {
+  game: Game,
+  unpaid: Bag = Map(),
+  restored: List<Progress> = [],
+  origins: Origins = Origins {},
+}
 
 // `slots` is newest first, so the first fair combination is the most recent.
 fn model_load(designs: Designs, minimums: Minimums, slots: [Slot], session: Session) -> Outcome? {
@@ -250,23 +272,32 @@ fn model_load(designs: Designs, minimums: Minimums, slots: [Slot], session: Sess
         game = mixed.paid(designs, owed) else continue
         if not game.is_fair(designs) { continue }
 
+        origins = Origins { log: origin_of(slots, a, :log), land: origin_of(slots, c, :land) }
         restored = Progress.all.filter(section => {
           (source, is_repaired) = match section {
-            :quests => (a, a.damaged.has(:log))
+            :quests => (a, a.damaged.has(:log) or origins.log is :receipts_alone)
             :inventory => (b, not owed.is_empty())
-            :world => (c, c.damaged.has(:land))
+            :world => (c, c.damaged.has(:land) or origins.land is :receipts_alone)
           }
 
           is_repaired or (source.number == slots[0].number and source.restored.has(section))
         })
 
-        return Outcome { game: game.topped_up(designs, minimums), unpaid: mixed.bag, restored }
+        return Outcome {
+          game: game.topped_up(designs, minimums),
+          unpaid: mixed.bag,
+          restored,
+          origins,
+        }
       }
     }
   }
 
   if not session.may_start_over { return none }
-  Outcome { game: Game { volume }.topped_up(designs, minimums) }
+  Outcome {
+    game: Game { volume }.topped_up(designs, minimums),
+    origins: Origins { log: :blank, land: :blank },
+  }
 }
 
 // What the loaded game lacks, of all that the player can be shown to have had. An intact bag shows
@@ -321,13 +352,39 @@ fn check_repairs(output: json.Doc, restored: [Progress]) {
     == restored
 }
 
+// Only a game that has started over is told that its log or its world starts afresh.
+fn check_remedies(output: json.Doc, origins: Origins) {
+  notice = output.at("notice").decode<List<Text>>()
+  for (noun, origin) in [("quest log", origins.log), ("world", origins.land)] {
+    said = notice.find_where(line => line.contains("your {noun}") or line.contains("latest {noun}"))
+    at = said else {
+      expect origin is not :receipts_alone
+      continue
+    }
+
+    expect match origin {
+      :saved => notice[at].ends_with("UTC.")
+      :blank => notice[at].ends_with("had to start afresh.")
+      :receipts_alone => notice[at].ends_with("had to rebuild it without its details.")
+        and notice[at + 1].starts_with("We restored")
+    }
+  }
+}
+
 fn add_slot(
   edit slots: List<Slot>,
   game: Game,
   missed: Game? = none,
   restored: List<Progress> = [],
+  origins: Origins = Origins {},
 ) {
-  slots.insert(0, Slot { number: (slots.first()?.number else 0) + 1, game, missed, restored })
+  slots.insert(0, Slot {
+    number: (slots.first()?.number else 0) + 1,
+    game,
+    missed,
+    restored,
+    origins,
+  })
 }
 
 fn damage(edit slot: Slot, block: Block) {
@@ -427,11 +484,12 @@ fn play_through(released: Designs, wanted: Minimums, sessions: [Session], update
       check_world_notice(output, designs, slots[0], game)
 
       if not slots[0].is_whole() {
-        add_slot(edit slots, game, model_missed(slots, outcome), outcome.restored)
+        add_slot(edit slots, game, model_missed(slots, outcome), outcome.restored, outcome.origins)
       }
 
       check_notice(output, slots[0].still_to_tell(), game)
       check_repairs(output, slots[0].restored)
+      check_remedies(output, slots[0].origins)
     }
   })
 }
@@ -470,4 +528,32 @@ test "a drawn game that keeps losing its inventory is paid just once" (
     },
   ])
   play_through(released, minimums, sessions, update)
+}
+
+// Nor do they often lose every copy of a section. Here the first session does, which leaves a log
+// or a land that's blank or made from receipts. Later rebuilds then have to fall back on it.
+data Setback { deed: Deed?, wiped: [Block; 3], may_repair: Bool }
+
+test "a drawn game that has lost every copy of a section is told what it has instead" (
+  released: Designs,
+  first: Deed,
+  ruined: [Block; 2],
+  may_repair: Bool,
+  setbacks: [Setback; 4],
+) with scenarios {
+  opening = Session {
+    moves: [:attempt(first)],
+    damage: [(0, ruined[0]), (1, ruined[0]), (0, ruined[1]), (1, ruined[1])],
+    may_repair,
+    may_start_over: true,
+  }
+
+  later = setbacks.map(setback => Session {
+    moves: if setback.deed is some(deed) { [:attempt(deed)] } else { [] },
+    damage: [(0, setback.wiped[0]), (0, setback.wiped[1]), (0, setback.wiped[2])],
+    may_repair: setback.may_repair,
+    may_start_over: true,
+  })
+
+  play_through(released, Map(), [opening] + later, none)
 }

@@ -87,7 +87,11 @@ spec fn lists_repairs(
   lost: [Loss],
 ) -> Bool {
   every section: Progress {
-    if is_restored(rules, history, choice, rebuilt, section) { says_restored(lost, section) }
+    if is_restored(rules, history, choice, rebuilt, section)
+        or (chosen_source(history, choice, section) is some(source)
+          and is_from_receipts(source, section)) {
+      says_restored(lost, section)
+    }
   }
 }
 
@@ -241,6 +245,30 @@ spec fn is_restored(
     }
     :world => history.get(chosen.world)?.world is none or (chosen.world == 0 and was_restored)
   }
+}
+
+// A log or a world with no time would pass for a blank one. But a repair made this one, since its
+// generation says so, or since it has finished quests.
+spec fn is_from_receipts(source: Remains, section: Progress) -> Bool {
+  match section {
+    :quests => source.quests is some(log)
+      and log.saved_at is none
+      and (says_restored(source.losses, section) or log.contents.done.size > 0)
+    :inventory => false
+    :world => source.world is some(world)
+      and world.saved_at is none
+      and says_restored(source.losses, section)
+  }
+}
+
+// The generation that a section was taken from.
+spec fn chosen_source(history: [Remains], choice: Choice?, section: Progress) -> Remains? {
+  chosen = try choice
+  history.get(match section {
+    :quests => chosen.quests
+    :inventory => chosen.ledger
+    :world => chosen.world
+  })
 }
 
 // The inventory that was chosen, before any payment. Starting over chooses none.
