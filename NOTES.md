@@ -52,8 +52,12 @@ None.
 - If a rebuilt save is damaged before the game next saves, the new notice covers both rebuilds. Its
   counts and times are those of the save that it comes with, and it leaves out what has come back.
   If nothing at all is left of the rebuilt save, the notice goes by the older generations' sections.
-- A second rebuild passes on `restored` only if it uses the newest generation's own intact copy of
-  that section. It lists a section as restored once at most.
+- A second rebuild passes on `restored` if it uses the newest generation's own intact copy of that
+  section, or any log or world that was made from receipts alone, even empty ones. It lists a section
+  as restored once at most. The blank sections of a game that started over aren't restored.
+- An earlier version could copy such a log or world without listing it. A log with no time counts as
+  one if it has a finished quest. A world does if it has flags, and the older worlds with no time have
+  just the same ones, back to one that's listed.
 - An amount in `pays` may be zero, and may have either sign for an item that's both given and taken.
 - An inventory counts as paid if it gained a receipt that it needed, even if the net sum is nothing.
   A count of zero is dropped only if the payment names that item.

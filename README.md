@@ -71,7 +71,9 @@ undamaged save, or to one that's been rebuilt already, so pass it on every load 
 **Quests and flags come back from receipts.** If a generation's quest log is damaged and its
 inventory is intact, a stand-in takes the log's place in the search. Its `done` is that inventory's
 receipts. Its other members and its time are those of the newest older log that's intact, or are
-absent if there's none. The same goes for the world and its `flags`.
+absent if there's none. The same goes for the world and its `flags`. With no older one to go by, the
+notice says that we "had to rebuild it without its details". So does that of any later rebuild which
+uses that log or world, with or without `--repair`.
 
 **Rewards are paid again.** A quest or flag may state its exact effect, as in
 `"pays": {"gold": 30, "iron_key": 1}`, or `{"iron_key": -1}` for a door that takes the key. That has
@@ -126,7 +128,7 @@ also go to standard error. `lost` has the same facts, for a game to translate:
 |-|-|-|
 | `damaged` | `section`, `back_to` | It couldn't be read. Without `back_to`, it starts out blank, apart from what's restored or topped up |
 | `rolled_back` | `section`, `back_to` | It was intact, but didn't fit with the others. Gaining unlocks, being paid or being topped up doesn't count |
-| `restored` | `section` | It's a stand-in, or an inventory that was paid. This follows the section's own entry, if it has one |
+| `restored` | `section` | It's a stand-in, an inventory that was paid, or a log or world that an earlier repair made from receipts alone. This follows the section's own entry, if it has one |
 | `quest`, `flag` | `id` | It's no longer done, or no longer set |
 | `item` | `id`, `had`, `has` | There are fewer than in the last inventory that could be read, or than a notice that's passed on said, both before and after any payment and top-up. `has` is the final count |
 
@@ -220,7 +222,9 @@ Proved:
   - Each quest, flag and item that the player had and now lacks, going by the newest intact section
     that shows those. So an item that was only in a damaged inventory isn't named. Nor is one that's
     short only because a payment took it.
-  - As restored, each stand-in that it used and an inventory that it paid.
+  - As restored, each stand-in that it used and an inventory that it paid. So is a log or a world with
+    no time whose own generation lists it as restored, and any such log that has a finished quest. A
+    world with no time may also be listed if it has just the flags of one of those.
   - Whatever still applies from the newest generation's own list, if that was a rebuild too.
 - **What's removed** (src/main.stet). `load` never removes or changes a generation. `save` removes one
   only after a later one has been written and synced, and only if that makes at least five later ones,
@@ -252,7 +256,8 @@ Only tested:
 - All of it together. The example game, and games with drawn rules, are played through the real
   commands with damage between sessions. What loads is compared with a model that counts what's in
   the player's bag, and in a drawn game so are the lost quests, flags and items. Drawn games also
-  use `--repair` and minimums, and check which sections were restored.
+  use `--repair` and minimums, and check which sections were restored, and that only a game that
+  started over is told that its log or world starts afresh.
 - Kills, power cuts, a full or failing disk and commands that run at once, on a simulated machine.
   test/run.sh tries locks, kills and a save with 200,000 quests on a real disk, and test/errors.sh
   has real system calls fail, if strace is there.
@@ -263,3 +268,5 @@ Not caught:
   number, if it agrees with the receipts or the file is a rebuilt one. Five saves replace those files.
 - In a rebuilt save from an early version, with no receipts of its own: a stand-in can lack a quest
   or flag that moves no items. A repair goes by the receipts, and adds nothing from older sections.
+- A world made from receipts alone that an earlier version copied without listing it as restored, if
+  the original is gone or has other flags. It passes for a blank one, and is said to start afresh.

@@ -56,6 +56,7 @@ spec fn has_evidence(
     :item(item) =>
       had_items(history, item.id, item.had) and unpaid_count(history, choice, item.id) < item.had
     :restored(repair) => is_restored(rules, history, choice, rebuilt, repair.section)
+      or is_unlisted_copy(history, choice, repair.section)
   }
 }
 
@@ -87,11 +88,7 @@ spec fn lists_repairs(
   lost: [Loss],
 ) -> Bool {
   every section: Progress {
-    if is_restored(rules, history, choice, rebuilt, section)
-        or (chosen_source(history, choice, section) is some(source)
-          and is_from_receipts(source, section)) {
-      says_restored(lost, section)
-    }
+    if is_restored(rules, history, choice, rebuilt, section) { says_restored(lost, section) }
   }
 }
 
@@ -223,8 +220,8 @@ spec fn is_replaced(
   }
 }
 
-// The section is a stand-in or was paid, or it's kept from a newest generation that lists it as
-// restored.
+// The section is a stand-in, was paid or was made from receipts alone. Or it's kept from a newest
+// generation that lists it as restored.
 spec fn is_restored(
   rules: Rules,
   history: [Remains],
@@ -235,7 +232,11 @@ spec fn is_restored(
   chosen = choice else return false
   was_restored = history.first() is some(newest) and says_restored(newest.losses, section)
   match section {
-    :quests => history.get(chosen.quests)?.quests is none or (chosen.quests == 0 and was_restored)
+    :quests => {
+      history.get(chosen.quests)?.quests is none
+        or is_from_receipts(history[chosen.quests], section)
+        or (chosen.quests == 0 and was_restored)
+    }
     :inventory => {
       (chosen_ledger(history, choice) is some(unpaid)
           and payments.is_anything_owed(
@@ -243,7 +244,11 @@ spec fn is_restored(
           ))
         or (chosen.ledger == 0 and was_restored)
     }
-    :world => history.get(chosen.world)?.world is none or (chosen.world == 0 and was_restored)
+    :world => {
+      history.get(chosen.world)?.world is none
+        or is_from_receipts(history[chosen.world], section)
+        or (chosen.world == 0 and was_restored)
+    }
   }
 }
 
@@ -261,14 +266,19 @@ spec fn is_from_receipts(source: Remains, section: Progress) -> Bool {
   }
 }
 
-// The generation that a section was taken from.
-spec fn chosen_source(history: [Remains], choice: Choice?, section: Progress) -> Remains? {
-  chosen = try choice
-  history.get(match section {
-    :quests => chosen.quests
-    :inventory => chosen.ledger
-    :world => chosen.world
-  })
+// The chosen world has no time, and just the flags of one that was made from receipts alone. An
+// earlier version could copy such a world without listing it as restored.
+spec fn is_unlisted_copy(history: [Remains], choice: Choice?, section: Progress) -> Bool {
+  chosen = choice else return false
+  section is :world
+    and history.get(chosen.world)?.world is some(world)
+    and world.saved_at is none
+    and world.contents.flags.size > 0
+    and any other in history {
+      is_from_receipts(other, :world)
+        and other.world is some(original)
+        and original.contents.flags == world.contents.flags
+    }
 }
 
 // The inventory that was chosen, before any payment. Starting over chooses none.

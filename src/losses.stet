@@ -6,7 +6,7 @@ import ./generation { Dated, Generation, Remains }
 import ./payments
 import ./rebuild { Choice }
 import ./rules { Rules }
-import ./save { Count, Inventory, Ledger }
+import ./save { Count, Inventory, Ledger, World }
 import ./unlocks { is_granted }
 
 pub type Section = quests | inventory | world | preferences
@@ -140,12 +140,12 @@ fn restoration(
   choice: Choice?,
   rebuilt: Generation,
 ) -> Loss? {
-  claim result
-    == if is_restored(rules, history, choice, rebuilt, section) {
-      Loss.restored(Repair { section })
-    } else {
-      none
-    }
+  claim if is_restored(rules, history, choice, rebuilt, section) { result is not none }
+  claim if result is some(loss) {
+    loss == Loss.restored(Repair { section })
+      and (is_restored(rules, history, choice, rebuilt, section)
+        or is_unlisted_copy(history, choice, section))
+  }
 
   chosen = try choice
   at = match section {
@@ -155,15 +155,37 @@ fn restoration(
   }
 
   source = history.get(at) else panic("the chosen sections are in the history")
+  restored = Loss.restored(Repair { section })
+  is_listed = source.losses.has(restored)
+
+  // A log or a world with no time was made from receipts alone, or else by starting over. A blank
+  // log never gains a quest.
   is_repaired = match section {
-    :quests => source.quests is none
+    :quests => source.quests is not some(log)
+      or (log.saved_at is none and (is_listed or not log.contents.done.is_empty()))
     :inventory => source.ledger is some(ledger)
       and payments.is_due(rules, rebuilt.quests.contents, ledger.contents, rebuilt.world.contents)
-    :world => source.world is none
+    :world => source.world is not some(world)
+      or (world.saved_at is none and (is_listed or is_copied(world.contents, history[at + 1..])))
   }
 
-  restored = Loss.restored(Repair { section })
-  if is_repaired or (at == 0 and source.losses.has(restored)) { restored } else { none }
+  if is_repaired or (at == 0 and is_listed) { restored } else { none }
+}
+
+// An earlier version could copy a world that was made from receipts without listing it as restored.
+// Its flags alone don't show that, since a blank world can gain unlocks. So this looks for the
+// original.
+fn is_copied(world: World, older: [Remains]) -> Bool {
+  if world.flags.is_empty() { return false }
+
+  for remains in older {
+    other = remains.world else continue
+    if other.saved_at is not none { continue }
+    if other.contents.flags != world.flags { return false }
+    if remains.losses.has(:restored(Repair { section: :world })) { return true }
+  }
+
+  false
 }
 
 fn without_receipts(ledger: Dated<Ledger>) -> Dated<Inventory> {

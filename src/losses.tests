@@ -132,6 +132,38 @@ test "a second rebuild passes a repair on only if it keeps that section" {
   expect not lost_from([undone] + older).any(loss => loss is :restored(_))
 }
 
+// A rebuilt generation whose log and world have no time.
+fn undated(saved: Save, take losses: List<Loss> = []) -> Remains {
+  whole = Generation.of(saved, none)
+  Remains { ..remains_of(saved, 1), quests: whole.quests, world: whole.world, losses }
+}
+
+// What's listed as restored when the newest generation is lost, and these are left.
+fn restored_from(older: [Remains]) -> List<Loss> {
+  lost_from([Remains {}] + older, may_repair: each(false, true))
+    .filter(loss => loss is :restored(_))
+}
+
+test "an older log or world that was made from receipts alone is restored, even if it's empty" {
+  both = [restored(:quests), restored(:world)]
+  expect restored_from([undated(each(rich(), save_of()), both)]) == both
+}
+
+test "so is one that an earlier version copied without saying so" {
+  both = [restored(:quests), restored(:world)]
+  saved = save_of(done: "ferry", flags: "marsh")
+  expect restored_from([undated(saved), Remains {}, undated(saved), undated(saved, both)]) == both
+  expect restored_from([undated(saved)]) == [restored(:quests)]
+}
+
+test "a blank one isn't, even once it has gained the unlocks that an earlier repair had" {
+  repaired =
+    undated(each(save_of(), save_of(flags: "marsh")), [restored(:quests), restored(:world)])
+  blank = undated(save_of())
+  expect restored_from([blank, repaired]) == []
+  expect restored_from([undated(save_of(flags: "marsh")), blank, repaired]) == []
+}
+
 test "what a payment takes isn't lost, and doesn't roll an inventory back" {
   opened = remains_of(save_of(done: "rats", flags: "vault"), 2, damaged: "i")
   with_key = remains_of(save_of(done: "rats", items: "iron_key"), 1)

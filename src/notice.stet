@@ -7,17 +7,18 @@ import ./rules { Rules }
 pub fn lines(rules: Rules, lost: [Loss]) -> List<Text> {
   if lost.is_empty() { return [] }
 
-  heading: List<Text> = ["Your save was damaged, so we rebuilt it from what we could recover."]
-  heading + lost.map(loss => line(rules, loss))
+  var notice: List<Text> = ["Your save was damaged, so we rebuilt it from what we could recover."]
+  for at, loss in lost { notice.push(line(rules, loss, lost.get(at + 1))) }
+  notice
 }
 
-fn line(rules: Rules, loss: Loss) -> Text {
+fn line(rules: Rules, loss: Loss, next: Loss?) -> Text {
   match loss {
     :damaged(fallback) => {
-      "We couldn't read your latest {noun(fallback.section)}, so we {remedy(fallback)}."
+      "We couldn't read your latest {noun(fallback.section)}, so we {remedy(fallback, next)}."
     }
     :rolled_back(fallback) => {
-      "To keep your {noun(fallback.section)} in step with the rest, we {remedy(fallback)}."
+      "To keep your {noun(fallback.section)} in step with the rest, we {remedy(fallback, next)}."
     }
     :quest(quest) => "Quest to finish again: {rules.quests.get(quest.id)?.title else quest.id}"
     :flag(flag) => "Reset in the world: {rules.flags.get(flag.id)?.title else flag.id}"
@@ -40,7 +41,15 @@ table good_news(section: Progress) -> Str {
   :world     => "We restored what you had opened and unlocked."
 }
 
-fn remedy(fallback: Fallback) -> Text {
-  saved_at = fallback.back_to else return "had to start afresh"
-  "went back to {zone.format("%-d %b %Y, %H:%M", saved_at)} UTC"
+// `next` is the entry that follows the section's own.
+fn remedy(fallback: Fallback, next: Loss?) -> Text {
+  if fallback.back_to is some(saved_at) {
+    return "went back to {zone.format("%-d %b %Y, %H:%M", saved_at)} UTC"
+  }
+
+  restored = if next is some(:restored(repair)) { repair.section } else { none }
+  match (fallback.section, restored) {
+    (:quests, some(:quests)) | (:world, some(:world)) => "had to rebuild it without its details"
+    else => "had to start afresh"
+  }
 }

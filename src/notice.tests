@@ -32,3 +32,16 @@ test "each kind of loss has a line, with an id where the rules have no title" {
       "We restored what you had opened and unlocked.",
     ]
 }
+
+test "a section with no time starts afresh, unless it's a log or a world and was restored" {
+  (section, restored, ending) = each(
+    (Section.quests, Progress.quests, "had to rebuild it without its details."),
+    (Section.world, Progress.world, "had to rebuild it without its details."),
+    (Section.inventory, Progress.inventory, "had to start afresh."),
+    (Section.quests, Progress.inventory, "had to start afresh."),
+    (Section.quests, Progress.world, "had to start afresh."),
+  )
+  fallback = Fallback { section, back_to: none }
+  entry = each(Loss.damaged(fallback), Loss.rolled_back(fallback))
+  expect lines(game_rules(), [entry, :restored(Repair { section: restored })])[1].ends_with(ending)
+}
