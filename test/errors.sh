@@ -60,3 +60,13 @@ expect_exit 0 slot/.salvage-draft unlinkat:error=EIO load slot --rules rules
 expect_text err .salvage-draft
 expect_text out "$after"
 expect_text slot/.salvage-draft stuck
+
+# One failed open or read of the rules is worth trying again, and changes nothing.
+fill_slot
+for fault in $reads:error=EIO $reads:error=ENXIO openat2:error=ENOMEM openat2:error=EMFILE; do
+  expect_exit 3 rules "$fault:when=1" load slot --rules rules
+  echo "$after" | expect_exit 3 rules "$fault:when=1" save unmade --rules rules
+done
+
+[ "$(ls -A slot | wc -l)" = 2 ] && [ ! -e unmade ] || stop "$(ls -A . slot)"
+expect_exit 2 rules openat2:error=EACCES load slot --rules rules
