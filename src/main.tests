@@ -126,6 +126,39 @@ test "each other reason to stop has its exit code" with scenarios {
   })
 }
 
+test "unreadable rules are only called wrong if their path is to blame" with scenarios {
+  with_tool(() => {
+    play(save_of())
+    damage(1, "p")
+    before = slot_files()
+
+    for reason in system.FsError.all {
+      is_path_wrong = reason is :missing | :not_folder | :invalid | :link | :denied | :is_folder
+      for command in [save_command, load_command] {
+        Fs.read.answer_next(:failed(reason))
+        result = run_command(command, input: json.encode(save_of()))
+        expect (reason, result.exit_code) == (reason, if is_path_wrong { 2 } else { 3 })
+        expect result.stdout == "" and result.stderr.contains("rules.json")
+      }
+    }
+
+    expect slot_files() == before
+  })
+}
+
+test "a folder, a forbidden file or a device that can't be opened is a wrong path" with scenarios {
+  with_tool(() => {
+    write_file("folder/a", "")
+    write_file("forbidden", rules_json)
+    main_host().edit_disk(disk => { disk.denied = ["forbidden"] })
+
+    path = each("folder", "forbidden", "rules.json/a", "/dev/null")
+    if path == "/dev/null" { Fs.read.answer_next(:failed(:not_file)) }
+    result = run_command("{each("save", "load")} slot --rules {path}")
+    expect result.exit_code == 2 and result.stderr.contains(path)
+  })
+}
+
 test "both commands refuse rules with a wrong `pays`, and name the item" with scenarios {
   with_tool(() => {
     play(save_of())
