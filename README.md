@@ -136,8 +136,8 @@ also go to standard error. `lost` has the same facts, for a game to translate:
 |-|-|
 | 0 | Saved or loaded |
 | 1 | The save isn't valid or breaks the rules, and wasn't saved |
-| 2 | The command line or the rules are wrong |
-| 3 | A file or the output failed, as on a full disk. Try again |
+| 2 | The command line or the rules are wrong, or the rules' path is missing, invalid, forbidden or a folder |
+| 3 | A file or the output failed, as on a full disk or with a read error on the rules. Try again |
 | 4 | There's no save yet |
 | 5 | No progress can be recovered. `--start-over` then gives blank progress, with the preferences and any top-up |
 | 6 | The save needs a newer version of this program |

@@ -84,7 +84,19 @@ data Failure { exit: Exit, message: Text }
 
 fn read_rules(file: cli.File) -> Rules {
   rules.parse(io.read(file.path())) catch e {
-    fail Failure { exit: :bad_rules, message: "can't read the rules: {e}" }
+    is_worth_retrying = e is io.Error(error) and not is_wrong_path(file.path(), error.reason)
+    exit: Exit = if is_worth_retrying { :io_failed } else { :bad_rules }
+    fail Failure { exit, message: "can't read the rules: {e}" }
+  }
+}
+
+// Any other reason is a failure of the disk or the system.
+fn is_wrong_path(path: Path, reason: system.FsError) -> Bool {
+  match reason {
+    :missing | :not_folder | :invalid | :link | :denied | :is_folder => true
+    // A socket gives the same error as a file whose device has gone.
+    :not_file => io.stat(path)?.kind is not some(:file)
+    else => false
   }
 }
 
