@@ -1,7 +1,9 @@
 # Notes
 
 ## Open questions about the spec
-None.
+- The rules may leave a quest out, and then nothing says what it gives. So a minimum for its reward
+  can't be refused, and a top-up can give a second copy. Rule 16 is taken to be about the rewards that
+  the rules list. Is that enough?
 
 ## Rules that must always hold
 1. A recovered save never has a quest's reward while offering that quest again, even if the reward

@@ -115,6 +115,8 @@ paid, so it can't cover that payment. It has no entry in `lost` and no line in t
 undamaged save isn't topped up, and `save` accepts counts below the minimum.
 
 The limits:
+- A reward is only known to be one if a quest or flag lists it in `gives`. Any other item can be given
+  a minimum, and is then topped up.
 - Once they're saved, topped-up items are like any others. A later repair can take a payment from
   them, and so keep a quest or flag that it otherwise couldn't. A later rebuild can list them as lost.
 - An earlier version of this program exits with 2 if the rules have `at_least`.
@@ -173,7 +175,7 @@ options, and nothing is written.
 The proofs start from the rules as they were parsed, the names in the folder and the sections that
 were read from each file. They end at the save and the losses that `load` returns, and at the calls
 that write and remove files. So "intact" below means that a section was read and passed its checks.
-A good section can count as damaged if reading it kept failing with one of those errors.
+A good section can count as damaged if reading it kept failing, as with EIO.
 
 Proved:
 - **What's saved** (src/main.stet). `save` only succeeds once all four sections, as they were parsed
@@ -207,7 +209,7 @@ Proved:
     under the same rules.
   - If the newest inventory is intact and the rules haven't changed, `--repair` finds just the quests,
     flags and counts that were saved with that inventory.
-  - A player who starts over holds no reward.
+  - A player who starts over holds none of those rewards.
 - **Unlocks are kept, and no progress is made up** (the same files). After a recovery, each finished
   quest has all its unlocks, down any chain of flags. Each finished quest comes from an intact log or
   an intact inventory's receipts. Each flag comes from the chosen world or stand-in, or is an unlock
@@ -222,9 +224,10 @@ Proved:
   - Each quest, flag and item that the player had and now lacks, going by the newest intact section
     that shows those. So an item that was only in a damaged inventory isn't named. Nor is one that's
     short only because a payment took it.
-  - As restored, each stand-in that it used and an inventory that it paid. So is a log or a world with
-    no time whose own generation lists it as restored, and any such log that has a finished quest. A
-    world with no time may also be listed if it has just the flags of one of those.
+  - As restored, each stand-in that it used and an inventory that it paid.
+  - As restored too, a log or a world that it used and that has no time, if its own generation lists
+    it so, or if it's a log with a finished quest. A world with no time may also be listed if it has
+    just the flags of such a world. Finding those copies is only tested.
   - Whatever still applies from the newest generation's own list, if that was a rebuild too.
 - **What's removed** (src/main.stet). `load` never removes or changes a generation. `save` removes one
   only after a later one has been written and synced, and only if that makes at least five later ones,

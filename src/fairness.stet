@@ -1,4 +1,4 @@
-// Rules 1, 2 and 8 from the player's side, as proofs about any recovery that `load` can return.
+// Rules 1, 2 and 8 from the player's side, as proofs about any recovery before its top-up.
 // They're worded without the consistency check, so they'd fail if that let something unfair pass.
 part of rebuild
 
