@@ -1,34 +1,30 @@
 # Notes
 
-## Open questions about the spec
-- The rules may leave a quest out, and then nothing says what it gives. So a minimum for its reward
-  can't be refused, and a top-up can give a second copy. Rule 16 is taken to be about the rewards that
-  the rules list. Is that enough?
-
 ## Rules that must always hold
-1. A recovered save never has a quest's reward while offering that quest again, even if the reward
-   was gold or has been spent. The same goes for a chest, or anything else in the world that pays.
-2. A recovered save never marks a quest done without its unlocks, or without my having been paid.
+These are in the player's words. Comments in src/ cite them by number.
+
+1. I'm paid each reward just once, however often my save is damaged and rebuilt, with or without
+   `--repair`. A recovered save never has a quest's reward while offering that quest again, even if
+   the reward was gold or has been spent, and never marks a quest done without my having been paid.
+   The same goes for a chest, or anything else in the world that pays. Not even a top-up gives me a
+   second copy of a reward that the rules list and that isn't common.
+2. A recovered save never marks a quest done without its unlocks.
 3. I get back the most recent progress that keeps those rules.
 4. My newest intact preferences survive, however far my progress goes back.
-5. Nothing of mine is changed or removed until the save that follows it is safely on the disk.
+5. Nothing of mine is changed or removed until the save that follows it is safely on the disk, and
+   loading never removes or changes a generation at all.
 6. Damaged data is never loaded as if it were good.
 7. If my progress goes back, I'm told what I lost.
-8. A recovery sets no flag but those of the world or stand-in that it chose, and the unlocks that
-   follow from my quests and flags.
-9. Loading never removes or changes a generation.
-10. With unchanged rules, `--repair` never costs me a finished quest, a flag or an item while my
-    newest save's inventory is intact.
-11. A repair never pays me twice or leaves me unpaid, however often my save is damaged and rebuilt,
-    with or without the option.
-12. A repair marks a quest done or a flag set only if an intact section shows it, or it's an unlock
-    that follows.
-13. A top-up never lowers a count, and never raises one above its minimum.
-14. From the files that it finds, the minimums never change which quests and flags a recovery gives
+8. A recovery makes up no progress, even in a repair. A quest is done only if an intact section shows
+   it. A flag is set only if it's in the intact world that was chosen, or in the receipts that stand
+   in for that world, or is an unlock that follows from my quests and flags.
+9. With unchanged rules, `--repair` never costs me a finished quest, a flag or an item while my
+   newest save's inventory is intact.
+10. A top-up never lowers a count, and never raises one above its minimum.
+11. From the files that it finds, the minimums never change which quests and flags a recovery gives
     me back.
-15. An error that says nothing about my save's data never costs me progress.
-16. A recovery never gives me a second copy of a reward that isn't common, even one that I've spent.
-17. A leftover draft never keeps me from saving or recovering.
+12. An error that says nothing about my save's data never costs me progress.
+13. A leftover draft never keeps me from saving or recovering.
 
 ## Other rules that a user would notice
 - "Most recent" means the newest quests, then the newest inventory that fits, and then the newest

@@ -1,4 +1,4 @@
-// Rules 10, 11 and 12 from the player's side, as proofs about any repair before its top-up.
+// Rules 1, 8 and 9 from the player's side, as proofs about any repair before its top-up.
 part of rebuild
 
 // Each section that's left is as it was written.

@@ -1,4 +1,4 @@
-// Rules 1, 2, 10, 11 and 16 for the very save that `load` returns, top-up and all. They're about
+// Rules 1 and 9 for the very save that `load` returns, top-up and all. They're about
 // any reward that isn't common, since a top-up may give more of the others.
 part of loader
 

@@ -1,4 +1,4 @@
-// Rules 13 and 14 from the player's side, as proofs about any recovery that `load` can return.
+// Rules 10 and 11 from the player's side, as proofs about any recovery that `load` can return.
 part of loader
 
 // A count only changes by going up, and then ends no higher than its minimum.
