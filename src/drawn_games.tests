@@ -1,13 +1,13 @@
 // Draws a game's rules, and plays it through the real main beside a plain model. The model has no
 // receipts, and never reads the rules file. It counts what's in the player's bag.
 import json
-import server/scenarios { read_file_bytes, run_command, write_file }
+import server/scenarios { run_command, write_file }
 import ./losses { Loss, Progress }
 import ./main as tool
 import ./rules { Event, Rules }
 import ./samples { save_of }
 import ./save { Count, Inventory, Save }
-import ./slots { path_of }
+import ./slots { Block, damage }
 
 // Each pays a different power of two, so that the player's wealth shows which of them have paid.
 table Deed | is_quest: Bool | wage: Int {
@@ -204,15 +204,12 @@ fn Game.to_save(self) -> Save {
   saved
 }
 
-// A file's blocks, in order. Only a rebuilt save has the last.
-type Block = log | bag | land | volume | notice
-
 // Where a log's or a land's details came from, if it has any.
 type Origin = saved | receipts_alone | blank
 data Origins { log: Origin = :saved, land: Origin = :saved }
 
 fn Origins.of(self, block: Block) -> Origin {
-  if block is :log { @log } else { @land }
+  if block is :quests { @log } else { @land }
 }
 
 // For a rebuilt save, `missed` has what the player had and has no longer.
@@ -225,7 +222,7 @@ data Slot {
   damaged: List<Block> = [],
 }
 
-fn Slot.is_whole(self) -> Bool { @damaged.all(block => block is :notice) }
+fn Slot.is_whole(self) -> Bool { @damaged.all(block => block is :losses) }
 
 // The player is owed a rebuilt save's notice for as long as anything is left of that save.
 fn Slot.still_to_tell(self) -> Game {
@@ -239,7 +236,8 @@ fn intact(slots: [Slot], block: Block) -> List<Game> {
 // A repair can tell from an intact bag what its save's log and land had.
 fn usable(slots: [Slot], block: Block, may_repair: Bool) -> List<Slot> {
   slots.filter(slot => {
-    not slot.damaged.has(block) or (may_repair and block is not :bag and not slot.damaged.has(:bag))
+    not slot.damaged.has(block)
+      or (may_repair and block is not :inventory and not slot.damaged.has(:inventory))
   })
 }
 
@@ -263,21 +261,21 @@ data Outcome {
 fn model_load(designs: Designs, minimums: Minimums, slots: [Slot], session: Session) -> Outcome? {
   if slots[0].is_whole() { return Outcome { game: slots[0].game } }
 
-  volume = intact(slots, :volume).first()?.volume
-  for a in usable(slots, :log, session.may_repair) {
-    for b in usable(slots, :bag, session.may_repair) {
-      for c in usable(slots, :land, session.may_repair) {
+  volume = intact(slots, :preferences).first()?.volume
+  for a in usable(slots, :quests, session.may_repair) {
+    for b in usable(slots, :inventory, session.may_repair) {
+      for c in usable(slots, :world, session.may_repair) {
         mixed = Game { ..b.game, log: a.game.log, land: c.game.land, volume }.opened(designs)
         owed = if session.may_repair { mixed.deeds_since(designs, b.game) } else { Set<Deed>() }
         game = mixed.paid(designs, owed) else continue
         if not game.is_fair(designs) { continue }
 
-        origins = Origins { log: origin_of(slots, a, :log), land: origin_of(slots, c, :land) }
+        origins = Origins { log: origin_of(slots, a, :quests), land: origin_of(slots, c, :world) }
         restored = Progress.all.filter(section => {
           (source, is_repaired) = match section {
-            :quests => (a, a.damaged.has(:log) or origins.log is :receipts_alone)
+            :quests => (a, a.damaged.has(:quests) or origins.log is :receipts_alone)
             :inventory => (b, not owed.is_empty())
-            :world => (c, c.damaged.has(:land) or origins.land is :receipts_alone)
+            :world => (c, c.damaged.has(:world) or origins.land is :receipts_alone)
           }
 
           is_repaired or (source.number == slots[0].number and source.restored.has(section))
@@ -305,11 +303,13 @@ fn model_load(designs: Designs, minimums: Minimums, slots: [Slot], session: Sess
 fn model_missed(slots: [Slot], outcome: Outcome) -> Game {
   loaded = outcome.game
   var had = slots[0].still_to_tell()
-  known_log = slots.first_where(slot => not slot.damaged.has(:log) or not slot.damaged.has(:bag))
-  known_land = slots.first_where(slot => not slot.damaged.has(:land) or not slot.damaged.has(:bag))
+  known_log =
+    slots.first_where(slot => not slot.damaged.has(:quests) or not slot.damaged.has(:inventory))
+  known_land =
+    slots.first_where(slot => not slot.damaged.has(:world) or not slot.damaged.has(:inventory))
   if known_log is some(slot) { had.log.add_all(slot.game.log) }
   if known_land is some(slot) { had.land.add_all(slot.game.land) }
-  if intact(slots, :bag).first() is some(game) {
+  if intact(slots, :inventory).first() is some(game) {
     for item, count in game.bag { had.bag[item] = max(count, had.bag.get(item) else 0) }
   }
 
@@ -339,7 +339,7 @@ fn check_notice(output: json.Doc, missed: Game, loaded: Game) {
 
 // A world that the game saved is only called rolled back if more than its unlocks have changed.
 fn check_world_notice(output: json.Doc, designs: Designs, newest: Slot, loaded: Game) {
-  if newest.missed is not none or newest.is_whole() or newest.damaged.has(:land) { return }
+  if newest.missed is not none or newest.is_whole() or newest.damaged.has(:world) { return }
 
   kept = Game { ..loaded, land: newest.game.land }.opened(designs)
   lost = output.at("lost").decode<List<Loss>>()
@@ -385,16 +385,6 @@ fn add_slot(
     restored,
     origins,
   })
-}
-
-fn damage(edit slot: Slot, block: Block) {
-  if block is :notice and slot.missed is none { return }
-
-  path = path_of(slot.number)
-  var file = read_file_bytes(path) else panic("the model's generations are all on the disk")
-  file[Int(block) * 4096 + 40] = 0
-  write_file(path, file)
-  slot.damaged.push(block)
 }
 
 // The player saves after each move. Then some sections are damaged, and the game restarts. After a
@@ -454,7 +444,13 @@ fn play_through(released: Designs, wanted: Minimums, sessions: [Session], update
       }
 
       check_unlocks_are_needed(designs, game)
-      for (age, block) in session.damage { damage(edit slots[age % slots.size], block) }
+      for (age, block) in session.damage {
+        edit slot = slots[age % slots.size]
+        if block is :losses and slot.missed is none { continue }
+
+        damage(slot.number, [block], :garbled)
+        slot.damaged.push(block)
+      }
 
       is_updated = at == sessions.size - 1 and update is not none
       if is_updated and update is some(unlocks) {
@@ -466,7 +462,7 @@ fn play_through(released: Designs, wanted: Minimums, sessions: [Session], update
       start_over = if session.may_start_over { " --start-over" } else { "" }
       result = run_command("load slot --rules rules.json{repair}{start_over}")
 
-      if session.may_repair and not is_updated and not slots[0].damaged.has(:bag) {
+      if session.may_repair and not is_updated and not slots[0].damaged.has(:inventory) {
         kept = json.parse(result.stdout).at("save").decode<Save>()
         newest = slots[0].game
         due = if slots[0].is_whole() { newest } else { newest.topped_up(designs, minimums) }
@@ -516,7 +512,7 @@ test "a drawn game that keeps losing its inventory is paid just once" (
   sessions = mishaps.flat_map(mishap => [
     Session {
       moves: [:buy_candles, :attempt(mishap.deeds[0]), :attempt(mishap.deeds[1])],
-      damage: [(0, :bag), (1, :bag)],
+      damage: [(0, :inventory), (1, :inventory)],
       may_repair: true,
       may_start_over: true,
     },

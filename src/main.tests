@@ -1,14 +1,14 @@
 // These tests run the real main on a simulated machine.
 import server/scenarios {
   CommandResult, check_all_or_nothing, check_concurrent, main_host, power_loss, read_file,
-  read_file_bytes, run_command, write_file,
+  run_command, write_file,
 }
 import ./faults { Call, Fault, FaultyDisk, ebadmsg, eio, enoent, euclean }
 import ./frames { Frame }
 import ./losses { Loss, Repair, Section, Undone }
 import ./samples { rules_json, save_of, standing_at }
 import ./save { Save }
-import ./slots { number_of, path_of }
+import ./slots { Block, bytes_of, damage, number_of, path_of, slot_files }
 
 const save_command = "save slot --rules rules.json"
 const load_command = "load slot --rules rules.json"
@@ -34,23 +34,6 @@ fn loaded_losses() -> List<Loss> {
 
 fn damaged_sections(lost: [Loss]) -> List<Section> {
   lost.filter_map(loss => if loss is :damaged(fallback) { fallback.section } else { none })
-}
-
-fn slot_files() -> Map<Text, List<u8>> {
-  main_host().edit_disk(disk => disk.files.filter((path, _) => path.starts_with("slot/")))
-}
-
-// Wipes the block that each named section starts in: q, i, w, p, or n for a rebuilt save's notice.
-// A sample's sections take one each.
-fn damage(number: Int, sections: Str) {
-  var file = read_file_bytes(path_of(number)) else panic("that generation exists")
-  for block, letter in "qiwpn".bytes {
-    if sections.has(letter) {
-      file[block * frames.block_size..][..frames.block_size].fill(0)
-    }
-  }
-
-  write_file(path_of(number), file)
 }
 
 fn loaded_with_no_notice(saved: Save) -> CommandResult {
@@ -85,7 +68,7 @@ test "an earlier version's generations are recovered from, and age out" with sce
     expect loaded_save() == save_of(items: "apple")
 
     play(save_of(items: "pear", volume: 9))
-    damage(1, "i")
+    damage(1, [:inventory])
     expect loaded_save() == save_of(items: "apple", volume: 9)
 
     for _ in 0..3 { play(save_of()) }
@@ -129,7 +112,7 @@ test "each other reason to stop has its exit code" with scenarios {
 test "unreadable rules are only called wrong if their path is to blame" with scenarios {
   with_tool(() => {
     play(save_of())
-    damage(1, "p")
+    damage(1, [:preferences])
     before = slot_files()
 
     for reason in system.FsError.all {
@@ -193,7 +176,7 @@ test "both commands refuse a minimum for a unique reward, and name the item" wit
   with_tool(() => {
     play_example()
     if each(false, true) { play(save_of(done: "ferry rats", flags: "marsh vault")) }
-    damage(slot_files().size, "p")
+    damage(slot_files().size, [:preferences])
     before = slot_files()
 
     set_minimums(each(`{"arrow":20,"iron_key":3}`, `{"iron_key":1}`))
@@ -235,7 +218,7 @@ test "a damaged save is rebuilt once, as a new generation beside the original" w
   with_tool(() => {
     play(save_of(items: "apple"))
     play(save_of(done: "rats", items: "apple gold iron_key", volume: 9))
-    damage(2, "i")
+    damage(2, [:inventory])
     before = slot_files()
 
     expect loaded_save() == save_of(items: "apple", volume: 9)
@@ -251,12 +234,12 @@ test "a recovery reaches the oldest generation, for progress or for preferences"
       play(save_of(items: "apple ".repeat(volume), volume: volume))
     }
 
-    lost = each("i", "p")
-    for number in 2..=5 { damage(number, lost) }
+    lost = each(Block.inventory, Block.preferences)
+    for number in 2..=5 { damage(number, [lost]) }
 
     expect run_command("{load_command} --start-over").exit_code == 0
     expect loaded_save()
-      == if lost == "i" {
+      == if lost is :inventory {
         save_of(items: "apple", volume: 5)
       } else {
         save_of(items: "apple ".repeat(5), volume: 1)
@@ -280,7 +263,7 @@ test "a rebuild keeps the only intact original, and the next save leaves five" w
 test "progress is only given up when the game asks, and the preferences are kept" with scenarios {
   with_tool(() => {
     play(save_of(done: "rats", items: "gold", volume: 9))
-    damage(1, "i")
+    damage(1, [:inventory])
     before = slot_files()
 
     expect run_command(load_command)
@@ -296,7 +279,7 @@ test "--start-over does nothing to progress that can be recovered" with scenario
   with_tool(() => {
     play(save_of(items: "apple"))
     play(save_of(items: "pear"))
-    damage(2, "qiwp")
+    damage(2, [:quests, :inventory, :world, :preferences])
     expect run_command("{load_command} --start-over").exit_code == 0
     expect loaded_save() == save_of(items: "apple")
   })
@@ -309,10 +292,8 @@ test "a block that's left from an interrupted save of the same number isn't load
     play(save_of(done: "rats", items: "gold gold", flags: "mill_chest"))
 
     // The checksum and the number are good. With this block, a reward could be had twice, or never.
-    at = each(0..3) * frames.block_size
-    stale = Generation.of(earlier, samples.noon).encode(number_of(2))[at..][..frames.block_size]
-    file = read_file_bytes(path_of(2)) else panic("that generation exists")
-    write_file(path_of(2), file[..at] + stale + file[at + frames.block_size..])
+    interrupted = Generation.of(earlier, samples.noon).encode(number_of(2))
+    damage(2, [each(Block.quests, Block.inventory, Block.world)], :stale(interrupted))
 
     expect loaded_save() == earlier
     expect not loaded_losses().is_empty()
@@ -347,7 +328,7 @@ test "an update that adds an unlock costs no progress in a recovery" with scenar
   with_tool(() => {
     play(save_of(done: "ferry", flags: "marsh"))
     play(save_of(done: "ferry rats", items: "gold iron_key", flags: "marsh", volume: 9))
-    damage(2, "p")
+    damage(2, [:preferences])
     update_rules(`{"island":{}}`)
 
     expect loaded_save()
@@ -359,7 +340,7 @@ test "an update that adds an unlock costs no progress in a recovery" with scenar
 test "an unlock that may move items isn't given without its receipt" with scenarios {
   with_tool(() => {
     play(save_of(done: "ferry", flags: "marsh"))
-    damage(1, "p")
+    damage(1, [:preferences])
     update_rules(
       each(
         "\{}",
@@ -411,7 +392,7 @@ test "an unlock that has paid is set again, and isn't listed as lost" with scena
     paid = save_of(done: "ferry", items: "gold", flags: "marsh island")
     play(save_of())
     play(paid)
-    damage(2, "w")
+    damage(2, [:world])
 
     expect loaded_save() == paid
     check_only_lost([:world])
@@ -423,7 +404,7 @@ test "a quest outlasts the world that had its unlock" with scenarios {
     slain = save_of(done: "dragon", items: "gold ember_sword", flags: "peak")
     play(standing_at("mill", save_of()))
     play(standing_at("lair", slain))
-    damage(2, "w")
+    damage(2, [:world])
 
     expect loaded_save() == standing_at("mill", slain)
     check_only_lost([:world])
@@ -434,7 +415,7 @@ test "losses are repeated at each load, until the game saves again" with scenari
   with_tool(() => {
     play(save_of())
     play(save_of(done: "rats", items: "gold"))
-    damage(2, "i")
+    damage(2, [:inventory])
 
     first = loaded_losses()
     expect first.has(:quest(Undone { id: "rats" }))
@@ -449,11 +430,11 @@ test "a rebuilt save still says what it lost when its last blocks are damaged" w
   with_tool(() => {
     play(save_of())
     play(save_of(done: "rats", items: "gold"))
-    damage(2, "i")
+    damage(2, [:inventory])
     first = loaded_losses()
     expect first.has(:quest(Undone { id: "rats" }))
 
-    damage(3, each("n", "pn"))
+    damage(3, each([:losses], [:preferences, :losses]))
     again = loaded_losses()
     expect first.filter(loss => not again.has(loss)) == []
   })
@@ -465,11 +446,11 @@ test "a quest that one rebuild kept is reported when the next one loses it" with
     play(save_of(done: "ferry", flags: "marsh"))
 
     // The quest pays nothing, so it survives with an inventory from before it was done.
-    damage(2, "i")
+    damage(2, [:inventory])
     expect loaded_save() == save_of(done: "ferry", flags: "marsh")
 
-    damage(2, "qw")
-    damage(3, "qw")
+    damage(2, [:quests, :world])
+    damage(3, [:quests, :world])
     expect loaded_save() == save_of()
     expect loaded_losses().has(:quest(Undone { id: "ferry" }))
     expect loaded_losses().has(:flag(Undone { id: "marsh" }))
@@ -482,7 +463,7 @@ test "the player's notice is in the output, and on standard error" with scenario
     expect run_command(load_command) == loaded_with_no_notice(save_of())
 
     play(save_of(done: "rats", items: "gold"))
-    damage(2, "q")
+    damage(2, [:quests])
     result = run_command(load_command)
     expect result.stderr.contains("Quest to finish again: Rats in the Cellar\n")
     expect json.parse(result.stdout).at("notice").decode<List<Text>>().join("\n") + "\n"
@@ -506,7 +487,7 @@ fn check_only_restored(section: Section) {
 test "a repair gets the finished quests back from the receipts" with scenarios {
   with_tool(() => {
     play_example()
-    damage(2, "q")
+    damage(2, [:quests])
 
     var expected = save.parse(after_json)
     expected.quests.rest = save.parse(before_json).quests.rest
@@ -518,16 +499,16 @@ test "a repair gets the finished quests back from the receipts" with scenarios {
 test "a repair pays an older inventory, once" with scenarios {
   with_tool(() => {
     play_example()
-    damage(2, "i")
+    damage(2, [:inventory])
     expect loaded_save(repair_command) == save.parse(after_json)
     check_only_restored(:inventory)
 
     // The rebuilt save is damaged in turn, and its inventory is either kept or paid afresh.
-    (wiped, command) = each(
-      ("qwp", load_command),
-      ("qwp", repair_command),
-      ("i", repair_command),
-      ("qiwpn", repair_command),
+    (wiped, command) = each<(List<Block>, Str)>(
+      ([:quests, :world, :preferences], load_command),
+      ([:quests, :world, :preferences], repair_command),
+      ([:inventory], repair_command),
+      (Block.all, repair_command),
     )
     damage(3, wiped)
     expect loaded_save(command).inventory == save.parse(after_json).inventory
@@ -539,7 +520,7 @@ test "a repair offers a quest again if the rules don't say what it pays" with sc
   with_tool(() => {
     play(save_of(items: "apple"))
     play(save_of(done: "dragon", items: "gold ember_sword", flags: "peak"))
-    damage(2, "i")
+    damage(2, [:inventory])
     expect loaded_save(repair_command) == save_of(items: "apple", flags: "peak")
     expect not loaded_losses().any(loss => loss is :restored(_))
   })
@@ -548,7 +529,7 @@ test "a repair offers a quest again if the rules don't say what it pays" with sc
 test "a repair gets the only save's flags back, so there's no need to start over" with scenarios {
   with_tool(() => {
     play(save.parse(after_json))
-    damage(1, "w")
+    damage(1, [:world])
     expect run_command(load_command).exit_code == 5
 
     expected = Save { ..save.parse(after_json), world: save_of(flags: "marsh").world }
@@ -566,8 +547,8 @@ test "a log or a world that was made from receipts alone isn't said to start afr
     with scenarios {
   with_tool(() => {
     (section, noun, news) = each(
-      ("q", "quest log", "We restored your finished quests."),
-      ("w", "world", "We restored what you had opened and unlocked."),
+      (Block.quests, "quest log", "We restored your finished quests."),
+      (Block.world, "world", "We restored what you had opened and unlocked."),
     )
     expected: List<Text> = [
       "We couldn't read your latest {noun}, so we had to rebuild it without its details.",
@@ -575,7 +556,7 @@ test "a log or a world that was made from receipts alone isn't said to start afr
     ]
 
     play(save.parse(after_json))
-    damage(1, section)
+    damage(1, [section])
     expect loaded_notice(repair_command)[1..] == expected
     repaired = loaded_save()
 
@@ -594,10 +575,10 @@ test "a log or a world that was made from receipts alone isn't said to start afr
 test "nor is such a log when it's rolled back to" with scenarios {
   with_tool(() => {
     play(save.parse(after_json))
-    damage(1, "q")
+    damage(1, [:quests])
     _ = loaded_save(repair_command)
     play(save_of(done: "ferry rats dragon", flags: "marsh peak"))
-    damage(3, "i")
+    damage(3, [:inventory])
 
     expect loaded_notice(each(load_command, repair_command))[1..3] == [
       "To keep your quest log in step with the rest, we had to rebuild it without its details.",
@@ -609,7 +590,7 @@ test "nor is such a log when it's rolled back to" with scenarios {
 test "a repair needs an intact inventory" with scenarios {
   with_tool(() => {
     play(save_of(done: "rats", items: "gold iron_key", volume: 9))
-    damage(1, "i")
+    damage(1, [:inventory])
     expect run_command(repair_command).exit_code == 5
     expect loaded_save("{repair_command} --start-over") == save_of(volume: 9)
   })
@@ -709,11 +690,11 @@ test "a top-up follows the payment, and isn't added again by a second rebuild" w
   with_tool(() => {
     set_minimums(`{"gold":50}`)
     play_example()
-    damage(2, "i")
+    damage(2, [:inventory])
     expect loaded_items(repair_command) == `{"gold":50,"iron_key":1}`
     check_only_restored(:inventory)
 
-    damage(3, each("q", "i", "qiwpn"))
+    damage(3, each([:quests], [:inventory], Block.all))
     expect loaded_items(repair_command) == `{"gold":50,"iron_key":1}`
   })
 }
@@ -722,7 +703,7 @@ test "the game can save what a top-up gave it" with scenarios {
   with_tool(() => {
     set_minimums(`{"torch":1}`)
     play_example()
-    damage(2, "i")
+    damage(2, [:inventory])
     expect loaded_items() == `{"gold":12,"torch":1}`
     play(loaded_save())
   })
@@ -732,7 +713,7 @@ test "the game can save what a top-up gave it" with scenarios {
 fn fill_slot_and_damage() {
   for volume in 1..=4 { play(save_of(items: "apple", volume: volume)) }
   play(save_of(done: "rats", items: "apple gold", volume: 9))
-  damage(5, "i")
+  damage(5, [:inventory])
 }
 
 test "whatever fails during a save, the old one or the new one loads" with scenarios {
@@ -749,7 +730,7 @@ test "whatever fails during a repair, the player is paid once" with scenarios {
   with_tool(() => {
     for _ in 0..2 { play(save.parse(before_json)) }
     for _ in 0..2 { play(save.parse(after_json)) }
-    for number in 3..=4 { damage(number, "i") }
+    for number in 3..=4 { damage(number, [:inventory]) }
     if each(false, true) { write_file(stuck_draft, "x") }
 
     _ = simulate(() => run_command(repair_command))
@@ -858,7 +839,7 @@ test "no lasting error costs progress, unless it says that the data is bad" with
   (errno, call, failing) = (each(1..=133), each(Call.all), each("3", "2"))
   with_faulty_tool(Fault { file: failing, call, lasting: errno }, () => {
     for volume in 1..=3 { play(save_of(volume: volume)) }
-    if failing == "2" { damage(3, "p") }  // Only a recovery reads an older generation.
+    if failing == "2" { damage(3, [:preferences]) }  // Only a recovery reads an older generation.
     before = slot_files()
 
     if errno == eio or errno == ebadmsg or errno == euclean or (errno == enoent and call is :open) {
@@ -878,8 +859,7 @@ test "a wrong checksum or an empty file isn't waited for" with scenarios {
   with_tool(() => {
     fill_slot_and_damage()
     write_file(path_of(4), "")
-    file = read_file_bytes(path_of(3)) else panic("that generation exists")
-    write_file(path_of(3), file.replace("apple", "grape"))
+    write_file(path_of(3), bytes_of(3).replace("apple", "grape"))
 
     began = Clock.monotonic()
     expect loaded_save() == save_of(items: "apple", volume: 9)
@@ -904,7 +884,7 @@ test "however the sync fails, an intact save loads as usual, with a warning" (
 ) with scenarios {
   with_tool(() => {
     for volume in 1..=2 { play(save_of(volume: volume)) }
-    if was_rebuilt { damage(2, "p") }
+    if was_rebuilt { damage(2, [:preferences]) }
     usual = run_command(load_command)
 
     Disk.sync_yielding.answer_next(:failed(reason))

@@ -1,11 +1,11 @@
 // Plays the example game through the real main, with damage between sessions, beside a plain model.
 // The model knows nothing of rules or receipts. It counts the player's coins, keys and swords.
 import json
-import server/scenarios { read_file_bytes, run_command, write_file }
+import server/scenarios { run_command }
 import ./main as tool
 import ./samples { rules_json, save_of }
 import ./save { Save }
-import ./slots { path_of }
+import ./slots { Block, SectionBlock, damage }
 
 data Log { rats: Bool = false, ferry: Bool = false, dragon: Bool = false }
 data Bag { gold: Int = 0, candles: Int = 0, keys: Int = 0, swords: Int = 0 }
@@ -65,8 +65,6 @@ fn Game.to_save(self) -> Save {
   saved
 }
 
-// The sections, in the order of their blocks.
-type Block = log | bag | land | volume
 data Slot { number: Int, game: Game, damaged: List<Block> = [] }
 
 fn Land.opened_by(self, log: Log) -> Land {
@@ -75,10 +73,10 @@ fn Land.opened_by(self, log: Log) -> Land {
 
 // `slots` is newest first, so the first fair combination is the most recent.
 fn model_load(slots: [Slot]) -> Game? {
-  volume = slots.first_where(slot => not slot.damaged.has(:volume))?.game.volume
-  for a in slots.filter(slot => not slot.damaged.has(:log)) {
-    for b in slots.filter(slot => not slot.damaged.has(:bag)) {
-      for c in slots.filter(slot => not slot.damaged.has(:land)) {
+  volume = slots.first_where(slot => not slot.damaged.has(:preferences))?.game.volume
+  for a in slots.filter(slot => not slot.damaged.has(:quests)) {
+    for b in slots.filter(slot => not slot.damaged.has(:inventory)) {
+      for c in slots.filter(slot => not slot.damaged.has(:world)) {
         land = c.game.land.opened_by(a.game.log)
         if is_fair(a.game.log, b.game.bag, land) {
           return Game { log: a.game.log, bag: b.game.bag, land, volume }
@@ -94,19 +92,11 @@ fn add_slot(edit slots: List<Slot>, game: Game) {
   slots.insert(0, Slot { number: (slots.first()?.number else 0) + 1, game })
 }
 
-fn damage(edit slot: Slot, block: Block) {
-  path = path_of(slot.number)
-  var file = read_file_bytes(path) else panic("the model's generations are all on the disk")
-  file[Int(block) * 4096 + 40] = 0
-  write_file(path, file)
-  slot.damaged.push(block)
-}
-
 // The player saves after each move. Then some recent sections are damaged, and the game restarts.
 data Session { moves: Moves, damage: Damage }
 type Moves = List<Move> where 1 <= it.size <= 4
 type Age = Int where 0 <= it <= 2
-type Damage = List<(Age, Block)> where it.size <= 5
+type Damage = List<(Age, SectionBlock)> where it.size <= 5
 type Sessions = List<Session> where 1 <= it.size <= 4
 
 test "a playthrough agrees with the model" (sessions: Sessions) with scenarios {
@@ -121,7 +111,11 @@ test "a playthrough agrees with the model" (sessions: Sessions) with scenarios {
         slots.truncate(5)
       }
 
-      for (age, block) in session.damage { damage(edit slots[age % slots.size], block) }
+      for (age, block) in session.damage {
+        edit slot = slots[age % slots.size]
+        damage(slot.number, [block], :garbled)
+        slot.damaged.push(block)
+      }
 
       result = run_command("load slot --rules rules.json")
       game = model_load(slots) else {
@@ -134,7 +128,7 @@ test "a playthrough agrees with the model" (sessions: Sessions) with scenarios {
 
       was_damaged = not slots[0].damaged.is_empty()
       expect result.stderr.is_empty() == not was_damaged
-      if not slots[0].damaged.has(:log) or not slots[0].damaged.has(:bag) {
+      if not slots[0].damaged.has(:quests) or not slots[0].damaged.has(:inventory) {
         lost_dragon = slots[0].game.log.dragon and not game.log.dragon
         expect result.stderr.contains("The Marsh Dragon") == lost_dragon
       }

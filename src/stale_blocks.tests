@@ -1,12 +1,12 @@
 // After a lost write, a block can still hold part of a file that was deleted. That may have been
 // any save on the disk: one that was interrupted, or one from another slot.
 import json
-import server/scenarios { read_file_bytes, run_command, write_file }
+import server/scenarios { run_command, write_file }
 import ./frames { block_size }
 import ./main as tool
 import ./samples { rules_json, save_of }
 import ./save { Save }
-import ./slots { path_of }
+import ./slots { Block, SectionBlock, bytes_of, damage, path_of }
 
 fn with_tool(scene: fn()) {
   scenarios.run(tool.main, autostart: false, files: [("rules.json", rules_json)], scene)
@@ -24,18 +24,6 @@ fn load(folder: Str) -> Text {
 
 fn loaded_save(folder: Str) -> Save { json.parse(load(folder)).at("save").decode<Save>() }
 
-fn contents(path: Str) -> List<u8> { read_file_bytes(path) else panic("that generation exists") }
-
-// Replaces a block with the same block of `other`, or with zeros if that's too short.
-fn replace_block(path: Str, block: Int, other: [u8]) {
-  at = block * block_size
-  var stale = copy (other.slice(at, at + block_size) else [])
-  stale.grow_to(block_size, 0)
-
-  file = contents(path)
-  write_file(path, file[..at] + stale + file[at + block_size..])
-}
-
 test "a stale inventory in a rebuilt save doesn't let a quest pay twice" with scenarios {
   with_tool(() => {
     paid = save_of(done: "rats", items: "gold iron_key")
@@ -43,10 +31,10 @@ test "a stale inventory in a rebuilt save doesn't let a quest pay twice" with sc
 
     play("slot", save_of())
     play("slot", paid)
-    replace_block(path_of(2), 1, [])
+    damage(2, [:inventory])
     expect loaded_save("slot") == save_of()
 
-    replace_block(path_of(3), 1, contents(path_of(3, "other")))
+    damage(3, [:inventory], :stale(bytes_of(3, "other")))
     expect loaded_save("slot") == save_of()
   })
 }
@@ -58,13 +46,13 @@ test "another slot's inventory or preferences aren't taken for the player's" wit
       play("slot", save_of(items: "apple"))
     }
 
-    replace_block(path_of(2), each(1, 3), contents(path_of(2, "other")))
+    damage(2, [each(Block.inventory, Block.preferences)], :stale(bytes_of(2, "other")))
     expect loaded_save("slot") == save_of(items: "apple")
   })
 }
 
 type Few = Int where 0 <= it <= 3
-type Write = save(has_done_rats: Bool, apples: Few, volume: Few) | rebuild(wiped_block: Few)
+type Write = save(has_done_rats: Bool, apples: Few, volume: Few) | rebuild(wiped: SectionBlock)
 type Writes = List<Write> where it.size <= 2
 
 // Adds a folder's `nth` generation.
@@ -74,8 +62,8 @@ fn add(folder: Str, nth: Int, write: Write) {
       done = if has_done_rats { "rats" } else { "" }
       play(folder, save_of(done, "apple ".repeat(apples), volume: volume))
     }
-    :rebuild(wiped_block) => {
-      replace_block(path_of(nth - 1, folder), wiped_block, [])
+    :rebuild(wiped) => {
+      damage(nth - 1, [wiped], folder: folder)
       _ = load(folder)
     }
   }
@@ -89,7 +77,7 @@ fn fill(folder: Str, writes: [Write]) {
 
 fn copy_slot(folder: Str, generations: Int) {
   for nth in 1..=generations {
-    write_file(path_of(nth).replace("slot", folder), contents(path_of(nth)))
+    write_file(path_of(nth).replace("slot", folder), bytes_of(nth))
   }
 }
 
@@ -110,12 +98,9 @@ test "blocks from any other write load just as if they'd been wiped" (
     add("slot", newest, last)
 
     copy_slot("wiped", newest)
-    for block in 0..contents(path_of(newest)).size / block_size {
-      if is_stale[block] {
-        replace_block(path_of(newest), block, contents(path_of(newest, "other")))
-        replace_block(path_of(newest, "wiped"), block, [])
-      }
-    }
+    blocks = Block.all[..bytes_of(newest).size / block_size].filter(block => is_stale[Int(block)])
+    damage(newest, blocks, :stale(bytes_of(newest, "other")))
+    damage(newest, blocks, folder: "wiped")
 
     expect load("slot") == load("wiped")
   })
