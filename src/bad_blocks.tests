@@ -1,6 +1,5 @@
-import system { At, FakeDisk, FileAccess, OpenFile, OpenMode }
-import unix { SystemError }
-import ./faults { Fault, FaultyDisk, eio, enomem }
+import system { FakeDisk }
+import ./faults { Errors, Fault, FaultyDisk, eio, enomem }
 
 fn blocks(fillers: [u8]) -> List<u8> { fillers.flat_map(filler => List.filled(block_size, filler)) }
 
@@ -19,54 +18,23 @@ type Milliseconds = Int where 100 <= it <= 1000
 // An outage starts when its block is first read, or its file is first opened.
 type Health = good | out_for(Milliseconds) | bad
 
-data Spot { health: Health, first_tried: MonotonicTime? = none }
-
-fn Spot.is_failing(edit self) -> Bool {
-  since = @first_tried else Clock.monotonic()
-  @first_tried = since
-  match @health {
-    :good => false
-    :out_for(ms) => Clock.monotonic() - since < 1ms * ms
-    :bad => true
+fn Health.errors(self) -> Errors {
+  match self {
+    :good => :in_turn([])
+    :out_for(ms) => :outage(eio, 1ms * ms)
+    :bad => :lasting(eio)
   }
 }
 
-type FailingDisk { entry: Spot, blocks: List<Spot> }
-
-fn FailingDisk.new(entry: Health, blocks: [Health]) -> FailingDisk {
-  FailingDisk { entry: Spot { health: entry }, blocks: blocks.map(health => Spot { health }) }
-}
-
-FailingDisk is Disk {
-  fn open(edit self, at: At, mode: OpenMode, access: FileAccess) -> Disk.open {
-    if @entry.is_failing() { :failed(:other) } else { Disk.open(at, mode, access) }
-  }
-
-  fn read_at(edit self, f: OpenFile, at: Int, edit into: [u8]) -> Disk.read_at {
-    if @blocks[at / block_size].is_failing() {
-      :failed(:other)
-    } else {
-      Disk.read_at(f, at, edit into)
-    }
-  }
-
-  forward size, stat_file, open_like, open_to_change, open_above, save_target, draft, draft_in_turn
-  forward draft_like, create_to_replace, publish, copy_range, read_at_yielding, write_at, sync
-  forward sync_yielding, resize, reserve, truncate_and_reopen, lock, is_locked, sync_parent, unlink
-  forward keep_open, free_space, close, real_path
-}
-
-FailingDisk is FileInfo {
-  fn take_cause(self, _failure: system.FsError) -> SystemError? { SystemError { number: eio } }
-
-  forward stat, stat_of, id_of, open_parent, read_folder, read_names, read_link_in, disk_space
-  forward get_attribute, read_attributes, check_access, has_writer_in, real_path_of, forget_causes
-  forward are_new_files_private
-}
-
+// `entry` is the health of the file's entry in its folder, and `healths` are those of its blocks.
 fn read_despite(entry: Health, healths: [Health]) -> List<u8> {
+  var all: List<Fault> = [Fault { file: "a", call: :open, errors: entry.errors() }]
+  for block, health in healths {
+    all.push(Fault { file: "a", call: :read, block, errors: health.errors() })
+  }
+
   folder = io.Folder.open_to_read("slot")
-  with Disk, FileInfo = FailingDisk(entry, healths) { read_around(folder, "a") }
+  with Disk, FileInfo = FaultyDisk(all) { read_around(folder, "a") }
 }
 
 test "a block that can't be read comes back as zeros, and the rest are read" {
@@ -104,7 +72,8 @@ test "mixed errors are damage only if each attempt after the wait says so" {
   for _ in 0..each(0..=6) { errors.push(each(eio, enomem)) }
 
   Fs.files["slot/small"] = [7]
-  with Disk, FileInfo = FaultyDisk(Fault { file: "small", call: each(faults.Call.all), errors }) {
+  fault = Fault { file: "small", call: each(faults.Call.all), errors: :in_turn(errors) }
+  with Disk, FileInfo = FaultyDisk([fault]) {
     if errors.size < 6 {
       expect read_file("small") == [7]
     } else if errors[3..].has(enomem) {

@@ -1,6 +1,7 @@
-// Fails the calls on one file with Linux's own errors, which a FakeDisk doesn't tell apart.
+// A disk whose opens and reads fail with Linux's own errors, which a FakeDisk doesn't tell apart.
 import system { At, FileAccess, FsError, OpenFile, OpenMode }
 import unix { FileInfo, SystemError }
+import ./frames { block_size }
 
 pub type Errno = Int where 1 <= it <= 133
 
@@ -33,31 +34,58 @@ table reason_for(errno: Errno) -> FsError {
 
 pub type Call = open | read
 
-// Each such call, on a file whose name starts with `file`, takes the next of the `errors`. After
-// those it fails with `lasting`, or succeeds.
-pub data Fault { file: Text, call: Call, errors: List<Errno> = [], lasting: Errno? = none }
+pub type Errors =
+  | in_turn(List<Errno>)     // Each call takes the next, and then the calls succeed.
+  | outage(Errno, Duration)  // It starts at the first call.
+  | lasting(Errno)
+
+// The errors of one call, on the files whose names start with `file`. With no `block`, they apply
+// to a read of any block.
+pub data Fault { file: Text, call: Call, block: Int? = none, errors: Errors }
+
+data Watch { fault: Fault, calls: Size = 0, first_called: MonotonicTime? = none }
+
+fn Watch.next_error(edit self) -> Errno? {
+  since = @first_called else Clock.monotonic()
+  @first_called = since
+  @calls += 1
+  match @fault.errors {
+    :in_turn(errors) => errors.get(@calls - 1)
+    :outage(errno, length) => if Clock.monotonic() - since < length { errno } else { none }
+    :lasting(errno) => errno
+  }
+}
 
 // The program reads one file at a time, so a read is of the one that it opened last.
-pub type FaultyDisk { fault: Fault, is_reading_it: Bool = false, cause: Errno? = none }
+pub type FaultyDisk { watches: List<Watch>, opened: Text = "", cause: Errno? = none }
 
-pub fn FaultyDisk.new(fault: Fault) -> FaultyDisk { FaultyDisk { fault } }
+pub fn FaultyDisk.new(faults: [Fault]) -> FaultyDisk {
+  FaultyDisk { watches: faults.map(fault => Watch { fault }) }
+}
 
-fn FaultyDisk.failure(edit self, call: Call) -> FsError? {
-  if not @is_reading_it or call != @fault.call { return none }
+fn FaultyDisk.failure(edit self, call: Call, block: Int? = none) -> FsError? {
+  at = try @watches.find_where(watch => {
+    fault = watch.fault
+    @opened.starts_with(fault.file)
+      and fault.call == call
+      and (fault.block is none or fault.block == block)
+  })
 
-  errno = if @fault.errors.is_empty() { try @fault.lasting } else { @fault.errors.remove(0) }
+  errno = try @watches[at].next_error()
   @cause = errno
   reason_for(errno)
 }
 
 pub FaultyDisk is Disk {
   fn open(edit self, at: At, mode: OpenMode, access: FileAccess) -> Disk.open {
-    @is_reading_it = at is :below(_, name) and name.starts_with(@fault.file)
-    if @failure(:open) is some(reason) { :failed(reason) } else { Disk.open(at, mode, access) }
+    @opened = if at is :below(_, name) { name.utf8_lossy() } else { "" }
+    reason = @failure(:open) else return Disk.open(at, mode, access)
+    :failed(reason)
   }
 
   fn read_at(edit self, f: OpenFile, at: Int, edit into: [u8]) -> Disk.read_at {
-    if @failure(:read) is some(reason) { :failed(reason) } else { Disk.read_at(f, at, edit into) }
+    reason = @failure(:read, at / block_size) else return Disk.read_at(f, at, edit into)
+    :failed(reason)
   }
 
   forward size, stat_file, open_like, open_to_change, open_above, save_target, draft, draft_in_turn

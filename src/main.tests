@@ -830,14 +830,14 @@ fn with_faulty_tool(fault: Fault, scene: fn()) {
     main,
     autostart: false,
     files: [("rules.json", rules_json)],
-    other_programs: _ => with Disk, FileInfo = FaultyDisk(fault) { main() },
+    other_programs: _ => with Disk, FileInfo = FaultyDisk([fault]) { main() },
     scene,
   )
 }
 
 test "no lasting error costs progress, unless it says that the data is bad" with scenarios {
   (errno, call, failing) = (each(1..=133), each(Call.all), each("3", "2"))
-  with_faulty_tool(Fault { file: failing, call, lasting: errno }, () => {
+  with_faulty_tool(Fault { file: failing, call, errors: :lasting(errno) }, () => {
     for volume in 1..=3 { play(save_of(volume: volume)) }
     if failing == "2" { damage(3, [:preferences]) }  // Only a recovery reads an older generation.
     before = slot_files()
