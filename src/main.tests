@@ -8,7 +8,7 @@ import ./frames { Frame }
 import ./losses { Loss, Repair, Section, Undone }
 import ./samples { rules_json, save_of, standing_at }
 import ./save { Save }
-import ./slots { Block, bytes_of, damage, number_of, path_of, slot_files }
+import ./end_to_end/slots { Block, bytes_of, damage, number_of, path_of, slot_files }
 
 const save_command = "save slot --rules rules.json"
 const load_command = "load slot --rules rules.json"

@@ -2,11 +2,11 @@
 // receipts, and never reads the rules file. It counts what's in the player's bag.
 import json
 import server/scenarios { run_command, write_file }
-import ./losses { Loss, Progress }
-import ./main as tool
-import ./rules { Event, Rules }
-import ./samples { save_of }
-import ./save { Count, Inventory, Save }
+import ../losses { Loss, Progress }
+import ../main as tool
+import ../rules { Event, Rules }
+import ../samples { save_of }
+import ../save { Count, Inventory, Save }
 import ./slots { Block, damage }
 
 // Each pays a different power of two, so that the player's wealth shows which of them have paid.

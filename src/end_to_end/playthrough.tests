@@ -2,9 +2,9 @@
 // The model knows nothing of rules or receipts. It counts the player's coins, keys and swords.
 import json
 import server/scenarios { run_command }
-import ./main as tool
-import ./samples { rules_json, save_of }
-import ./save { Save }
+import ../main as tool
+import ../samples { rules_json, save_of }
+import ../save { Save }
 import ./slots { Block, SectionBlock, damage }
 
 data Log { rats: Bool = false, ferry: Bool = false, dragon: Bool = false }

@@ -3,9 +3,9 @@
 import json
 import unix { FileControl }
 import server/scenarios { main_host, power_loss, read_file, run_command, write_file }
-import ./main as tool
-import ./samples { rules_json, save_of }
-import ./save { Save }
+import ../main as tool
+import ../samples { rules_json, save_of }
+import ../save { Save }
 import ./slots { path_of }
 
 const save_command = "save slot --rules rules.json"

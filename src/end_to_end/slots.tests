@@ -1,6 +1,6 @@
 // Finds a player's files on the simulated machine, and damages them. A slot is a player's folder.
 import server/scenarios { main_host, read_file_bytes, write_file }
-import ./frames { block_size }
+import ../frames { block_size }
 
 // The number of the `nth` generation that was added to a folder, counting from 1, or one that it
 // could have if it isn't there.

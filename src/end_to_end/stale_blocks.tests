@@ -2,10 +2,10 @@
 // any save on the disk: one that was interrupted, or one from another slot.
 import json
 import server/scenarios { run_command, write_file }
-import ./frames { block_size }
-import ./main as tool
-import ./samples { rules_json, save_of }
-import ./save { Save }
+import ../frames { block_size }
+import ../main as tool
+import ../samples { rules_json, save_of }
+import ../save { Save }
 import ./slots { Block, SectionBlock, bytes_of, damage, path_of }
 
 fn with_tool(scene: fn()) {
