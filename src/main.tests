@@ -3,46 +3,18 @@ import server/scenarios {
   CommandResult, check_all_or_nothing, check_concurrent, main_host, power_loss, read_file,
   run_command, write_file,
 }
+import ./end_to_end/commands {
+  check_only_lost, check_only_restored, damaged_sections, fill_slot_and_damage, load_command,
+  loaded_items, loaded_losses, loaded_notice, loaded_save, loaded_with_no_notice, play,
+  play_example, repair_command, save_command, stopped, unrecovered, with_tool,
+}
+import ./end_to_end/studio { set_minimums, update_rules }
 import ./faults { Call, Fault, FaultyDisk, ebadmsg, eio, enoent, euclean }
 import ./frames { Frame }
-import ./losses { Loss, Repair, Section, Undone }
-import ./samples { rules_json, save_of, standing_at }
+import ./losses { Repair, Section, Undone }
+import ./samples { after_json, before_json, rules_json, save_of, standing_at }
 import ./save { Save }
-import ./end_to_end/slots { Block, bytes_of, damage, number_of, path_of, slot_files }
-
-const save_command = "save slot --rules rules.json"
-const load_command = "load slot --rules rules.json"
-const repair_command = "load slot --rules rules.json --repair"
-
-fn with_tool(scene: fn()) {
-  scenarios.run(main, autostart: false, files: [("rules.json", rules_json)], scene)
-}
-
-fn play(saved: Save) {
-  expect run_command(save_command, input: json.encode(saved)) == CommandResult {}
-}
-
-fn loaded_save(command: Str = load_command) -> Save {
-  result = run_command(command)
-  expect result.exit_code == 0
-  json.parse(result.stdout).at("save").decode<Save>()
-}
-
-fn loaded_losses() -> List<Loss> {
-  json.parse(run_command(load_command).stdout).at("lost").decode<List<Loss>>()
-}
-
-fn damaged_sections(lost: [Loss]) -> List<Section> {
-  lost.filter_map(loss => if loss is :damaged(fallback) { fallback.section } else { none })
-}
-
-fn loaded_with_no_notice(saved: Save) -> CommandResult {
-  CommandResult { stdout: `{"save":` + json.encode(saved) + `,"lost":[],"notice":[]}` + "\n" }
-}
-
-fn stopped(exit_code: Int, message: Str) -> CommandResult {
-  CommandResult { exit_code, stderr: "salvage: {message}\n" }
-}
+import ./end_to_end/slots { Block, bytes_of, damage, number_of, path_of, slot_files, stuck_draft }
 
 test "the newest save loads, even if the clock has gone back" with scenarios {
   with_tool(() => {
@@ -153,12 +125,6 @@ test "both commands refuse rules with a wrong `pays`, and name the item" with sc
   })
 }
 
-// Adds `at_least` to the example's rules, or to an update of them.
-fn set_minimums(at_least: Str, source: [u8] = rules_json) {
-  member = `"common_items"`
-  write_file("rules.json", source.replace(member, `"at_least":` + "{at_least},{member}"))
-}
-
 test "both commands refuse rules with a wrong minimum, and name the item" with scenarios {
   with_tool(() => {
     item = each("torch", "pine torch", "torch.lit", "факел")
@@ -266,8 +232,7 @@ test "progress is only given up when the game asks, and the preferences are kept
     damage(1, [:inventory])
     before = slot_files()
 
-    expect run_command(load_command)
-      == stopped(5, "no progress can be recovered, and nothing was changed (see --start-over)")
+    expect run_command(load_command) == unrecovered()
     expect slot_files() == before
 
     expect run_command("{load_command} --start-over").exit_code == 0
@@ -308,22 +273,6 @@ test "an undamaged save loads even if an update has changed the rules" with scen
   })
 }
 
-// The example's rules after an update in which the ferry also unlocks `island`.
-fn update_rules(new_flags: Str) {
-  var updated = samples.game_rules()
-  updated.quests["ferry"].unlocks.push("island")
-  for id, event in rules.parse(`{"quests":{},"flags":` + new_flags + "}").flags {
-    updated.flags[id] = event
-  }
-
-  write_file("rules.json", json.encode(updated))
-}
-
-fn check_only_lost(sections: [Section]) {
-  lost = loaded_losses()
-  expect damaged_sections(lost) == sections and lost.size == sections.size
-}
-
 test "an update that adds an unlock costs no progress in a recovery" with scenarios {
   with_tool(() => {
     play(save_of(done: "ferry", flags: "marsh"))
@@ -353,8 +302,6 @@ test "an unlock that may move items isn't given without its receipt" with scenar
   })
 }
 
-const after_json: [u8] = embed "../example/after.json"
-
 test "the example's save comes through an update and four ruined saves" with scenarios {
   with_tool(() => {
     looping = `{"island":{"unlocks":["lighthouse"]},"lighthouse":{"unlocks":["island"]}}`
@@ -366,8 +313,7 @@ test "the example's save comes through an update and four ruined saves" with sce
     for number in 2..=5 { write_file(path_of(number), "") }
     for needs_receipt in [`{"island":{"gives":["gold"]}}`, "\{}"] {
       update_rules(needs_receipt)
-      expect run_command(load_command)
-        == stopped(5, "no progress can be recovered, and nothing was changed (see --start-over)")
+      expect run_command(load_command) == unrecovered()
     }
 
     update_rules(looping)
@@ -471,19 +417,6 @@ test "the player's notice is in the output, and on standard error" with scenario
   })
 }
 
-const before_json: [u8] = embed "../example/before.json"
-
-fn play_example() {
-  play(save.parse(before_json))
-  play(save.parse(after_json))
-}
-
-fn check_only_restored(section: Section) {
-  expect loaded_losses() is [:damaged(fallback), :restored(repair)]
-    and fallback.section == section
-    and repair.section.name == section.name
-}
-
 test "a repair gets the finished quests back from the receipts" with scenarios {
   with_tool(() => {
     play_example()
@@ -537,10 +470,6 @@ test "a repair gets the only save's flags back, so there's no need to start over
     expect json.parse(run_command(load_command).stdout).at("lost").json()
       == `[{"kind":"damaged","section":"world"},{"kind":"restored","section":"world"}]`
   })
-}
-
-fn loaded_notice(command: Str) -> List<Text> {
-  json.parse(run_command(command).stdout).at("notice").decode<List<Text>>()
 }
 
 test "a log or a world that was made from receipts alone isn't said to start afresh"
@@ -606,8 +535,6 @@ fn charge_toll(gold: Int) {
 
 test "the example's save is paid for an update's unlocks, if it can afford them" with scenarios {
   with_tool(() => {
-    unrecovered =
-      stopped(5, "no progress can be recovered, and nothing was changed (see --start-over)")
     news = "We brought your inventory up to date with your progress.\n"
     paying = `{"island":{"gives":["gold"],"pays":{"gold":5}}}`
 
@@ -617,9 +544,9 @@ test "the example's save is paid for an update's unlocks, if it can afford them"
     expect run_command(repair_command) == loaded_with_no_notice(expected)
 
     write_file(path_of(2), "")
-    expect run_command(load_command) == unrecovered
+    expect run_command(load_command) == unrecovered()
     update_rules(`{"island":{"gives":["gold"]}}`)
-    expect run_command(repair_command) == unrecovered
+    expect run_command(repair_command) == unrecovered()
 
     update_rules(paying)
     expect run_command(repair_command).stderr.contains(news)
@@ -629,7 +556,7 @@ test "the example's save is paid for an update's unlocks, if it can afford them"
 
     write_file(path_of(4), "")
     charge_toll(48)
-    expect run_command(repair_command) == unrecovered
+    expect run_command(repair_command) == unrecovered()
 
     charge_toll(47)
     expect run_command(repair_command).stderr.contains(news)
@@ -638,11 +565,6 @@ test "the example's save is paid for an update's unlocks, if it can afford them"
     expect loaded_save() == expected
     expect not loaded_losses().any(loss => loss is :item(_))
   })
-}
-
-// The items are given as JSON, which shows their order.
-fn loaded_items(command: Str = load_command) -> Text {
-  json.encode(loaded_save(command).inventory.items)
 }
 
 test "starting over gives the minimums, which are saved and not announced" with scenarios {
@@ -675,8 +597,7 @@ test "a top-up can't cover a payment, and a loss gives the final count" with sce
       .replace(`["marsh"]`, `["marsh","beacon"]`)
       .replace(`"flags": {`, `"flags": {"beacon":{"takes":["torch"],"pays":{"torch":-1}},`)
     set_minimums(`{"arrow":20,"torch":1}`, with_beacon)
-    expect run_command(repair_command)
-      == stopped(5, "no progress can be recovered, and nothing was changed (see --start-over)")
+    expect run_command(repair_command) == unrecovered()
 
     // Another has the rats unlock a flag that it doesn't list.
     with_sewer = rules_json.replace(`"rats": {`, `"rats": {"unlocks":["sewer"],`)
@@ -707,13 +628,6 @@ test "the game can save what a top-up gave it" with scenarios {
     expect loaded_items() == `{"gold":12,"torch":1}`
     play(loaded_save())
   })
-}
-
-// Five generations, so that the next save removes the oldest. The newest has a damaged inventory.
-fn fill_slot_and_damage() {
-  for volume in 1..=4 { play(save_of(items: "apple", volume: volume)) }
-  play(save_of(done: "rats", items: "apple gold", volume: 9))
-  damage(5, [:inventory])
 }
 
 test "whatever fails during a save, the old one or the new one loads" with scenarios {
@@ -747,9 +661,6 @@ test "the next save clears away what an interrupted one left" with scenarios {
     expect slot_files().keys().filter(path => not path.ends_with(".save")) == []
   })
 }
-
-// A folder with a file in it can't be removed.
-const stuck_draft = "slot/.salvage-draft/stuck"
 
 test "a draft that can't be removed stops no save or recovery, and is left alone" with scenarios {
   with_tool(() => {

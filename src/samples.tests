@@ -5,6 +5,8 @@ import ./rules { Rules }
 import ./save { Count, Inventory, Quests, Save, World }
 
 pub const rules_json: [u8] = embed "../example/rules.json"
+pub const before_json: [u8] = embed "../example/before.json"
+pub const after_json: [u8] = embed "../example/after.json"
 
 pub fn game_rules() -> Rules { rules.parse(rules_json) }
 

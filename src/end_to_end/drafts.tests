@@ -3,13 +3,9 @@
 import json
 import unix { FileControl }
 import server/scenarios { main_host, power_loss, read_file, run_command, write_file }
-import ../main as tool
-import ../samples { rules_json, save_of }
-import ../save { Save }
+import ../samples { save_of }
+import ./commands { load_command, loaded_save, save_command, with_tool }
 import ./slots { path_of }
-
-const save_command = "save slot --rules rules.json"
-const load_command = "load slot --rules rules.json"
 
 // What becomes of the draft that an interrupted save leaves.
 type Fate = removable | stuck
@@ -52,7 +48,7 @@ fn check_write(command: Str, input: Str, stuck: [Text]) {
 
 test "no draft is loaded or gets in the way, and only stuck ones are left" (steps: Steps)
     with scenarios {
-  scenarios.run(tool.main, autostart: false, files: [("rules.json", rules_json)], () => {
+  with_tool(() => {
     var saved = save_of(volume: 0), generations = 1, stuck = List<Text>()
     check_write(save_command, json.encode(saved), stuck)
     for at, step in steps + [Step.save] {
@@ -81,7 +77,7 @@ test "no draft is loaded or gets in the way, and only stuck ones are left" (step
       }
 
       power_loss()
-      expect json.parse(run_command(load_command).stdout).at("save").decode<Save>() == saved
+      expect loaded_save() == saved
     }
   })
 }

@@ -3,10 +3,10 @@
 import json
 import server/scenarios { run_command, write_file }
 import ../losses { Loss, Progress }
-import ../main as tool
 import ../rules { Event, Rules }
 import ../samples { save_of }
 import ../save { Count, Inventory, Save }
+import ./commands { load_command, save_command, with_tool }
 import ./slots { Block, damage }
 
 // Each pays a different power of two, so that the player's wealth shows which of them have paid.
@@ -396,7 +396,7 @@ type Damage = List<(Age, Block)> where it.size <= 6
 type Sessions = List<Session> where 1 <= it.size <= 5
 
 fn try_to_save(game: Game) -> Int {
-  run_command("save slot --rules rules.json", input: json.encode(game.to_save())).exit_code
+  run_command(save_command, input: json.encode(game.to_save())).exit_code
 }
 
 // A save that lacks an unlock never gets onto the disk, where a recovery could pick it.
@@ -417,8 +417,8 @@ fn accepted_minimums(designs: Designs, wanted: Minimums) -> Minimums {
     var minimums = copy accepted
     minimums[supply] = amount
     write_file("rules.json", json.encode(rules_of(designs, minimums)))
-    for command in ["save", "load"] {
-      result = run_command("{command} slot --rules rules.json", input: json.encode(save_of()))
+    for command in [save_command, load_command] {
+      result = run_command(command, input: json.encode(save_of()))
       expect result.exit_code == 2 and result.stderr.contains(supply.item())
     }
   }
@@ -430,7 +430,7 @@ fn accepted_minimums(designs: Designs, wanted: Minimums) -> Minimums {
 type Update = [Flags; 6]
 
 fn play_through(released: Designs, wanted: Minimums, sessions: [Session], update: Update?) {
-  scenarios.run(tool.main, autostart: false, () => {
+  with_tool(() => {
     var designs = copy released
     minimums = accepted_minimums(designs, wanted)
     write_file("rules.json", json.encode(rules_of(designs, minimums)))
@@ -460,7 +460,7 @@ fn play_through(released: Designs, wanted: Minimums, sessions: [Session], update
 
       repair = if session.may_repair { " --repair" } else { "" }
       start_over = if session.may_start_over { " --start-over" } else { "" }
-      result = run_command("load slot --rules rules.json{repair}{start_over}")
+      result = run_command("{load_command}{repair}{start_over}")
 
       if session.may_repair and not is_updated and not slots[0].damaged.has(:inventory) {
         kept = json.parse(result.stdout).at("save").decode<Save>()

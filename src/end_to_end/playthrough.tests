@@ -2,9 +2,9 @@
 // The model knows nothing of rules or receipts. It counts the player's coins, keys and swords.
 import json
 import server/scenarios { run_command }
-import ../main as tool
-import ../samples { rules_json, save_of }
+import ../samples { save_of }
 import ../save { Save }
+import ./commands { load_command, play, with_tool }
 import ./slots { Block, SectionBlock, damage }
 
 data Log { rats: Bool = false, ferry: Bool = false, dragon: Bool = false }
@@ -100,13 +100,12 @@ type Damage = List<(Age, SectionBlock)> where it.size <= 5
 type Sessions = List<Session> where 1 <= it.size <= 4
 
 test "a playthrough agrees with the model" (sessions: Sessions) with scenarios {
-  scenarios.run(tool.main, autostart: false, files: [("rules.json", rules_json)], () => {
+  with_tool(() => {
     var game = Game {}, slots = List<Slot>()
     for session in sessions {
       for move in session.moves {
         game.play(move)
-        saved = run_command("save slot --rules rules.json", input: json.encode(game.to_save()))
-        expect saved.exit_code == 0
+        play(game.to_save())
         add_slot(edit slots, game)
         slots.truncate(5)
       }
@@ -117,7 +116,7 @@ test "a playthrough agrees with the model" (sessions: Sessions) with scenarios {
         slot.damaged.push(block)
       }
 
-      result = run_command("load slot --rules rules.json")
+      result = run_command(load_command)
       game = model_load(slots) else {
         expect result.exit_code == 5
         return

@@ -21,6 +21,9 @@ pub fn slot_files() -> Map<Text, List<u8>> {
   main_host().edit_disk(disk => disk.files.filter((path, _) => path.starts_with("slot/")))
 }
 
+// A folder with a file in it can't be removed.
+pub const stuck_draft = "slot/.salvage-draft/stuck"
+
 // A file's blocks, in order. The tests' saves are small, so each section takes one. Only a rebuilt
 // save has the last.
 pub type Block = quests | inventory | world | preferences | losses
