@@ -1,4 +1,5 @@
-// These tests run the real main on a simulated machine.
+// The command line, the rules file and the exit codes. The other tests of main are in end_to_end/.
+import unix { FileInfo }
 import server/scenarios {
   CommandResult, check_all_or_nothing, check_concurrent, main_host, power_loss, read_file,
   run_command, write_file,
@@ -8,58 +9,14 @@ import ./end_to_end/commands {
   loaded_items, loaded_losses, loaded_notice, loaded_save, loaded_with_no_notice, play,
   play_example, repair_command, save_command, stopped, unrecovered, with_tool,
 }
+import ./end_to_end/slots { Block, bytes_of, damage, number_of, path_of, slot_files, stuck_draft }
 import ./end_to_end/studio { set_minimums, update_rules }
 import ./faults { Call, Fault, FaultyDisk, ebadmsg, eio, enoent, euclean }
 import ./frames { Frame }
+import ./generation { Generation }
 import ./losses { Repair, Section, Undone }
-import ./samples { after_json, before_json, rules_json, save_of, standing_at }
+import ./samples { after_json, before_json, rules_json, save_of }
 import ./save { Save }
-import ./end_to_end/slots { Block, bytes_of, damage, number_of, path_of, slot_files, stuck_draft }
-
-test "the newest save loads, even if the clock has gone back" with scenarios {
-  with_tool(() => {
-    play(save_of())
-    scenarios.move_clock(-48h)
-    play(save_of(done: "rats", items: "gold"))
-    expect loaded_save() == save_of(done: "rats", items: "gold")
-  })
-}
-
-test "five generations are kept, and other files are left alone" with scenarios {
-  with_tool(() => {
-    write_file("slot/1.save", "mine")
-    for volume in 1..=8 { play(save_of(volume: volume)) }
-    expect slot_files().keys().sorted() == ["slot/1.save"] + [4, 5, 6, 7, 8].map(n => path_of(n))
-    expect read_file("slot/1.save") == "mine"
-  })
-}
-
-test "an earlier version's generations are recovered from, and age out" with scenarios {
-  with_tool(() => {
-    write_file("slot/000007.save", Generation.of(save_of(items: "apple"), samples.noon).encode(7))
-    expect loaded_save() == save_of(items: "apple")
-
-    play(save_of(items: "pear", volume: 9))
-    damage(1, [:inventory])
-    expect loaded_save() == save_of(items: "apple", volume: 9)
-
-    for _ in 0..3 { play(save_of()) }
-    expect slot_files().keys().sorted() == [1, 2, 3, 4, 5].map(n => path_of(n))
-  })
-}
-
-test "a save that's cut short or breaks the rules is refused" with scenarios {
-  with_tool(() => {
-    play(save_of())
-    before = slot_files()
-    expect run_command(save_command, input: `{"quests":{"done":[]`).exit_code == 1
-    expect run_command(save_command, input: json.encode(save_of(done: "ferry"))) == stopped(
-      1,
-      "that save breaks the rules: quest ferry has happened, but the world lacks its unlock marsh",
-    )
-    expect slot_files() == before
-  })
-}
 
 test "each other reason to stop has its exit code" with scenarios {
   with_tool(() => {
@@ -180,76 +137,6 @@ test "counts below their minimums are saved, and load as they are if undamaged" 
   })
 }
 
-test "a damaged save is rebuilt once, as a new generation beside the original" with scenarios {
-  with_tool(() => {
-    play(save_of(items: "apple"))
-    play(save_of(done: "rats", items: "apple gold iron_key", volume: 9))
-    damage(2, [:inventory])
-    before = slot_files()
-
-    expect loaded_save() == save_of(items: "apple", volume: 9)
-    expect loaded_save() == save_of(items: "apple", volume: 9)
-    expect slot_files().filter((path, _) => path != path_of(3)) == before
-    expect slot_files().has(path_of(3))
-  })
-}
-
-test "a recovery reaches the oldest generation, for progress or for preferences" with scenarios {
-  with_tool(() => {
-    for volume in 1..=5 {
-      play(save_of(items: "apple ".repeat(volume), volume: volume))
-    }
-
-    lost = each(Block.inventory, Block.preferences)
-    for number in 2..=5 { damage(number, [lost]) }
-
-    expect run_command("{load_command} --start-over").exit_code == 0
-    expect loaded_save()
-      == if lost is :inventory {
-        save_of(items: "apple", volume: 5)
-      } else {
-        save_of(items: "apple ".repeat(5), volume: 1)
-      }
-  })
-}
-
-test "a rebuild keeps the only intact original, and the next save leaves five" with scenarios {
-  with_tool(() => {
-    for volume in 1..=5 { play(save_of(volume: volume)) }
-    for number in 2..=5 { write_file(path_of(number), "") }
-
-    expect loaded_save() == save_of(volume: 1)
-    expect slot_files().keys().sorted() == [1, 2, 3, 4, 5, 6].map(n => path_of(n))
-
-    play(save_of())
-    expect slot_files().keys().sorted() == [3, 4, 5, 6, 7].map(n => path_of(n))
-  })
-}
-
-test "progress is only given up when the game asks, and the preferences are kept" with scenarios {
-  with_tool(() => {
-    play(save_of(done: "rats", items: "gold", volume: 9))
-    damage(1, [:inventory])
-    before = slot_files()
-
-    expect run_command(load_command) == unrecovered()
-    expect slot_files() == before
-
-    expect run_command("{load_command} --start-over").exit_code == 0
-    expect loaded_save() == save_of(volume: 9)
-  })
-}
-
-test "--start-over does nothing to progress that can be recovered" with scenarios {
-  with_tool(() => {
-    play(save_of(items: "apple"))
-    play(save_of(items: "pear"))
-    damage(2, [:quests, :inventory, :world, :preferences])
-    expect run_command("{load_command} --start-over").exit_code == 0
-    expect loaded_save() == save_of(items: "apple")
-  })
-}
-
 test "a block that's left from an interrupted save of the same number isn't loaded" with scenarios {
   with_tool(() => {
     earlier = save_of(items: "apple")
@@ -262,158 +149,6 @@ test "a block that's left from an interrupted save of the same number isn't load
 
     expect loaded_save() == earlier
     expect not loaded_losses().is_empty()
-  })
-}
-
-test "an undamaged save loads even if an update has changed the rules" with scenarios {
-  with_tool(() => {
-    play(save_of(done: "rats"))
-    write_file("rules.json", `{"quests":{"rats":{"unlocks":["sewers"]}}}`)
-    expect loaded_save() == save_of(done: "rats")
-  })
-}
-
-test "an update that adds an unlock costs no progress in a recovery" with scenarios {
-  with_tool(() => {
-    play(save_of(done: "ferry", flags: "marsh"))
-    play(save_of(done: "ferry rats", items: "gold iron_key", flags: "marsh", volume: 9))
-    damage(2, [:preferences])
-    update_rules(`{"island":{}}`)
-
-    expect loaded_save()
-      == save_of(done: "ferry rats", items: "gold iron_key", flags: "marsh island")
-    check_only_lost([:preferences])
-  })
-}
-
-test "an unlock that may move items isn't given without its receipt" with scenarios {
-  with_tool(() => {
-    play(save_of(done: "ferry", flags: "marsh"))
-    damage(1, [:preferences])
-    update_rules(
-      each(
-        "\{}",
-        `{"island":{"gives":["gold"]}}`,
-        `{"island":{"takes":["gold"]}}`,
-        `{"island":{"unlocks":["mill_chest"]}}`,
-      )
-    )
-    expect run_command(load_command).exit_code == 5
-  })
-}
-
-test "the example's save comes through an update and four ruined saves" with scenarios {
-  with_tool(() => {
-    looping = `{"island":{"unlocks":["lighthouse"]},"lighthouse":{"unlocks":["island"]}}`
-    after = save.parse(after_json)
-    play(after)
-    update_rules(looping)
-    expect run_command(load_command) == loaded_with_no_notice(after)
-
-    for number in 2..=5 { write_file(path_of(number), "") }
-    for needs_receipt in [`{"island":{"gives":["gold"]}}`, "\{}"] {
-      update_rules(needs_receipt)
-      expect run_command(load_command) == unrecovered()
-    }
-
-    update_rules(looping)
-    var unlocked = copy after
-    unlocked.world.flags.extend(["island", "lighthouse"])
-    expect loaded_save() == unlocked
-    check_only_lost(Section.all)
-    expect loaded_save() == unlocked and slot_files().size == 6
-
-    expect run_command(save_command, input: after_json) == stopped(
-      1,
-      "that save breaks the rules: quest ferry has happened, but the world lacks its unlock island",
-    )
-    play(unlocked)
-    expect slot_files().size == 5
-  })
-}
-
-test "an unlock that has paid is set again, and isn't listed as lost" with scenarios {
-  with_tool(() => {
-    update_rules(each("\{}", `{"island":{"gives":["gold"]}}`))
-    paid = save_of(done: "ferry", items: "gold", flags: "marsh island")
-    play(save_of())
-    play(paid)
-    damage(2, [:world])
-
-    expect loaded_save() == paid
-    check_only_lost([:world])
-  })
-}
-
-test "a quest outlasts the world that had its unlock" with scenarios {
-  with_tool(() => {
-    slain = save_of(done: "dragon", items: "gold ember_sword", flags: "peak")
-    play(standing_at("mill", save_of()))
-    play(standing_at("lair", slain))
-    damage(2, [:world])
-
-    expect loaded_save() == standing_at("mill", slain)
-    check_only_lost([:world])
-  })
-}
-
-test "losses are repeated at each load, until the game saves again" with scenarios {
-  with_tool(() => {
-    play(save_of())
-    play(save_of(done: "rats", items: "gold"))
-    damage(2, [:inventory])
-
-    first = loaded_losses()
-    expect first.has(:quest(Undone { id: "rats" }))
-    expect loaded_losses() == first
-
-    play(save_of(items: "apple"))
-    expect loaded_losses().is_empty()
-  })
-}
-
-test "a rebuilt save still says what it lost when its last blocks are damaged" with scenarios {
-  with_tool(() => {
-    play(save_of())
-    play(save_of(done: "rats", items: "gold"))
-    damage(2, [:inventory])
-    first = loaded_losses()
-    expect first.has(:quest(Undone { id: "rats" }))
-
-    damage(3, each([:losses], [:preferences, :losses]))
-    again = loaded_losses()
-    expect first.filter(loss => not again.has(loss)) == []
-  })
-}
-
-test "a quest that one rebuild kept is reported when the next one loses it" with scenarios {
-  with_tool(() => {
-    play(save_of())
-    play(save_of(done: "ferry", flags: "marsh"))
-
-    // The quest pays nothing, so it survives with an inventory from before it was done.
-    damage(2, [:inventory])
-    expect loaded_save() == save_of(done: "ferry", flags: "marsh")
-
-    damage(2, [:quests, :world])
-    damage(3, [:quests, :world])
-    expect loaded_save() == save_of()
-    expect loaded_losses().has(:quest(Undone { id: "ferry" }))
-    expect loaded_losses().has(:flag(Undone { id: "marsh" }))
-  })
-}
-
-test "the player's notice is in the output, and on standard error" with scenarios {
-  with_tool(() => {
-    play(save_of())
-    expect run_command(load_command) == loaded_with_no_notice(save_of())
-
-    play(save_of(done: "rats", items: "gold"))
-    damage(2, [:quests])
-    result = run_command(load_command)
-    expect result.stderr.contains("Quest to finish again: Rats in the Cellar\n")
-    expect json.parse(result.stdout).at("notice").decode<List<Text>>().join("\n") + "\n"
-      == result.stderr
   })
 }
 

@@ -1,0 +1,60 @@
+// Saving, and loading a save that has no damage.
+import json
+import server/scenarios { read_file, run_command, write_file }
+import ../generation { Generation }
+import ../samples { save_of }
+import ./commands { loaded_save, play, save_command, stopped, with_tool }
+import ./slots { damage, path_of, slot_files }
+
+test "the newest save loads, even if the clock has gone back" with scenarios {
+  with_tool(() => {
+    play(save_of())
+    scenarios.move_clock(-48h)
+    play(save_of(done: "rats", items: "gold"))
+    expect loaded_save() == save_of(done: "rats", items: "gold")
+  })
+}
+
+test "five generations are kept, and other files are left alone" with scenarios {
+  with_tool(() => {
+    write_file("slot/1.save", "mine")
+    for volume in 1..=8 { play(save_of(volume: volume)) }
+    expect slot_files().keys().sorted() == ["slot/1.save"] + [4, 5, 6, 7, 8].map(n => path_of(n))
+    expect read_file("slot/1.save") == "mine"
+  })
+}
+
+test "an earlier version's generations are recovered from, and age out" with scenarios {
+  with_tool(() => {
+    write_file("slot/000007.save", Generation.of(save_of(items: "apple"), samples.noon).encode(7))
+    expect loaded_save() == save_of(items: "apple")
+
+    play(save_of(items: "pear", volume: 9))
+    damage(1, [:inventory])
+    expect loaded_save() == save_of(items: "apple", volume: 9)
+
+    for _ in 0..3 { play(save_of()) }
+    expect slot_files().keys().sorted() == [1, 2, 3, 4, 5].map(n => path_of(n))
+  })
+}
+
+test "a save that's cut short or breaks the rules is refused" with scenarios {
+  with_tool(() => {
+    play(save_of())
+    before = slot_files()
+    expect run_command(save_command, input: `{"quests":{"done":[]`).exit_code == 1
+    expect run_command(save_command, input: json.encode(save_of(done: "ferry"))) == stopped(
+      1,
+      "that save breaks the rules: quest ferry has happened, but the world lacks its unlock marsh",
+    )
+    expect slot_files() == before
+  })
+}
+
+test "an undamaged save loads even if an update has changed the rules" with scenarios {
+  with_tool(() => {
+    play(save_of(done: "rats"))
+    write_file("rules.json", `{"quests":{"rats":{"unlocks":["sewers"]}}}`)
+    expect loaded_save() == save_of(done: "rats")
+  })
+}
