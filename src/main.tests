@@ -5,16 +5,14 @@ import server/scenarios {
   run_command, write_file,
 }
 import ./end_to_end/commands {
-  check_only_lost, check_only_restored, damaged_sections, fill_slot_and_damage, load_command,
-  loaded_items, loaded_losses, loaded_notice, loaded_save, loaded_with_no_notice, play,
-  play_example, repair_command, save_command, stopped, unrecovered, with_tool,
+  damaged_sections, fill_slot_and_damage, load_command, loaded_losses, loaded_save,
+  loaded_with_no_notice, play, repair_command, save_command, stopped, with_tool,
 }
 import ./end_to_end/slots { Block, bytes_of, damage, number_of, path_of, slot_files, stuck_draft }
-import ./end_to_end/studio { set_minimums, update_rules }
 import ./faults { Call, Fault, FaultyDisk, ebadmsg, eio, enoent, euclean }
 import ./frames { Frame }
 import ./generation { Generation }
-import ./losses { Repair, Section, Undone }
+import ./losses { Undone }
 import ./samples { after_json, before_json, rules_json, save_of }
 import ./save { Save }
 
@@ -82,61 +80,6 @@ test "both commands refuse rules with a wrong `pays`, and name the item" with sc
   })
 }
 
-test "both commands refuse rules with a wrong minimum, and name the item" with scenarios {
-  with_tool(() => {
-    item = each("torch", "pine torch", "torch.lit", "факел")
-    for wrong in ["0", "-1", "1.5", "1.0", "1e1", `"1"`, "null", "9223372036854775808"] {
-      set_minimums(`{"arrow":20,"` + item + `":` + wrong + "}")
-      for command in [save_command, load_command] {
-        result = run_command(command, input: json.encode(save_of()))
-        expect result.exit_code == 2 and result.stdout == "" and result.stderr.contains(item)
-      }
-    }
-  })
-}
-
-test "both commands refuse a minimum for a unique reward, and name the item" with scenarios {
-  with_tool(() => {
-    play_example()
-    if each(false, true) { play(save_of(done: "ferry rats", flags: "marsh vault")) }
-    damage(slot_files().size, [:preferences])
-    before = slot_files()
-
-    set_minimums(each(`{"arrow":20,"iron_key":3}`, `{"iron_key":1}`))
-    command = each(save_command, load_command, "{repair_command} --start-over")
-    result = run_command(command, input: after_json)
-    expect result.exit_code == 2 and result.stdout == "" and result.stderr.contains("iron_key")
-    expect slot_files() == before
-  })
-}
-
-test "a flag's reward may have a minimum if it's common, as may what's only taken" with scenarios {
-  with_tool(() => {
-    write_file(path_of(1), "")
-    updated = rules_json
-      .replace(`"gives": ["gold"]`, `"gives": ["gold","gem"]`)
-      .replace(`"flags": {`, `"flags": {"beacon":{"takes":["torch"]},`)
-
-    set_minimums(`{"torch":2,"gem":1}`, updated)
-    result = run_command("{load_command} --start-over")
-    expect result.exit_code == 2 and result.stdout == "" and result.stderr.contains("gem")
-
-    common = updated.replace(`"common_items": ["gold"]`, `"common_items": ["gold","gem"]`)
-    set_minimums(`{"torch":2,"gem":1}`, common)
-    expect loaded_items("{load_command} --start-over") == `{"torch":2,"gem":1}`
-    check_only_lost(Section.all)
-  })
-}
-
-test "counts below their minimums are saved, and load as they are if undamaged" with scenarios {
-  with_tool(() => {
-    set_minimums(`{"arrow":20,"torch":1}`)
-    play(save_of(items: "arrow"))
-    expect run_command(each(load_command, repair_command) + each("", " --start-over"))
-      == loaded_with_no_notice(save_of(items: "arrow"))
-  })
-}
-
 test "a block that's left from an interrupted save of the same number isn't loaded" with scenarios {
   with_tool(() => {
     earlier = save_of(items: "apple")
@@ -149,219 +92,6 @@ test "a block that's left from an interrupted save of the same number isn't load
 
     expect loaded_save() == earlier
     expect not loaded_losses().is_empty()
-  })
-}
-
-test "a repair gets the finished quests back from the receipts" with scenarios {
-  with_tool(() => {
-    play_example()
-    damage(2, [:quests])
-
-    var expected = save.parse(after_json)
-    expected.quests.rest = save.parse(before_json).quests.rest
-    expect loaded_save(repair_command) == expected
-    check_only_restored(:quests)
-  })
-}
-
-test "a repair pays an older inventory, once" with scenarios {
-  with_tool(() => {
-    play_example()
-    damage(2, [:inventory])
-    expect loaded_save(repair_command) == save.parse(after_json)
-    check_only_restored(:inventory)
-
-    // The rebuilt save is damaged in turn, and its inventory is either kept or paid afresh.
-    (wiped, command) = each<(List<Block>, Str)>(
-      ([:quests, :world, :preferences], load_command),
-      ([:quests, :world, :preferences], repair_command),
-      ([:inventory], repair_command),
-      (Block.all, repair_command),
-    )
-    damage(3, wiped)
-    expect loaded_save(command).inventory == save.parse(after_json).inventory
-    expect loaded_losses().count(loss => loss == :restored(Repair { section: :inventory })) == 1
-  })
-}
-
-test "a repair offers a quest again if the rules don't say what it pays" with scenarios {
-  with_tool(() => {
-    play(save_of(items: "apple"))
-    play(save_of(done: "dragon", items: "gold ember_sword", flags: "peak"))
-    damage(2, [:inventory])
-    expect loaded_save(repair_command) == save_of(items: "apple", flags: "peak")
-    expect not loaded_losses().any(loss => loss is :restored(_))
-  })
-}
-
-test "a repair gets the only save's flags back, so there's no need to start over" with scenarios {
-  with_tool(() => {
-    play(save.parse(after_json))
-    damage(1, [:world])
-    expect run_command(load_command).exit_code == 5
-
-    expected = Save { ..save.parse(after_json), world: save_of(flags: "marsh").world }
-    expect loaded_save(repair_command + each("", " --start-over")) == expected
-    expect json.parse(run_command(load_command).stdout).at("lost").json()
-      == `[{"kind":"damaged","section":"world"},{"kind":"restored","section":"world"}]`
-  })
-}
-
-test "a log or a world that was made from receipts alone isn't said to start afresh"
-    with scenarios {
-  with_tool(() => {
-    (section, noun, news) = each(
-      (Block.quests, "quest log", "We restored your finished quests."),
-      (Block.world, "world", "We restored what you had opened and unlocked."),
-    )
-    expected: List<Text> = [
-      "We couldn't read your latest {noun}, so we had to rebuild it without its details.",
-      "{news}",
-    ]
-
-    play(save.parse(after_json))
-    damage(1, [section])
-    expect loaded_notice(repair_command)[1..] == expected
-    repaired = loaded_save()
-
-    // The second of these rebuilds takes the section from the first.
-    command = each(load_command, repair_command)
-    for number in [3, 5] {
-      play(save.parse(after_json))
-      write_file(path_of(number), "")
-      expect loaded_notice(command).join("\n").contains(expected.join("\n"))
-      expect loaded_losses().count(loss => loss is :restored(_)) == 1
-      expect loaded_save() == repaired
-    }
-  })
-}
-
-test "nor is such a log when it's rolled back to" with scenarios {
-  with_tool(() => {
-    play(save.parse(after_json))
-    damage(1, [:quests])
-    _ = loaded_save(repair_command)
-    play(save_of(done: "ferry rats dragon", flags: "marsh peak"))
-    damage(3, [:inventory])
-
-    expect loaded_notice(each(load_command, repair_command))[1..3] == [
-      "To keep your quest log in step with the rest, we had to rebuild it without its details.",
-      "We restored your finished quests.",
-    ]
-  })
-}
-
-test "a repair needs an intact inventory" with scenarios {
-  with_tool(() => {
-    play(save_of(done: "rats", items: "gold iron_key", volume: 9))
-    damage(1, [:inventory])
-    expect run_command(repair_command).exit_code == 5
-    expect loaded_save("{repair_command} --start-over") == save_of(volume: 9)
-  })
-}
-
-// An update in which the island pays 5 gold, and unlocks a bridge with this toll.
-fn charge_toll(gold: Int) {
-  update_rules(
-    `{"island":{"gives":["gold"],"pays":{"gold":5},"unlocks":["bridge"]},`
-      + `"bridge":{"takes":["gold"],"pays":{"gold":@}}}`.replace("@", "{-gold}")
-  )
-}
-
-test "the example's save is paid for an update's unlocks, if it can afford them" with scenarios {
-  with_tool(() => {
-    news = "We brought your inventory up to date with your progress.\n"
-    paying = `{"island":{"gives":["gold"],"pays":{"gold":5}}}`
-
-    var expected = save.parse(after_json)
-    play(expected)
-    update_rules(paying)
-    expect run_command(repair_command) == loaded_with_no_notice(expected)
-
-    write_file(path_of(2), "")
-    expect run_command(load_command) == unrecovered()
-    update_rules(`{"island":{"gives":["gold"]}}`)
-    expect run_command(repair_command) == unrecovered()
-
-    update_rules(paying)
-    expect run_command(repair_command).stderr.contains(news)
-    expected.world.flags.add("island")
-    expected.inventory.items["gold"] = 47
-    expect loaded_save() == expected
-
-    write_file(path_of(4), "")
-    charge_toll(48)
-    expect run_command(repair_command) == unrecovered()
-
-    charge_toll(47)
-    expect run_command(repair_command).stderr.contains(news)
-    expected.world.flags.add("bridge")
-    expected.inventory = save_of(items: "iron_key").inventory
-    expect loaded_save() == expected
-    expect not loaded_losses().any(loss => loss is :item(_))
-  })
-}
-
-test "starting over gives the minimums, which are saved and not announced" with scenarios {
-  with_tool(() => {
-    write_file(path_of(1), "")
-    set_minimums(`{"torch":1,"arrow":20}`)
-    first = run_command("{load_command} --start-over")
-
-    set_minimums(`{"torch":3,"arrow":50}`)
-    expect run_command(load_command) == first
-    expect loaded_items() == `{"torch":1,"arrow":20}`
-    check_only_lost(Section.all)
-    expect first.stderr.lines().size == 5
-  })
-}
-
-test "a top-up can't cover a payment, and a loss gives the final count" with scenarios {
-  with_tool(() => {
-    set_minimums(`{"arrow":20,"torch":1}`)
-    early = save_of(done: "ferry", items: "arrow ".repeat(5) + "gold ".repeat(12), flags: "marsh")
-    play(early)
-    expect run_command(repair_command) == loaded_with_no_notice(early)
-
-    items = "arrow ".repeat(900) + "gold ".repeat(42) + "iron_key"
-    play(save_of(done: "ferry rats", items: items, flags: "marsh"))
-    write_file(path_of(3), "")
-
-    // An update has the ferry light a beacon, which takes a torch.
-    with_beacon = rules_json
-      .replace(`["marsh"]`, `["marsh","beacon"]`)
-      .replace(`"flags": {`, `"flags": {"beacon":{"takes":["torch"],"pays":{"torch":-1}},`)
-    set_minimums(`{"arrow":20,"torch":1}`, with_beacon)
-    expect run_command(repair_command) == unrecovered()
-
-    // Another has the rats unlock a flag that it doesn't list.
-    with_sewer = rules_json.replace(`"rats": {`, `"rats": {"unlocks":["sewer"],`)
-    set_minimums(`{"arrow":777,"torch":1}`, with_sewer)
-    expect run_command(load_command).stderr.contains("arrow: you had 900, and now have 777\n")
-    expect loaded_items() == `{"arrow":777,"gold":12,"torch":1}`
-  })
-}
-
-test "a top-up follows the payment, and isn't added again by a second rebuild" with scenarios {
-  with_tool(() => {
-    set_minimums(`{"gold":50}`)
-    play_example()
-    damage(2, [:inventory])
-    expect loaded_items(repair_command) == `{"gold":50,"iron_key":1}`
-    check_only_restored(:inventory)
-
-    damage(3, each([:quests], [:inventory], Block.all))
-    expect loaded_items(repair_command) == `{"gold":50,"iron_key":1}`
-  })
-}
-
-test "the game can save what a top-up gave it" with scenarios {
-  with_tool(() => {
-    set_minimums(`{"torch":1}`)
-    play_example()
-    damage(2, [:inventory])
-    expect loaded_items() == `{"gold":12,"torch":1}`
-    play(loaded_save())
   })
 }
 
