@@ -1,11 +1,14 @@
-// Interrupted writes leave drafts, and any of those may then be stuck. These tests don't know what
-// the drafts are called.
+// Interrupted writes leave drafts, and any of those may then be stuck. The drawn test doesn't know
+// what the drafts are called.
 import json
 import unix { FileControl }
-import server/scenarios { main_host, power_loss, read_file, run_command, write_file }
-import ../samples { save_of }
-import ./commands { load_command, loaded_save, save_command, with_tool }
-import ./slots { path_of }
+import server/scenarios { CommandResult, main_host, power_loss, read_file, run_command, write_file }
+import ../samples { after_json, save_of }
+import ../save { Save }
+import ./commands {
+  load_command, loaded_save, loaded_with_no_notice, play, save_command, with_tool,
+}
+import ./slots { path_of, slot_files, stuck_draft }
 
 // What becomes of the draft that an interrupted save leaves.
 type Fate = removable | stuck
@@ -79,5 +82,33 @@ test "no draft is loaded or gets in the way, and only stuck ones are left" (step
       power_loss()
       expect loaded_save() == saved
     }
+  })
+}
+
+test "the next save clears away what an interrupted one left" with scenarios {
+  with_tool(() => {
+    play(save_of())
+    _ = simulate(() => run_command(save_command, input: json.encode(save_of())))
+    play(save_of())
+    expect slot_files().keys().filter(path => not path.ends_with(".save")) == []
+  })
+}
+
+test "a draft that can't be removed stops no save or recovery, and is left alone" with scenarios {
+  with_tool(() => {
+    warning = `salvage: an old draft wasn't removed: "slot/.salvage-draft": the folder isn't empty`
+    after = save.parse(after_json)
+    write_file(stuck_draft, "x")
+    expect run_command(save_command, input: after_json) == CommandResult { stderr: warning + "\n" }
+    expect run_command(load_command) == loaded_with_no_notice(after)
+
+    starts_over = each(false, true)
+    write_file(path_of(if starts_over { 1 } else { 2 }), "")
+    result = run_command(if starts_over { "{load_command} --start-over" } else { load_command })
+    notice = json.parse(result.stdout).at("notice").decode<List<Text>>()
+    expect result.exit_code == 0 and result.stderr == "{warning}\n{notice.join("\n")}\n"
+    expect loaded_save()
+      == if starts_over { Save { ..save_of(), preferences: Map() } } else { after }
+    expect read_file(stuck_draft) == "x"
   })
 }

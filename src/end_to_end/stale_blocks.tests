@@ -2,9 +2,12 @@
 // any save on the disk: one that was interrupted, or one from another slot.
 import server/scenarios { write_file }
 import ../frames { block_size }
+import ../generation { Generation }
 import ../samples { save_of }
-import ./commands { in_folder, load_command, loaded_save, output_of, play, with_tool }
-import ./slots { Block, SectionBlock, bytes_of, damage, path_of }
+import ./commands {
+  in_folder, load_command, loaded_losses, loaded_save, output_of, play, with_tool,
+}
+import ./slots { Block, SectionBlock, bytes_of, damage, number_of, path_of }
 
 type Few = Int where 0 <= it <= 3
 type Write = save(has_done_rats: Bool, apples: Few, volume: Few) | rebuild(wiped: SectionBlock)
@@ -85,5 +88,20 @@ test "blocks from any other write load just as if they'd been wiped" (
     damage(newest, blocks, folder: "wiped")
 
     expect output_of(load_command) == output_of(in_folder(load_command, "wiped"))
+  })
+}
+
+test "a block that's left from an interrupted save of the same number isn't loaded" with scenarios {
+  with_tool(() => {
+    earlier = save_of(items: "apple")
+    play(earlier)
+    play(save_of(done: "rats", items: "gold gold", flags: "mill_chest"))
+
+    // The checksum and the number are good. With this block, a reward could be had twice, or never.
+    interrupted = Generation.of(earlier, samples.noon).encode(number_of(2))
+    damage(2, [each(Block.quests, Block.inventory, Block.world)], :stale(interrupted))
+
+    expect loaded_save() == earlier
+    expect not loaded_losses().is_empty()
   })
 }
