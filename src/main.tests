@@ -68,3 +68,28 @@ test "both commands refuse rules with a wrong `pays`, and name the item" with sc
     expect result.exit_code == 2 and result.stdout == "" and result.stderr.contains("iron_key")
   })
 }
+
+test "a folder with just a draft and other files has no save, even to start over" with scenarios {
+  with_tool(() => {
+    for name in ["notes.txt", "7.save", ".salvage-draft"] { write_file("slot/{name}", "mine") }
+    expect run_command("{load_command} --start-over") == stopped(4, "there's no save yet")
+  })
+}
+
+test "a file in place of the folder is a failure, and is named" with scenarios {
+  with_tool(() => {
+    write_file("slot", "not a folder")
+    result = run_command(load_command)
+    expect result.exit_code == 3 and result.stdout == "" and result.stderr.contains("slot")
+  })
+}
+
+test "rules that give a unique item twice are refused, even for an undamaged save" with scenarios {
+  with_tool(() => {
+    play(save_of())
+    twice = `{"quests":{"mine":{"gives":["gem"]}},"flags":{"chest":{"gives":["gem"]}}}`
+    write_file("rules.json", twice)
+    expect run_command(load_command)
+      == stopped(2, `can't read the rules: "gem" is given twice, so it has to be in common_items`)
+  })
+}

@@ -160,3 +160,10 @@ test "the example's save is paid for an update's unlocks, if it can afford them"
     expect not loaded_losses().any(loss => loss is :item(_))
   })
 }
+
+test "a repair can make nothing of an empty file" with scenarios {
+  with_tool(() => {
+    write_file("slot/000007.save", "")
+    expect run_command(repair_command) == unrecovered()
+  })
+}

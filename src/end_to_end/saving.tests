@@ -1,9 +1,9 @@
 // Saving, and loading a save that has no damage.
 import json
-import server/scenarios { read_file, run_command, write_file }
+import server/scenarios { CommandResult, read_file, run_command, write_file }
 import ../generation { Generation }
 import ../samples { save_of }
-import ./commands { loaded_save, play, save_command, stopped, with_tool }
+import ./commands { loaded_save, output_of, play, repair_command, save_command, stopped, with_tool }
 import ./slots { damage, path_of, slot_files }
 
 test "the newest save loads, even if the clock has gone back" with scenarios {
@@ -56,5 +56,28 @@ test "an undamaged save loads even if an update has changed the rules" with scen
     play(save_of(done: "rats"))
     write_file("rules.json", `{"quests":{"rats":{"unlocks":["sewers"]}}}`)
     expect loaded_save() == save_of(done: "rats")
+  })
+}
+
+test "a save with an unearned reward or a negative count is refused" with scenarios {
+  with_tool(() => {
+    unearned = run_command(save_command, input: json.encode(save_of(items: "ember_sword")))
+    expect unearned.exit_code == 1 and unearned.stdout == ""
+    expect unearned.stderr.contains("ember_sword")
+
+    debt = json.encode(save_of(items: "gold")).replace(`"gold":1`, `"gold":-1`)
+    negative = run_command(save_command, input: debt)
+    expect negative.exit_code == 1 and negative.stdout == ""
+  })
+}
+
+test "a save comes back as it was spelled, with all that only the game understands" with scenarios {
+  with_tool(() => {
+    source = `{"quests":{"done":["daily_7"],"seed":123456789012345678901234567890},`
+      + `"inventory":{"items":{"ember_sword":0,"apple":2},"worn":"hat"},`
+      + `"world":{"flags":["peak"],"x":1.50},"preferences":{"name":"Zoë"}}`
+    expect run_command(save_command, input: source) == CommandResult {}
+    expect output_of("{repair_command} --start-over")
+      == `{"save":` + source + `,"lost":[],"notice":[]}` + "\n"
   })
 }
