@@ -3,6 +3,7 @@ import cli
 import io
 import json
 import system
+import ./consistency
 import ./generation { Generation, UnknownFormat }
 import ./loader { LoadError }
 import ./losses
@@ -118,7 +119,7 @@ fn run_save(folder: Path, options: SaveOptions) {
     fail Failure { exit: :refused, message: "that isn't a save: {e}" }
   }
 
-  if studio.violation(given.quests, given.ledger(), given.world) is some(violation) {
+  if consistency.violation(studio, given.quests, given.ledger(), given.world) is some(violation) {
     fail Failure { exit: :refused, message: "that save breaks the rules: {violation}" }
   }
 

@@ -1,9 +1,10 @@
 // Builds a whole generation from what's left of several. Each `history` is newest first.
 part fairness, fair_repairs
 
+import ./consistency { is_consistent }
 import ./generation { Dated, Generation, Remains }
 import ./payments { amount_of, amount_owed, count_in, has_net_pay, is_paid }
-import ./rules { Events, Rules, is_consistent, is_itemless }
+import ./rules { Events, Rules, is_itemless }
 import ./save { EventKind, Inventory, Ledger, Preferences, Quests, Save, World }
 import ./stand_ins { quests_at, world_at }
 import ./unlocks { covers, is_granted }
@@ -177,10 +178,12 @@ fn can_combine(
 ) -> Bool {
   claim result == agrees(rules, may_repair, quests, ledger, world)
 
-  if not may_repair { return rules.violation(quests, ledger, world) is none }
+  if not may_repair {
+    return consistency.violation(rules, quests, ledger, world) is none
+  }
 
   paid = payments.pay(rules, quests, ledger, world) else return false
-  rules.violation(quests, paid, world) is none
+  consistency.violation(rules, quests, paid, world) is none
 }
 
 // A world can only be granted its unlocks in one way, apart from the order of its flags.

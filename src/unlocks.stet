@@ -1,6 +1,7 @@
 // Gives a world the unlocks that it lacks, so that a recovery needn't give up progress for them.
 import graph
-import ./rules { Events, Rules, unlocks_are_present }
+import ./consistency { unlocks_are_present }
+import ./rules { Events, Rules }
 import ./save { Quests, World }
 
 // `wider` has the world's flags, and leaves no quest or flag without its unlocks.
