@@ -11,6 +11,7 @@ import ./notice
 import ./payments
 import ./rebuild
 import ./rules { Rules }
+import ./rules_file
 import ./save
 import ./store
 
@@ -84,7 +85,7 @@ table Exit     | code: u8 {
 data Failure { exit: Exit, message: Text }
 
 fn read_rules(file: cli.File) -> Rules {
-  rules.parse(io.read(file.path())) catch e {
+  rules_file.parse(io.read(file.path())) catch e {
     is_worth_retrying = e is io.Error(error) and not is_wrong_path(file.path(), error.reason)
     exit: Exit = if is_worth_retrying { :io_failed } else { :bad_rules }
     fail Failure { exit, message: "can't read the rules: {e}" }

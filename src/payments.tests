@@ -1,4 +1,5 @@
 import json
+import ./rules_file
 import ./samples { save_of }
 
 const rules_json = `{"common_items":["gold"],"quests":{`
@@ -15,7 +16,7 @@ fn paid_items(items: Str, done: Str, flags: Str) -> Text? {
   var before = save_of()
   before.inventory = json.decode<Inventory>(`{"items":` + items + "}")
   now = save_of(done, flags: flags)
-  paid = try pay(rules.parse(rules_json), now.quests, before.ledger(), now.world)
+  paid = try pay(rules_file.parse(rules_json), now.quests, before.ledger(), now.world)
   json.encode(paid.inventory.items)
 }
 
@@ -46,7 +47,7 @@ test "a payment adds the receipts that were needed, and takes nothing back" {
   before.inventory = json.decode<Inventory>(`{"items":{"gold":1},"worn":"hat"}`)
   now = save_of(done: "loot ferry rats", flags: "vault")
 
-  paid = pay(rules.parse(rules_json), now.quests, before.ledger(), now.world)
+  paid = pay(rules_file.parse(rules_json), now.quests, before.ledger(), now.world)
   expect paid == Ledger {
     inventory: json.decode<Inventory>(`{"items":{"gold":31},"worn":"hat"}`),
     settled_quests: Set.of(["loot", "rats"]),

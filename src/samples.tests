@@ -2,13 +2,14 @@
 import json
 import ./generation { Generation, Remains }
 import ./rules { Rules }
+import ./rules_file
 import ./save { Count, Inventory, Quests, Save, World }
 
 pub const rules_json: [u8] = embed "../example/rules.json"
 pub const before_json: [u8] = embed "../example/before.json"
 pub const after_json: [u8] = embed "../example/after.json"
 
-pub fn game_rules() -> Rules { rules.parse(rules_json) }
+pub fn game_rules() -> Rules { rules_file.parse(rules_json) }
 
 // Each argument is a list of words. An item that's named twice has a count of two.
 pub fn save_of(done: Str = "", items: Str = "", flags: Str = "", volume: Int = 5) -> Save {

@@ -1,3 +1,4 @@
+import ./rules_file
 import ./samples { save_of }
 
 const rules_json = `{"quests":{"ferry":{"unlocks":["pier"]}},"flags":{"tower":{"unlocks":["isle"]},`
@@ -5,7 +6,7 @@ const rules_json = `{"quests":{"ferry":{"unlocks":["pier"]}},"flags":{"tower":{"
 
 fn granted(done: Str, flags: Str) -> Text {
   saved = save_of(done, flags: flags)
-  grant(rules.parse(rules_json), saved.quests, saved.world).flags.keys().join(" ")
+  grant(rules_file.parse(rules_json), saved.quests, saved.world).flags.keys().join(" ")
 }
 
 // The world's own flags come first, in the order that the game gave them.

@@ -1,7 +1,7 @@
 // Helpers that change the rules on the simulated machine, as a studio's update would.
 import json
 import server/scenarios { write_file }
-import ../rules
+import ../rules_file
 import ../samples { rules_json }
 
 // Adds `at_least` to the example's rules, or to an update of them.
@@ -14,7 +14,7 @@ pub fn set_minimums(at_least: Str, source: [u8] = rules_json) {
 pub fn update_rules(new_flags: Str) {
   var updated = samples.game_rules()
   updated.quests["ferry"].unlocks.push("island")
-  for id, event in rules.parse(`{"quests":{},"flags":` + new_flags + "}").flags {
+  for id, event in rules_file.parse(`{"quests":{},"flags":` + new_flags + "}").flags {
     updated.flags[id] = event
   }
 

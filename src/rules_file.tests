@@ -35,3 +35,11 @@ test pays_mismatch {
   :quest, `{"gem":1,"key":1,"gold":5}`           => ("key", :not_given)
   :flag, `{"gem":-1,"key":-1,"gold":5}`          => ("gem", :not_taken)
 }
+
+test leads_to_amount {
+  "quests.rats.pays.gold" => true
+  "at_least.arrow"        => true
+  "quests.rats.pays"      => false
+  "at_least"              => false
+  "quests.rats.title"     => false
+}
