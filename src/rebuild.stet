@@ -14,6 +14,80 @@ pub data Choice { quests: Size, ledger: Size, world: Size }
 
 pub data Recovery { choice: Choice, whole: Generation }
 
+// Sections that fit together. The world has its unlocks, and the inventory has had any payment.
+data Combination {
+  choice: Choice,
+  quests: Dated<Quests>,
+  inventory: Dated<Inventory>,
+  world: Dated<World>,
+}
+
+// Returns the most recent progress that keeps the rules, with the newest intact preferences.
+pub fn salvage(rules: Rules, history: [Remains], may_repair: Bool = false) -> Recovery? {
+  claim (result is not none) == is_recoverable(rules, history, may_repair)
+  claim if result is some(recovery) {
+    keeps_rules(rules, recovery.whole)
+      and has_newest_progress(rules, history, may_repair, recovery.choice, recovery.whole)
+      and has_newest_preferences(history, recovery.whole)
+  }
+
+  found = try newest_combination(rules, history, may_repair)
+  Combination { choice, quests, inventory, world } = take found
+
+  // The old receipts can differ on events that move no items. If this generation is damaged in
+  // turn, its receipts may be all that shows which quests and flags it had.
+  ledger = Ledger {
+    inventory: inventory.contents,
+    settled_quests: quests.contents.done,
+    settled_flags: world.contents.flags,
+  }
+
+  whole = Generation {
+    quests,
+    ledger: Dated { saved_at: inventory.saved_at, contents: ledger },
+    world,
+    preferences: newest_preferences(history),
+  }
+
+  Recovery { choice, whole }
+}
+
+fn newest_combination(rules: Rules, history: [Remains], may_repair: Bool) -> Combination? {
+  claim (result is not none) == is_recoverable(rules, history, may_repair)
+  claim if result is some(found) {
+    is_newest(rules, history, may_repair, found.choice)
+      and is_taken_from(rules, history, may_repair, found)
+      and keeps_rules_with_own_receipts(
+        rules, found.quests.contents, found.inventory.contents, found.world.contents,
+      )
+  }
+
+  for q in 0..history.size {
+    quests = history[q].quests else stand_ins.for_quests(history, q, may_repair) else continue
+    worlds = List.filled_by(
+      history.size,
+      w => unlocked_world(rules, quests.contents, history, w, may_repair),
+    )
+    for l in 0..history.size {
+      ledger = history[l].ledger else continue
+      for w in 0..history.size {
+        world = worlds[w] else continue
+        inventory = fitting_inventory(
+          rules, may_repair, quests.contents, ledger.contents, world.contents,
+        ) else continue
+        return Combination {
+          choice: Choice { quests: q, ledger: l, world: w },
+          quests,
+          inventory: Dated { saved_at: ledger.saved_at, contents: inventory },
+          world,
+        }
+      }
+    }
+  }
+
+  none
+}
+
 fn unlocked_world(
   rules: Rules,
   quests: Quests,
@@ -45,81 +119,22 @@ fn unlocked_world(
   Dated { saved_at: world.saved_at, contents: granted }
 }
 
-fn can_combine(
+// Returns the ledger's inventory, paid if this is a repair, or none if the sections don't agree.
+fn fitting_inventory(
   rules: Rules,
   may_repair: Bool,
   quests: Quests,
   ledger: Ledger,
   world: World,
-) -> Bool {
-  claim result == agrees(rules, may_repair, quests, ledger, world)
-
-  if not may_repair {
-    return consistency.violation(rules, quests, ledger, world) is none
+) -> Inventory? {
+  claim (result is not none) == agrees(rules, may_repair, quests, ledger, world)
+  claim if result is some(inventory) {
+    is_inventory_of(rules, may_repair, quests, ledger, world, inventory)
+      and keeps_rules_with_own_receipts(rules, quests, inventory, world)
   }
 
-  paid = payments.pay(rules, quests, ledger, world) else return false
-  consistency.violation(rules, quests, paid, world) is none
-}
-
-fn newest_choice(rules: Rules, history: [Remains], may_repair: Bool) -> Choice? {
-  claim (result is not none) == is_recoverable(rules, history, may_repair)
-  claim if result is some(choice) { is_newest(rules, history, may_repair, choice) }
-
-  for q in 0..history.size {
-    quests = history[q].quests else stand_ins.for_quests(history, q, may_repair) else continue
-    worlds = List.filled_by(
-      history.size,
-      w => unlocked_world(rules, quests.contents, history, w, may_repair),
-    )
-    for l in 0..history.size {
-      ledger = history[l].ledger else continue
-      for w in 0..history.size {
-        world = worlds[w] else continue
-        if can_combine(rules, may_repair, quests.contents, ledger.contents, world.contents) {
-          return Choice { quests: q, ledger: l, world: w }
-        }
-      }
-    }
-  }
-
-  none
-}
-
-// Returns the most recent progress that keeps the rules, with the newest intact preferences.
-pub fn salvage(rules: Rules, history: [Remains], may_repair: Bool = false) -> Recovery? {
-  claim (result is not none) == is_recoverable(rules, history, may_repair)
-  claim if result is some(recovery) {
-    keeps_rules(rules, recovery.whole)
-      and has_newest_progress(rules, history, may_repair, recovery.choice, recovery.whole)
-      and has_newest_preferences(history, recovery.whole)
-  }
-
-  choice = try newest_choice(rules, history, may_repair)
-  quests = history[choice.quests].quests
-    else stand_ins.for_quests(history, choice.quests, may_repair)
-    else panic("the chosen quests were found")
-  world = unlocked_world(rules, quests.contents, history, choice.world, may_repair)
-    else panic("the chosen world was found")
-  ledger = history[choice.ledger].ledger else panic("the chosen inventory is intact")
-  paid = if may_repair {
-    payments.pay(rules, quests.contents, ledger.contents, world.contents)
-      else panic("the chosen inventory can be paid")
-  } else {
-    ledger.contents
-  }
-
-  var whole = Generation {
-    quests,
-    ledger: Dated { saved_at: ledger.saved_at, contents: paid },
-    world,
-    preferences: newest_preferences(history),
-  }
-
-  // The old receipts can differ on events that move no items. If this generation is damaged in
-  // turn, its receipts may be all that shows which quests and flags it had.
-  whole.ledger.contents = whole.save().ledger()
-  Recovery { choice, whole }
+  paid = if may_repair { try payments.pay(rules, quests, ledger, world) } else { ledger }
+  if consistency.violation(rules, quests, paid, world) is none { paid.inventory } else { none }
 }
 
 // Returns a game with no progress, and the newest intact preferences.

@@ -42,36 +42,50 @@ spec fn is_newer(q: Int, l: Int, w: Int, than: Choice) -> Bool {
     or (q == than.quests and (l < than.ledger or (l == than.ledger and w < than.world)))
 }
 
-spec fn has_inventory_of(
+spec fn is_inventory_of(
   rules: Rules,
   may_repair: Bool,
+  quests: Quests,
   ledger: Ledger,
-  whole: Generation,
+  world: World,
+  inventory: Inventory,
 ) -> Bool {
-  inventory = whole.ledger.contents.inventory
   if may_repair {
-    has_net_pay(rules, whole.quests.contents, ledger, whole.world.contents, inventory)
+    has_net_pay(rules, quests, ledger, world, inventory)
   } else {
     identical(inventory, ledger.inventory)
   }
 }
 
+// Its sections are those that its choice names, with their unlocks and any payment.
 spec fn is_taken_from(
   rules: Rules,
   history: [Remains],
   may_repair: Bool,
-  choice: Choice,
-  whole: Generation,
+  found: Combination,
 ) -> Bool {
-  (quests_at(history, choice.quests, may_repair) is some(quests)
-      and identical(whole.quests, quests))
-    and (history.get(choice.ledger)?.ledger is some(ledger)
-      and whole.ledger.saved_at == ledger.saved_at
-      and has_inventory_of(rules, may_repair, ledger.contents, whole))
-    and (world_at(history, choice.world, may_repair) is some(world)
-      and whole.world.saved_at == world.saved_at
-      and identical(whole.world.contents.rest, world.contents.rest)
-      and is_granted(rules, whole.quests.contents, world.contents, whole.world.contents))
+  (quests_at(history, found.choice.quests, may_repair) is some(quests)
+      and identical(found.quests, quests))
+    and (history.get(found.choice.ledger)?.ledger is some(ledger)
+      and found.inventory.saved_at == ledger.saved_at
+      and is_inventory_of(
+        rules, may_repair, found.quests.contents, ledger.contents, found.world.contents,
+        found.inventory.contents,
+      ))
+    and (world_at(history, found.choice.world, may_repair) is some(world)
+      and found.world.saved_at == world.saved_at
+      and identical(found.world.contents.rest, world.contents.rest)
+      and is_granted(rules, found.quests.contents, world.contents, found.world.contents))
+}
+
+spec fn keeps_rules_with_own_receipts(
+  rules: Rules,
+  quests: Quests,
+  inventory: Inventory,
+  world: World,
+) -> Bool {
+  own = Ledger { inventory, settled_quests: quests.done, settled_flags: world.flags }
+  is_consistent(rules, quests, own, world)
 }
 
 pub spec fn keeps_rules(rules: Rules, whole: Generation) -> Bool {
@@ -107,7 +121,12 @@ pub spec fn has_newest_progress(
   whole: Generation,
 ) -> Bool {
   is_newest(rules, history, may_repair, choice)
-    and is_taken_from(rules, history, may_repair, choice, whole)
+    and is_taken_from(rules, history, may_repair, combination_in(whole, choice))
+}
+
+spec fn combination_in(whole: Generation, choice: Choice) -> Combination {
+  inventory = Dated { saved_at: whole.ledger.saved_at, contents: whole.ledger.contents.inventory }
+  Combination { choice, quests: whole.quests, inventory, world: whole.world }
 }
 
 pub spec fn has_no_progress(whole: Generation) -> Bool {
@@ -178,5 +197,5 @@ pub proof fn ignores_minimums(
   }
 
   prove is_newest(other, history, may_repair, choice)
-  prove is_taken_from(other, history, may_repair, choice, whole)
+  prove is_taken_from(other, history, may_repair, combination_in(whole, choice))
 }
