@@ -63,7 +63,8 @@ fn newest_combination(rules: Rules, history: [Remains], may_repair: Bool) -> Com
   }
 
   for q in 0..history.size {
-    quests = history[q].quests else stand_ins.for_quests(history, q, may_repair) else continue
+    candidate = stand_ins.find_quests(history, q, may_repair) else continue
+    quests = candidate.section()
     worlds = List.filled_by(
       history.size,
       w => unlocked_world(rules, quests.contents, history, w, may_repair),
@@ -77,7 +78,7 @@ fn newest_combination(rules: Rules, history: [Remains], may_repair: Bool) -> Com
         ) else continue
         return Combination {
           choice: Choice { quests: q, ledger: l, world: w },
-          quests,
+          quests: copy quests,
           inventory: Dated { saved_at: ledger.saved_at, contents: inventory },
           world,
         }
@@ -107,7 +108,8 @@ fn unlocked_world(
       }
   }
 
-  world = history[at].world else try stand_ins.for_world(history, at, may_repair)
+  candidate = try stand_ins.find_world(history, at, may_repair)
+  world = candidate.section()
   granted = unlocks.grant(rules, quests, world.contents)
   prove every ledger: Ledger {
     fits(rules, may_repair, quests, ledger, world.contents)

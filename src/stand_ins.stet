@@ -4,6 +4,16 @@ import json
 import ./generation { Dated, Remains }
 import ./save { Quests, World }
 
+// An intact section is borrowed, since the search may look at several large ones.
+pub type Candidate<T> = intact(read Dated<T>) | stand_in(Dated<T>)
+
+pub fn Candidate.section(self) -> read Dated<T> {
+  match self {
+    :intact(section) => section
+    :stand_in(section) => section
+  }
+}
+
 pub spec fn quests_at(history: [Remains], at: Int, may_repair: Bool) -> Dated<Quests>? {
   remains = try history.get(at)
   if remains.quests is not none or not may_repair { return remains.quests }
@@ -26,34 +36,36 @@ pub spec fn world_at(history: [Remains], at: Int, may_repair: Bool) -> Dated<Wor
   }
 }
 
-// Returns the stand-in for a damaged quest log, if it has one.
-pub fn for_quests(history: [Remains], at: Size, may_repair: Bool) -> Dated<Quests>? {
+// Returns a generation's quest log, or else its stand-in, or none if it has neither.
+pub fn find_quests(history: [Remains], at: Size, may_repair: Bool) -> Candidate<Quests>? {
   require at < history.size
-  claim if history[at].quests is none { identical(result, quests_at(history, at, may_repair)) }
+  claim identical(result?.section(), quests_at(history, at, may_repair))
 
+  if history[at].quests is some(intact) { return :intact(intact) }
   if not may_repair { return none }
 
   ledger = try history[at].ledger
   older = history[at + 1..].first_where(remains => remains.quests is not none)?.quests
   rest = older?.contents.rest else json.Unknown.empty()
-  Dated {
+  :stand_in(Dated {
     saved_at: older?.saved_at,
     contents: Quests { done: ledger.contents.settled_quests, rest },
-  }
+  })
 }
 
-// Does the same for a damaged world.
-pub fn for_world(history: [Remains], at: Size, may_repair: Bool) -> Dated<World>? {
+// Does the same for its world.
+pub fn find_world(history: [Remains], at: Size, may_repair: Bool) -> Candidate<World>? {
   require at < history.size
-  claim if history[at].world is none { identical(result, world_at(history, at, may_repair)) }
+  claim identical(result?.section(), world_at(history, at, may_repair))
 
+  if history[at].world is some(intact) { return :intact(intact) }
   if not may_repair { return none }
 
   ledger = try history[at].ledger
   older = history[at + 1..].first_where(remains => remains.world is not none)?.world
   rest = older?.contents.rest else json.Unknown.empty()
-  Dated {
+  :stand_in(Dated {
     saved_at: older?.saved_at,
     contents: World { flags: ledger.contents.settled_flags, rest },
-  }
+  })
 }
