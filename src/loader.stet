@@ -2,7 +2,7 @@
 part fair_rewards, fair_top_ups
 
 import ./generation { Generation, Number, Remains, is_damaged, is_read_as }
-import ./losses
+import ./losses { Origin, Outcome }
 import ./payments { count_in }
 import ./rebuild {
   Choice, Payout, earned, has_newest_preferences, has_newest_progress, has_no_progress,
@@ -47,7 +47,6 @@ spec fn is_recovery(
   found: Generation,
   rebuilt: Generation,
 ) -> Bool {
-  paid = found.ledger.contents.inventory
   rebuild.keeps_rules(rules, rebuilt)
     and has_newest_preferences(history, rebuilt)
     and is_topped_up(rules, found, rebuilt)
@@ -57,13 +56,24 @@ spec fn is_recovery(
     and if is_recoverable(rules, history, may_repair) {
       any choice: Choice {
         has_newest_progress(rules, history, may_repair, choice, found)
-          and losses.is_full_account(rules, history, choice, paid, rebuilt, rebuilt.losses)
+          and lists_its_losses(rules, history, :salvaged(choice), found, rebuilt)
       }
     } else {
       may_start_over
         and has_no_progress(found)
-        and losses.is_full_account(rules, history, none, paid, rebuilt, rebuilt.losses)
+        and lists_its_losses(rules, history, :started_over, found, rebuilt)
     }
+}
+
+spec fn lists_its_losses(
+  rules: Rules,
+  history: [Remains],
+  origin: Origin,
+  found: Generation,
+  rebuilt: Generation,
+) -> Bool {
+  before_top_up = found.ledger.contents.inventory
+  losses.is_full_account(Outcome { rules, history, origin, before_top_up, rebuilt }, rebuilt.losses)
 }
 
 pub fn load(folder: Path, rules: Rules, may_repair: Bool, may_start_over: Bool) -> Generation {
@@ -117,24 +127,23 @@ pub fn load(folder: Path, rules: Rules, may_repair: Bool, may_start_over: Bool) 
   }
 
   history = read_history(saves, newest)
-  recovery = rebuild.salvage(rules, history, may_repair)
-  choice = recovery?.choice
-  var rebuilt = recovery?.whole else {
-    if not may_start_over { fail LoadError.unrecoverable }
-    rebuild.start_over(history)
+  var (origin, rebuilt) = match take rebuild.salvage(rules, history, may_repair) {
+    some(recovery) => (Origin.salvaged(recovery.choice), recovery.whole)
+    none if may_start_over => (Origin.started_over, rebuild.start_over(history))
+    none => fail LoadError.unrecoverable
   }
 
   // The top-up comes last, so that it can't sway the choice or cover a payment.
   spec found = rebuilt
-  paid = rebuilt.ledger.contents.inventory
+  before_top_up = rebuilt.ledger.contents.inventory
   top_ups.apply(rules, edit rebuilt)
-  rebuilt.losses = losses.of(rules, history, choice, paid, rebuilt)
-  prove if choice is some(chosen) {
-    has_newest_progress(rules, history, may_repair, chosen, found)
+  rebuilt.losses = losses.of(Outcome { rules, history, origin, before_top_up, rebuilt })
+  prove if origin is :salvaged(choice) {
+    has_newest_progress(rules, history, may_repair, choice, found)
   }
 
   prove is_topped_up(rules, found, rebuilt)
-  prove losses.is_full_account(rules, history, choice, paid, rebuilt, rebuilt.losses)
+  prove lists_its_losses(rules, history, origin, found, rebuilt)
   prove is_recovery(rules, history, may_repair, may_start_over, found, rebuilt)
   saves.add(rebuilt)
   rebuilt

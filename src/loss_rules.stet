@@ -1,23 +1,16 @@
 // What a list of losses has to say. Only claims use this. Each `history` is newest first.
 part of losses
 
-// The list has all that was lost, and nothing else. `paid` is the inventory before its top-up.
-pub spec fn is_full_account(
-  rules: Rules,
-  history: [Remains],
-  choice: Choice?,
-  paid: Inventory,
-  rebuilt: Generation,
-  lost: [Loss],
-) -> Bool {
+// The list has all that was lost, and nothing else.
+pub spec fn is_full_account(outcome: Outcome, lost: [Loss]) -> Bool {
   (every loss in lost {
-    describes(rebuilt, loss) and has_evidence(rules, history, choice, paid, rebuilt, loss)
+    describes(outcome.rebuilt, loss) and has_evidence(outcome, loss)
   })
-    and lists_sections(rules, history, choice, paid, rebuilt, lost)
-    and lists_repairs(rules, history, choice, rebuilt, lost)
-    and lists_quests(history, rebuilt, lost)
-    and lists_flags(history, rebuilt, lost)
-    and lists_items(history, choice, rebuilt, lost)
+    and lists_sections(outcome, lost)
+    and lists_repairs(outcome, lost)
+    and lists_quests(outcome.history, outcome.rebuilt, lost)
+    and lists_flags(outcome.history, outcome.rebuilt, lost)
+    and lists_items(outcome, lost)
 }
 
 // A player who looks at the save finds it as the loss says.
@@ -34,45 +27,30 @@ pub spec fn describes(whole: Generation, loss: Loss) -> Bool {
 }
 
 // No loss is made up.
-spec fn has_evidence(
-  rules: Rules,
-  history: [Remains],
-  choice: Choice?,
-  paid: Inventory,
-  rebuilt: Generation,
-  loss: Loss,
-) -> Bool {
-  newest = history[0]
+spec fn has_evidence(outcome: Outcome, loss: Loss) -> Bool {
+  newest = outcome.history[0]
   match loss {
     :damaged(fallback) => {
       is_unread(newest, fallback.section) or says_damaged(newest.losses, fallback.section)
     }
     :rolled_back(fallback) => {
-      is_replaced(rules, history, choice, paid, rebuilt, fallback.section)
-        or says_rolled_back(newest.losses, fallback.section)
+      is_replaced(outcome, fallback.section) or says_rolled_back(newest.losses, fallback.section)
     }
-    :quest(quest) => had_quest(history, quest.id)
-    :flag(flag) => had_flag(history, flag.id)
+    :quest(quest) => had_quest(outcome.history, quest.id)
+    :flag(flag) => had_flag(outcome.history, flag.id)
     :item(item) =>
-      had_items(history, item.id, item.had) and unpaid_count(history, choice, item.id) < item.had
-    :restored(repair) => is_restored(rules, history, choice, rebuilt, repair.section)
-      or is_unlisted_copy(history, choice, repair.section)
+      had_items(outcome.history, item.id, item.had) and unpaid_count(outcome, item.id) < item.had
+    :restored(repair) =>
+      is_restored(outcome, repair.section) or is_unlisted_copy(outcome, repair.section)
   }
 }
 
-spec fn lists_sections(
-  rules: Rules,
-  history: [Remains],
-  choice: Choice?,
-  paid: Inventory,
-  rebuilt: Generation,
-  lost: [Loss],
-) -> Bool {
-  newest = history[0]
+spec fn lists_sections(outcome: Outcome, lost: [Loss]) -> Bool {
+  newest = outcome.history[0]
   every section: Section {
     if is_unread(newest, section) {
       says_damaged(lost, section)
-    } else if is_replaced(rules, history, choice, paid, rebuilt, section) {
+    } else if is_replaced(outcome, section) {
       says_rolled_back(lost, section)
     } else if says_damaged(newest.losses, section) or says_rolled_back(newest.losses, section) {
       says_damaged(lost, section) or says_rolled_back(lost, section)
@@ -80,15 +58,9 @@ spec fn lists_sections(
   }
 }
 
-spec fn lists_repairs(
-  rules: Rules,
-  history: [Remains],
-  choice: Choice?,
-  rebuilt: Generation,
-  lost: [Loss],
-) -> Bool {
+spec fn lists_repairs(outcome: Outcome, lost: [Loss]) -> Bool {
   every section: Progress {
-    if is_restored(rules, history, choice, rebuilt, section) { says_restored(lost, section) }
+    if is_restored(outcome, section) { says_restored(lost, section) }
   }
 }
 
@@ -104,17 +76,12 @@ spec fn lists_flags(history: [Remains], rebuilt: Generation, lost: [Loss]) -> Bo
   }
 }
 
-spec fn lists_items(
-  history: [Remains],
-  choice: Choice?,
-  rebuilt: Generation,
-  lost: [Loss],
-) -> Bool {
+spec fn lists_items(outcome: Outcome, lost: [Loss]) -> Bool {
   every id: Text {
     every had: Int {
-      if had_items(history, id, had)
-          and unpaid_count(history, choice, id) < had
-          and count_of(rebuilt, id) < had {
+      if had_items(outcome.history, id, had)
+          and unpaid_count(outcome, id) < had
+          and count_of(outcome.rebuilt, id) < had {
         any loss in lost { loss is :item(item) and item.id == id and item.had >= had }
       }
     }
@@ -194,22 +161,16 @@ spec fn is_unread(newest: Remains, section: Section) -> Bool {
 
 // The newest copy is intact, but the rebuilt save has something else. Gained unlocks don't count,
 // and nor does a payment or a top-up.
-spec fn is_replaced(
-  rules: Rules,
-  history: [Remains],
-  choice: Choice?,
-  paid: Inventory,
-  rebuilt: Generation,
-  section: Section,
-) -> Bool {
+spec fn is_replaced(outcome: Outcome, section: Section) -> Bool {
+  Outcome { rules, history, rebuilt, .. } = outcome
   newest = history[0]
   match section {
     :quests => newest.quests is some(was) and was.contents != rebuilt.quests.contents
     :inventory => {
       newest.ledger is some(was)
         and was.contents.inventory != rebuilt.ledger.contents.inventory
-        and was.contents.inventory != paid
-        and not (chosen_ledger(history, choice) is some(unpaid)
+        and was.contents.inventory != outcome.before_top_up
+        and not (chosen_ledger(outcome) is some(unpaid)
           and was.contents.inventory == unpaid.inventory)
     }
     :world => {
@@ -222,14 +183,9 @@ spec fn is_replaced(
 
 // The section is a stand-in, was paid or was made from receipts alone. Or it's kept from a newest
 // generation that lists it as restored.
-spec fn is_restored(
-  rules: Rules,
-  history: [Remains],
-  choice: Choice?,
-  rebuilt: Generation,
-  section: Progress,
-) -> Bool {
-  chosen = choice else return false
+spec fn is_restored(outcome: Outcome, section: Progress) -> Bool {
+  Outcome { rules, history, rebuilt, .. } = outcome
+  :salvaged(chosen) = outcome.origin else return false
   was_restored = history.first() is some(newest) and says_restored(newest.losses, section)
   match section {
     :quests => {
@@ -238,7 +194,7 @@ spec fn is_restored(
         or (chosen.quests == 0 and was_restored)
     }
     :inventory => {
-      (chosen_ledger(history, choice) is some(unpaid)
+      (chosen_ledger(outcome) is some(unpaid)
           and payments.is_anything_owed(
             rules, rebuilt.quests.contents, unpaid, rebuilt.world.contents,
           ))
@@ -268,13 +224,13 @@ spec fn is_from_receipts(source: Remains, section: Progress) -> Bool {
 
 // The chosen world has no time, and just the flags of one that was made from receipts alone. An
 // earlier version could copy such a world without listing it as restored.
-spec fn is_unlisted_copy(history: [Remains], choice: Choice?, section: Progress) -> Bool {
-  chosen = choice else return false
+spec fn is_unlisted_copy(outcome: Outcome, section: Progress) -> Bool {
+  :salvaged(chosen) = outcome.origin else return false
   section is :world
-    and history.get(chosen.world)?.world is some(world)
+    and outcome.history.get(chosen.world)?.world is some(world)
     and world.saved_at is none
     and world.contents.flags.size > 0
-    and any other in history {
+    and any other in outcome.history {
       is_from_receipts(other, :world)
         and other.world is some(original)
         and original.contents.flags == world.contents.flags
@@ -282,12 +238,13 @@ spec fn is_unlisted_copy(history: [Remains], choice: Choice?, section: Progress)
 }
 
 // The inventory that was chosen, before any payment. Starting over chooses none.
-spec fn chosen_ledger(history: [Remains], choice: Choice?) -> Ledger? {
-  history.get((try choice).ledger)?.ledger?.contents
+spec fn chosen_ledger(outcome: Outcome) -> Ledger? {
+  :salvaged(chosen) = outcome.origin else return none
+  outcome.history.get(chosen.ledger)?.ledger?.contents
 }
 
-spec fn unpaid_count(history: [Remains], choice: Choice?, id: Text) -> Int {
-  unpaid = chosen_ledger(history, choice) else return 0
+spec fn unpaid_count(outcome: Outcome, id: Text) -> Int {
+  unpaid = chosen_ledger(outcome) else return 0
   unpaid.inventory.items.get(id) else 0
 }
 

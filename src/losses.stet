@@ -28,57 +28,57 @@ pub data Repair { section: Progress }
 
 pub Loss is Json { tag = :member("kind") }
 
-// `history` is newest first. If the newest was itself rebuilt, the player may not have seen its
-// losses yet. So those count too, and are measured again, since this rebuild may end up elsewhere.
-// `choice` says where its progress came from, and is none if it started over.
-// `paid` is its inventory as it was before the top-up.
-pub fn of(
-  rules: Rules,
-  history: [Remains],
-  choice: Choice?,
-  paid: Inventory,
-  rebuilt: Generation,
-) -> List<Loss> {
-  require history.size > 0
-  claim is_full_account(rules, history, choice, paid, rebuilt, result)
+// Where a rebuilt save's progress came from.
+pub type Origin = salvaged(Choice) | started_over
 
-  newest = history[0]
-  unpaid = unpaid_inventory(history, choice) else Inventory { items: Map() }
-  section_losses(rules, history, choice, paid, rebuilt)
-    + lost_quests(history, newest.losses, rebuilt.quests.contents.done)
-    + lost_flags(history, newest.losses, rebuilt.world.contents.flags)
-    + shortfalls(history, newest.losses, unpaid, rebuilt.ledger.contents.inventory)
+// What a rebuild began with, and what it made of that.
+pub data Outcome {
+  rules: read Rules,
+  history: [Remains],  // newest first
+  origin: Origin,
+  before_top_up: read Inventory,  // after any payment
+  rebuilt: read Generation,
 }
 
-// The chosen inventory as it was read, before any payment.
-fn unpaid_inventory(history: [Remains], choice: Choice?) -> Inventory? {
-  chosen = try choice
-  ledger = history.get(chosen.ledger)?.ledger else panic("the chosen inventory is intact")
+// If the newest generation was itself rebuilt, the player may not have seen its losses yet. So
+// those count too, and are measured again, since this rebuild may end up elsewhere.
+pub fn of(outcome: Outcome) -> List<Loss> {
+  require outcome.history.size > 0
+  claim is_full_account(outcome, result)
+
+  Outcome { history, rebuilt, .. } = outcome
+  earlier = history[0].losses
+  unpaid = outcome.before_payment() else Inventory { items: Map() }
+  section_losses(outcome)
+    + lost_quests(history, earlier, rebuilt.quests.contents.done)
+    + lost_flags(history, earlier, rebuilt.world.contents.flags)
+    + shortfalls(history, earlier, unpaid, rebuilt.ledger.contents.inventory)
+}
+
+// The chosen inventory as it was read. Starting over chooses none.
+fn Outcome.before_payment(self) -> read Inventory? {
+  :salvaged(choice) = @origin else return none
+  ledger = @history.get(choice.ledger)?.ledger else panic("the chosen inventory is intact")
   ledger.contents.inventory
 }
 
-fn section_losses(
-  rules: Rules,
-  history: [Remains],
-  choice: Choice?,
-  paid: Inventory,
-  rebuilt: Generation,
-) -> List<Loss> {
-  require history.size > 0
-  claim lists_sections(rules, history, choice, paid, rebuilt, result)
-  claim lists_repairs(rules, history, choice, rebuilt, result)
+fn section_losses(outcome: Outcome) -> List<Loss> {
+  require outcome.history.size > 0
+  claim lists_sections(outcome, result)
+  claim lists_repairs(outcome, result)
   claim every loss in result {
-    describes(rebuilt, loss)
-      and has_evidence(rules, history, choice, paid, rebuilt, loss)
+    describes(outcome.rebuilt, loss)
+      and has_evidence(outcome, loss)
       and loss is :damaged(_) | :rolled_back(_) | :restored(_)
   }
 
+  Outcome { rules, history, rebuilt, .. } = outcome
   newest = history[0]
 
   // An inventory that was only paid or topped up hasn't gone back.
   inventory = newest.ledger.map(was => {
-    is_same =
-      was.contents.inventory == unpaid_inventory(history, choice) or was.contents.inventory == paid
+    is_same = was.contents.inventory == outcome.before_payment()
+      or was.contents.inventory == outcome.before_top_up
     without_receipts(if is_same { rebuilt.ledger } else { was })
   })
 
@@ -90,11 +90,11 @@ fn section_losses(
 
   [
     section_loss(:quests, newest.quests, rebuilt.quests, newest.losses),
-    restoration(:quests, rules, history, choice, rebuilt),
+    restoration(outcome, :quests),
     section_loss(:inventory, inventory, without_receipts(rebuilt.ledger), newest.losses),
-    restoration(:inventory, rules, history, choice, rebuilt),
+    restoration(outcome, :inventory),
     section_loss(:world, world, rebuilt.world, newest.losses),
-    restoration(:world, rules, history, choice, rebuilt),
+    restoration(outcome, :world),
     section_loss(:preferences, newest.preferences, rebuilt.preferences, newest.losses),
   ].filter_map(loss => loss)
 }
@@ -133,21 +133,15 @@ fn section_loss<T: Equal>(
   none
 }
 
-fn restoration(
-  section: Progress,
-  rules: Rules,
-  history: [Remains],
-  choice: Choice?,
-  rebuilt: Generation,
-) -> Loss? {
-  claim if is_restored(rules, history, choice, rebuilt, section) { result is not none }
+fn restoration(outcome: Outcome, section: Progress) -> Loss? {
+  claim if is_restored(outcome, section) { result is not none }
   claim if result is some(loss) {
     loss == Loss.restored(Repair { section })
-      and (is_restored(rules, history, choice, rebuilt, section)
-        or is_unlisted_copy(history, choice, section))
+      and (is_restored(outcome, section) or is_unlisted_copy(outcome, section))
   }
 
-  chosen = try choice
+  Outcome { rules, history, rebuilt, .. } = outcome
+  :salvaged(chosen) = outcome.origin else return none
   at = match section {
     :quests => chosen.quests
     :inventory => chosen.ledger

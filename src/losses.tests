@@ -8,11 +8,14 @@ fn lost_from(
   may_repair: Bool = false,
   studio: Rules = game_rules(),
 ) -> List<Loss> {
-  recovery = rebuild.salvage(studio, history, may_repair)
-  var rebuilt = copy recovery?.whole else rebuild.start_over(history)
-  paid = rebuilt.save().inventory
+  var (origin, rebuilt) = match rebuild.salvage(studio, history, may_repair) {
+    some(recovery) => (Origin.salvaged(recovery.choice), recovery.whole)
+    none => (Origin.started_over, rebuild.start_over(history))
+  }
+
+  before_top_up = rebuilt.save().inventory
   top_ups.apply(studio, edit rebuilt)
-  of(studio, history, recovery?.choice, paid, rebuilt)
+  of(Outcome { rules: studio, history, origin, before_top_up, rebuilt })
 }
 
 fn back(section: Section, minute: Int) -> Fallback {
