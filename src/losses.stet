@@ -2,7 +2,7 @@
 part loss_rules
 
 import json { Json }
-import ./generation { Dated, Generation, Remains }
+import ./generation { Generation, Remains }
 import ./payments
 import ./rebuild { Choice }
 import ./rules { Rules }
@@ -72,62 +72,82 @@ fn section_losses(outcome: Outcome) -> List<Loss> {
       and loss is :damaged(_) | :rolled_back(_) | :restored(_)
   }
 
-  Outcome { rules, history, rebuilt, .. } = outcome
-  newest = history[0]
-
-  // An inventory that was only paid or topped up hasn't gone back.
-  inventory = newest.ledger.map(was => {
-    is_same = was.contents.inventory == outcome.before_payment()
-      or was.contents.inventory == outcome.before_top_up
-    without_receipts(if is_same { rebuilt.ledger } else { was })
-  })
-
-  // Nor has a world that only gained unlocks.
-  world = newest.world.map(was => Dated {
-    saved_at: was.saved_at,
-    contents: unlocks.grant(rules, rebuilt.quests.contents, was.contents),
-  })
-
   [
-    section_loss(:quests, newest.quests, rebuilt.quests, newest.losses),
+    section_loss(outcome, :quests, outcome.rebuilt.quests.saved_at),
     restoration(outcome, :quests),
-    section_loss(:inventory, inventory, without_receipts(rebuilt.ledger), newest.losses),
+    section_loss(outcome, :inventory, outcome.rebuilt.ledger.saved_at),
     restoration(outcome, :inventory),
-    section_loss(:world, world, rebuilt.world, newest.losses),
+    section_loss(outcome, :world, outcome.rebuilt.world.saved_at),
     restoration(outcome, :world),
-    section_loss(:preferences, newest.preferences, rebuilt.preferences, newest.losses),
+    section_loss(outcome, :preferences, outcome.rebuilt.preferences.saved_at),
   ].filter_map(loss => loss)
 }
 
-fn section_loss<T: Equal>(
-  section: Section,
-  newest: Dated<T>?,
-  used: Dated<T>,
-  earlier: [Loss],
-) -> Loss? {
+fn section_loss(outcome: Outcome, section: Section, back_to: Moment?) -> Loss? {
+  require outcome.history.size > 0
+
+  spec newest = outcome.history[0]
+  spec is_kept = not is_unread(newest, section) and not is_replaced(outcome, section)
+
   claim match result {
-    some(:damaged(said)) => said == Fallback { section, back_to: used.saved_at }
-      and (newest is none
-        or (newest is some(was)
-          and was.contents == used.contents
-          and says_damaged(earlier, section)))
-    some(:rolled_back(said)) => said == Fallback { section, back_to: used.saved_at }
-      and newest is some(was)
-      and (was.contents != used.contents or says_rolled_back(earlier, section))
+    some(:damaged(said)) => said == Fallback { section, back_to }
+      and (is_unread(newest, section) or (is_kept and says_damaged(newest.losses, section)))
+    some(:rolled_back(said)) => said == Fallback { section, back_to }
+      and (is_replaced(outcome, section) or (is_kept and says_rolled_back(newest.losses, section)))
     some(_) => false
-    none => newest is some(was)
-      and was.contents == used.contents
-      and not says_damaged(earlier, section)
-      and not says_rolled_back(earlier, section)
+    none => is_kept
+      and not says_damaged(newest.losses, section)
+      and not says_rolled_back(newest.losses, section)
   }
 
-  fallback = Fallback { section, back_to: used.saved_at }
-  intact = newest else return :damaged(fallback)
-  if intact.contents != used.contents { return :rolled_back(fallback) }
+  fallback = Fallback { section, back_to }
+  match outcome.fate(section) {
+    :unread => :damaged(fallback)
+    :replaced => :rolled_back(fallback)
+    :kept => passed_on(outcome.history[0].losses, fallback)
+  }
+}
 
+// What became of one of the newest generation's sections.
+type Fate = unread | replaced | kept
+
+fn Outcome.fate(self, section: Section) -> Fate {
+  require @history.size > 0
+  claim (result is :unread) == is_unread(@history[0], section)
+  claim (result is :replaced) == is_replaced(self, section)
+
+  newest = @history[0]
+  is_kept = match section {
+    :quests => newest.quests.map(was => was.contents == @rebuilt.quests.contents)
+    :inventory => newest.ledger.map(was => @keeps_inventory(was.contents.inventory))
+    :world => newest.world.map(was => @keeps_world(was.contents))
+    :preferences => newest.preferences.map(was => was.contents == @rebuilt.preferences.contents)
+  }
+
+  match is_kept {
+    none => :unread
+    some(false) => :replaced
+    some(true) => :kept
+  }
+}
+
+// An inventory that was only paid or topped up hasn't gone back.
+fn Outcome.keeps_inventory(self, was: Inventory) -> Bool {
+  was == @before_payment() or was == @before_top_up or was == @rebuilt.ledger.contents.inventory
+}
+
+// Nor has a world that only gained unlocks.
+fn Outcome.keeps_world(self, was: World) -> Bool {
+  unlocks.grant(@rules, @rebuilt.quests.contents, was) == @rebuilt.world.contents
+}
+
+// Repeats what an earlier rebuild said of the section, if it said anything.
+fn passed_on(earlier: [Loss], fallback: Fallback) -> Loss? {
   for loss in earlier {
-    if loss is :damaged(was) and was.section == section { return :damaged(fallback) }
-    if loss is :rolled_back(was) and was.section == section { return :rolled_back(fallback) }
+    if loss is :damaged(was) and was.section == fallback.section { return :damaged(fallback) }
+    if loss is :rolled_back(was) and was.section == fallback.section {
+      return :rolled_back(fallback)
+    }
   }
 
   none
@@ -180,10 +200,6 @@ fn is_copied(world: World, older: [Remains]) -> Bool {
   }
 
   false
-}
-
-fn without_receipts(ledger: Dated<Ledger>) -> Dated<Inventory> {
-  Dated { saved_at: ledger.saved_at, contents: ledger.contents.inventory }
 }
 
 fn lost_quests(history: [Remains], earlier: [Loss], done: Set<Text>) -> List<Loss> {
