@@ -1,5 +1,5 @@
 // Works out what a rebuilt save lacks, as far as the intact sections show.
-part loss_rules
+part loss_rules, restorations
 
 import json { Json }
 import ./generation { Generation, Remains }
@@ -151,55 +151,6 @@ fn passed_on(earlier: [Loss], fallback: Fallback) -> Loss? {
   }
 
   none
-}
-
-fn restoration(outcome: Outcome, section: Progress) -> Loss? {
-  claim if is_restored(outcome, section) { result is not none }
-  claim if result is some(loss) {
-    loss == Loss.restored(Repair { section })
-      and (is_restored(outcome, section) or is_unlisted_copy(outcome, section))
-  }
-
-  Outcome { rules, history, rebuilt, .. } = outcome
-  :salvaged(chosen) = outcome.origin else return none
-  at = match section {
-    :quests => chosen.quests
-    :inventory => chosen.ledger
-    :world => chosen.world
-  }
-
-  source = history.get(at) else panic("the chosen sections are in the history")
-  restored = Loss.restored(Repair { section })
-  is_listed = source.losses.has(restored)
-
-  // A log or a world with no time was made from receipts alone, or else by starting over. A blank
-  // log never gains a quest.
-  is_repaired = match section {
-    :quests => source.quests is not some(log)
-      or (log.saved_at is none and (is_listed or not log.contents.done.is_empty()))
-    :inventory => source.ledger is some(ledger)
-      and payments.is_due(rules, rebuilt.quests.contents, ledger.contents, rebuilt.world.contents)
-    :world => source.world is not some(world)
-      or (world.saved_at is none and (is_listed or is_copied(world.contents, history[at + 1..])))
-  }
-
-  if is_repaired or (at == 0 and is_listed) { restored } else { none }
-}
-
-// An earlier version could copy a world that was made from receipts without listing it as restored.
-// Its flags alone don't show that, since a blank world can gain unlocks. So this looks for the
-// original.
-fn is_copied(world: World, older: [Remains]) -> Bool {
-  if world.flags.is_empty() { return false }
-
-  for remains in older {
-    other = remains.world else continue
-    if other.saved_at is not none { continue }
-    if other.contents.flags != world.flags { return false }
-    if remains.losses.has(:restored(Repair { section: :world })) { return true }
-  }
-
-  false
 }
 
 fn lost_quests(history: [Remains], earlier: [Loss], done: Set<Text>) -> List<Loss> {
