@@ -170,6 +170,19 @@ last longer, only EIO, EBADMSG, EUCLEAN and a listed file that's missing count a
 progress back. Any other, such as a shortage of memory, stops the load with exit code 3, whatever its
 options, and nothing is written.
 
+## File formats
+
+The files have changed five times. They have no version mark, and this program reads all of them.
+
+| Format | What's new in it |
+|-|-|
+| 1 | This was the first. A generation's number is a plain count, as in `000007.save`. A rebuilt save keeps the receipts of the inventory that it chose, and has one copy of its losses, after the sections. |
+| 2 | A rebuilt save has receipts for its own quests and flags. |
+| 3 | Each section of a rebuilt save has a copy of the losses too. |
+| 4 | A generation's number ends in nine random digits. |
+| 5 | The losses can list a section as `restored`, and a repair can make a quest log or a world from receipts alone. A later rebuild may copy such a section without listing it. |
+| 6 | Every rebuild that uses such a section lists it as `restored`. This is what's written today. |
+
 ## What's proved, and what's tested
 
 The proofs start from the rules as they were parsed, the names in the folder and the sections that

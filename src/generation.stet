@@ -1,4 +1,5 @@
 // One generation of a save: what's written to its file, and what can still be read from it.
+// Every earlier format is still read. README.md lists them by number, under "File formats".
 import json { Json }
 import ./frames { Frame }
 import ./losses { Loss }
@@ -138,13 +139,13 @@ pub fn decode(number: Number, file: [u8]) -> Remains {
     remains.fill(part, frame.payload) catch _ { fail UnknownFormat { number } }
   }
 
-  // Earlier versions of this program didn't give a rebuilt generation its own receipts.
+  // In format 1, a rebuilt generation's receipts needn't be its own.
   if remains.losses.is_empty() { remains.drop_mismatches() }
   remains
 }
 
-// Earlier versions' numbers had no random digits, so a stale block can pass for part of one of
-// their files. If the receipts give that away, either side may be the stale one.
+// In formats 1 to 3 a number has no random digits, so a stale block can pass for part of such a
+// file. If the receipts give that away, either side may be the stale one.
 fn Remains.drop_mismatches(edit self) {
   ledger = @ledger else return
   has_other_quests =

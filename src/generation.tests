@@ -60,7 +60,7 @@ test "no section of a rebuilt save is read without all its losses" (
   expect remains == Remains {} or remains.losses == rebuilt.losses
 }
 
-test "an earlier version's rebuilt save, with one copy of its losses, reads back" {
+test "a rebuilt save of format 1 or 2, with one copy of its losses, reads back" {
   var rebuilt = Generation.of(save_of(items: "gold"), noon)
   rebuilt.losses = [:quest(losses.Undone { id: "rats" })]
   file = Generation { ..rebuilt, losses: [] }.encode(3)
@@ -74,7 +74,7 @@ test "sections that disagree with the receipts are damaged, and the others aren'
   expect decode(3, mixed.encode(3))
     == Remains { world: mixed.world, preferences: mixed.preferences }
 
-  // That's how an earlier version could leave a rebuilt generation, which still has to load.
+  // A rebuilt generation of format 1 can be like that, and still has to load.
   mixed.losses = [:damaged(losses.Fallback { section: :inventory, back_to: noon })]
   expect decode(3, mixed.encode(3)).whole() == mixed
 }

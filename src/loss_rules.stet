@@ -222,8 +222,8 @@ spec fn is_from_receipts(source: Remains, section: Progress) -> Bool {
   }
 }
 
-// The chosen world has no time, and just the flags of one that was made from receipts alone. An
-// earlier version could copy such a world without listing it as restored.
+// The chosen world has no time, and just the flags of one that was made from receipts alone. In
+// format 5, a rebuild could copy such a world without listing it as restored.
 spec fn is_unlisted_copy(outcome: Outcome, section: Progress) -> Bool {
   :salvaged(chosen) = outcome.origin else return false
   section is :world

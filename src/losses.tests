@@ -152,7 +152,7 @@ test "an older log or world that was made from receipts alone is restored, even 
   expect restored_from([undated(each(rich(), save_of()), both)]) == both
 }
 
-test "so is one that an earlier version copied without saying so" {
+test "so is one that was copied in format 5, which didn't say so" {
   both = [restored(:quests), restored(:world)]
   saved = save_of(done: "ferry", flags: "marsh")
   expect restored_from([undated(saved), Remains {}, undated(saved), undated(saved, both)]) == both

@@ -24,7 +24,7 @@ test "five generations are kept, and other files are left alone" with scenarios 
   })
 }
 
-test "an earlier version's generations are recovered from, and age out" with scenarios {
+test "generations with no random digits are recovered from, and age out" with scenarios {
   with_tool(() => {
     write_file("slot/000007.save", Generation.of(save_of(items: "apple"), samples.noon).encode(7))
     expect loaded_save() == save_of(items: "apple")
