@@ -8,8 +8,9 @@ import ./save { Ledger, Preferences, Quests, Save, World }
 // Generations are put in order by their numbers, since a player can change the clock.
 pub type Number = Int where it >= 1
 
-// A section keeps the time at which the game saved it, even in a rebuilt generation. A blank
-// one, which stands in for a section that couldn't be recovered, has no time.
+// A section keeps the time at which the game saved it, even in a rebuilt generation. It has no
+// time if the game never saved it. Then it either began blank, because no copy could be used, or
+// is a log or a world that a repair made from receipts alone, which may have all the progress.
 pub data Dated<T> { saved_at: Moment?, contents: T }
 
 pub Dated<T: Json> is Json
@@ -117,6 +118,8 @@ pub fn Generation.encode(self, number: Number) -> List<u8> {
       section.payload.extend(lost.payload)
     }
 
+    // With a block of their own too, the losses are passed on even if all four sections are lost.
+    // In formats 1 and 2, this is their only copy.
     parts.push(lost)
   }
 

@@ -20,7 +20,9 @@ pub type Loss =
   | item(Shortfall)
   | restored(Repair)  // A section was made good from the others.
 
-// `back_to` is when the copy that's now in use was saved, or none if the section starts out blank.
+// `back_to` is when the copy that's now in use was saved. It's none if the game never saved that
+// copy, which either began blank or was made from receipts alone. A `restored` entry follows the
+// second kind.
 pub data Fallback { section: Section, back_to: Moment? }
 pub data Undone { id: Text }
 pub data Shortfall { id: Text, had: Int, has: Int }
