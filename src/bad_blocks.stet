@@ -8,8 +8,6 @@ import ./frames { block_size }
 const attempts = 3
 const pause = 1s
 
-// The attempts before the pause, and those after it.
-type Round = first | last
 type Call = open | read
 
 // Returns the file's bytes, with zeros for each block that the disk can't read, or no bytes if it
@@ -20,14 +18,14 @@ pub fn read_around(folder: io.Folder, name: Str) -> List<u8> {
   claim Timer.sleep.calls.size <= 1
 
   var has_waited = false
-  file = unless_damaged(:open, :first, () => folder.open(name)) else {
+  file = without_waiting(() => folder.open(name)) else {
     wait_once(edit has_waited)
-    unless_damaged(:open, :last, () => folder.open(name)) else return []
+    unless_damaged(:open, () => folder.open(name)) else return []
   }
 
   var bytes = List.filled(file.size(), u8(0)), unread = List<Int>()
   for at in 0..bytes.size by block_size {
-    if not read_block(file, at, :first, edit bytes) { unread.push(at) }
+    if without_waiting(() => read_block(file, at, edit bytes)) is none { unread.push(at) }
   }
 
   // This comes last, so that a block that's really bad can't use up the wait for those after it.
@@ -35,7 +33,7 @@ pub fn read_around(folder: io.Folder, name: Str) -> List<u8> {
     invariant Timer.sleep.calls.size <= if has_waited { 1 } else { 0 }
 
     wait_once(edit has_waited)
-    _ = read_block(file, at, :last, edit bytes)
+    _ = unless_damaged(:read, () => read_block(file, at, edit bytes))
   }
 
   bytes
@@ -47,35 +45,46 @@ fn wait_once(edit has_waited: Bool) {
   has_waited = true
 }
 
-// Fills in the block that starts at `at`, or returns false and leaves it alone.
-fn read_block(file: io.File, at: Int, round: Round, edit bytes: [u8]) -> Bool {
+// Fills in the block that starts at `at`, or fails and leaves it alone.
+fn read_block(file: io.File, at: Int, edit bytes: [u8]) {
   require 0 <= at < bytes.size
 
   wanted = min(block_size, bytes.size - at)
-  block = unless_damaged(:read, round, () => {
-    file.read_exact(at, wanted) else fail file.error(:changed)
-  })
-
-  bytes[at..at + wanted].copy_from(block else return false)
-  true
+  block = file.read_exact(at, wanted) else fail file.error(:changed)
+  bytes[at..at + wanted].copy_from(block)
 }
 
-// Returns none if each attempt fails. After the last round that stands for damage, so if any of its
-// errors was of another kind, this fails with that one instead.
-fn unless_damaged<T: Owned>(call: Call, round: Round, operation: fn() -> T fails io.Error) -> T? {
+// Makes the attempts before the pause. Returns none if the operation should be tried again after
+// it.
+fn without_waiting<T: Owned>(operation: fn() -> T fails io.Error) -> T? {
+  for _ in 0..attempts {
+    return operation() catch e {
+      if has_plain_cause(e) { fail e }
+      continue
+    }
+  }
+
+  none
+}
+
+// Makes the attempts after the pause. Returns none only if each of them says that the data is bad.
+fn unless_damaged<T: Owned>(call: Call, operation: fn() -> T fails io.Error) -> T? {
   var unexplained: io.Error? = none
   for _ in 0..attempts {
     FileInfo.forget_causes()
     return operation() catch e {
-      if e.reason is not :other | :missing { fail e }
+      if has_plain_cause(e) { fail e }
       if not is_damage(call, e) { unexplained = e }
       continue
     }
   }
 
-  if round is :last and unexplained is some(error) { fail error }
+  if unexplained is some(error) { fail error }
   none
 }
+
+// Trying again won't help with an error such as a lack of permission.
+fn has_plain_cause(error: io.Error) -> Bool { error.reason is not :other | :missing }
 
 // A damaged folder can list a name that's missing when it's opened. For the rest, only the system's
 // own error tells a bad block from a shortage of memory, since io calls them both `other`.
