@@ -1,6 +1,6 @@
 // Judges whether a quest log, an inventory and a world belong together, by the studio's rules.
 import ./rules { Events, Rules, is_itemless, moves_items }
-import ./save { EventKind, Inventory, Ledger, Quests, World }
+import ./save { EventKind, Inventory, Ledger, Quests, World, count_in }
 
 // A way in which sections disagree about an event.
 pub type Fault =
@@ -47,9 +47,8 @@ pub spec fn rewards_are_earned(
   common_items: Set<Text>,
 ) -> Bool {
   every id, event in events {
-    happened.has(id) or every item in event.gives {
-      common_items.has(item) or not (inventory.items.get(item) is some(count) and count > 0)
-    }
+    happened.has(id)
+      or every item in event.gives { common_items.has(item) or count_in(inventory, item) == 0 }
   }
 }
 

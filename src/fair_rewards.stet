@@ -8,10 +8,6 @@ spec fn is_never_free(rules: Rules, item: Text) -> Bool {
   is_unique_reward(rules, item) or not rules.at_least.has(item)
 }
 
-spec fn held(whole: Generation, item: Text) -> Int {
-  count_in(whole.ledger.contents.inventory, item)
-}
-
 // Suppose that the game paid the chosen inventory correctly, and that the player had `spent` some
 // of that. Then one who finishes everything after a recovery with no repair has been paid just what
 // they would have been with no damage: nothing twice, and nothing missed.
@@ -37,13 +33,15 @@ pub proof fn every_unique_reward_is_paid_once(
 
   spec (done, flags) = (returned.quests.contents.done, returned.world.contents.flags)
 
-  claim held(returned, item) + spent + rebuild.still_on_offer(payouts, returned)
+  claim count_in(returned.ledger.contents.inventory, item)
+      + spent
+      + rebuild.still_on_offer(payouts, returned)
     == payouts.sum(payout => payout.amount)
 
   // Its receipts are its own quests and flags, so the same holds if it's recovered from in turn.
-  claim held(returned, item) + spent == earned(payouts, done, flags)
+  claim count_in(returned.ledger.contents.inventory, item) + spent == earned(payouts, done, flags)
 
-  prove held(returned, item) == count_in(chosen.inventory, item)
+  prove count_in(returned.ledger.contents.inventory, item) == count_in(chosen.inventory, item)
   if stand_ins.world_at(history, choice.world, false) is some(world) {
     rebuild.any_grant_will_do(
       rules, false, found.quests.contents, chosen, world.contents, found.world.contents,
@@ -101,7 +99,10 @@ pub proof fn intact_inventory_keeps_its_rewards(
   require is_recovery(rules, history, true, may_start_over, found, returned)
   claim returned.quests.contents.done == written.quests.contents.done
     and returned.world.contents.flags == written.world.contents.flags
-  claim if is_never_free(rules, item) { held(returned, item) == held(written, item) }
+  claim if is_never_free(rules, item) {
+    count_in(returned.ledger.contents.inventory, item)
+      == count_in(written.ledger.contents.inventory, item)
+  }
 
   rebuild.intact_inventory_loses_nothing(rules, history, written)
 }
@@ -118,5 +119,5 @@ pub proof fn starting_over_gives_no_reward(
   require history.size > 0 and not is_recoverable(rules, history, may_repair)
   require is_recovery(rules, history, may_repair, true, found, returned)
   require is_never_free(rules, item)
-  claim held(returned, item) == 0
+  claim count_in(returned.ledger.contents.inventory, item) == 0
 }

@@ -10,8 +10,8 @@ pub proof fn counts_only_rise_to_their_minimums(
 ) {
   require is_topped_up(rules, found, rebuilt)
 
-  spec had = found.ledger.contents.inventory.items.get(item) else 0
-  spec has = rebuilt.ledger.contents.inventory.items.get(item) else 0
+  spec had = count_in(found.ledger.contents.inventory, item)
+  spec has = count_in(rebuilt.ledger.contents.inventory, item)
 
   claim has == had or (rules.at_least.get(item) is some(minimum) and had < has <= minimum)
 }

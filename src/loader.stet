@@ -3,13 +3,12 @@ part fair_rewards, fair_top_ups
 
 import ./generation { Generation, Number, Remains, is_damaged, is_read_as }
 import ./losses { Origin, Outcome }
-import ./payments { count_in }
 import ./rebuild {
   Choice, Payout, earned, has_newest_preferences, has_newest_progress, has_no_progress,
   is_recoverable, own_doing,
 }
 import ./rules { Rules, has_fair_minimums, is_unique_reward }
-import ./save { Ledger }
+import ./save { Ledger, count_in }
 import ./stand_ins
 import ./store { Store }
 import ./top_ups { is_topped_up }
@@ -51,7 +50,10 @@ spec fn is_recovery(
     and has_newest_preferences(history, rebuilt)
     and is_topped_up(rules, found, rebuilt)
     and (every item: Text {
-      if is_unique_reward(rules, item) { held(rebuilt, item) == held(found, item) }
+      if is_unique_reward(rules, item) {
+        count_in(rebuilt.ledger.contents.inventory, item)
+          == count_in(found.ledger.contents.inventory, item)
+      }
     })
     and if is_recoverable(rules, history, may_repair) {
       any choice: Choice {

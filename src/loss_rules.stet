@@ -21,7 +21,8 @@ pub spec fn describes(whole: Generation, loss: Loss) -> Bool {
     }
     :quest(quest) => not whole.quests.contents.done.has(quest.id)
     :flag(flag) => not whole.world.contents.flags.has(flag.id)
-    :item(item) => item.has == count_of(whole, item.id) and item.has < item.had
+    :item(item) =>
+      item.has == count_in(whole.ledger.contents.inventory, item.id) and item.has < item.had
     :restored(_) => true
   }
 }
@@ -81,7 +82,7 @@ spec fn lists_items(outcome: Outcome, lost: [Loss]) -> Bool {
     every had: Int {
       if had_items(outcome.history, id, had)
           and unpaid_count(outcome, id) < had
-          and count_of(outcome.rebuilt, id) < had {
+          and count_in(outcome.rebuilt.ledger.contents.inventory, id) < had {
         any loss in lost { loss is :item(item) and item.id == id and item.had >= had }
       }
     }
@@ -120,8 +121,7 @@ spec fn shows_flag(history: [Remains], id: Text) -> Bool {
 
 spec fn shows_items(history: [Remains], id: Text, had: Int) -> Bool {
   history.first_where(each => each.ledger is not none)?.ledger is some(ledger)
-    and ledger.contents.inventory.items.get(id) is some(count)
-    and count == had
+    and count_in(ledger.contents.inventory, id) == had
 }
 
 spec fn says_damaged(lost: [Loss], section: Section) -> Bool {
@@ -245,7 +245,7 @@ spec fn chosen_ledger(outcome: Outcome) -> Ledger? {
 
 spec fn unpaid_count(outcome: Outcome, id: Text) -> Int {
   unpaid = chosen_ledger(outcome) else return 0
-  unpaid.inventory.items.get(id) else 0
+  count_in(unpaid.inventory, id)
 }
 
 spec fn saved_at(whole: Generation, section: Section) -> Moment? {
@@ -255,8 +255,4 @@ spec fn saved_at(whole: Generation, section: Section) -> Moment? {
     :world => whole.world.saved_at
     :preferences => whole.preferences.saved_at
   }
-}
-
-spec fn count_of(whole: Generation, id: Text) -> Int {
-  whole.ledger.contents.inventory.items.get(id) else 0
 }

@@ -6,7 +6,7 @@ import ./generation { Generation, Remains }
 import ./payments
 import ./rebuild { Choice }
 import ./rules { Rules }
-import ./save { Count, Inventory, Ledger, World }
+import ./save { Count, Inventory, Ledger, World, count_in }
 import ./unlocks { is_granted }
 
 pub type Section = quests | inventory | world | preferences
@@ -202,17 +202,17 @@ fn shortfalls(
 ) -> List<Loss> {
   claim every loss in result {
     loss is :item(item)
-      and item.has == now_held.count(item.id)
+      and item.has == count_in(now_held, item.id)
       and item.has < item.had
-      and unpaid.count(item.id) < item.had
+      and count_in(unpaid, item.id) < item.had
       and (says_items(earlier, item.id, item.had) or shows_items(history, item.id, item.had))
   }
 
   claim every id: Text {
     every had: Int {
       if (says_items(earlier, id, had) or shows_items(history, id, had))
-          and unpaid.count(id) < had
-          and now_held.count(id) < had {
+          and count_in(unpaid, id) < had
+          and count_in(now_held, id) < had {
         any loss in result { loss is :item(item) and item.id == id and item.had >= had }
       }
     }

@@ -105,8 +105,6 @@ pub spec fn amount_of(event: Event, item: Text) -> Int {
   if event.pays is some(pays) { pays.get(item) else 0 } else { 0 }
 }
 
-pub spec fn count_in(inventory: Inventory, item: Text) -> Int { inventory.items.get(item) else 0 }
-
 spec fn change_in(changes: Changes, item: Text) -> Int { changes.get(item) else 0 }
 
 spec fn total_of(events: [MapEntry<Text, Event>], ids: Set<Text>, item: Text) -> Int {

@@ -2,7 +2,7 @@
 part payment_rules
 
 import ./rules { Event, Events, Rules, is_itemless, moves_items }
-import ./save { Count, Inventory, Ledger, Quests, World }
+import ./save { Count, Inventory, Ledger, Quests, World, count_in }
 
 // The net change to each item. Amounts that overflow an Int along the way may still cancel out.
 type Changes = Map<Text, i128>

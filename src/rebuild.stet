@@ -3,9 +3,9 @@ part rebuild_rules, fairness, fair_repairs
 
 import ./consistency { is_consistent }
 import ./generation { Dated, Generation, Remains }
-import ./payments { amount_of, amount_owed, count_in, has_net_pay, is_paid }
+import ./payments { amount_of, amount_owed, has_net_pay, is_paid }
 import ./rules { Events, Rules, is_itemless }
-import ./save { EventKind, Inventory, Ledger, Preferences, Quests, Save, World }
+import ./save { EventKind, Inventory, Ledger, Preferences, Quests, Save, World, count_in }
 import ./stand_ins { quests_at, world_at }
 import ./unlocks { covers, is_granted }
 

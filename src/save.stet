@@ -10,6 +10,9 @@ pub data Inventory { items: Map<Text, Count>, rest: json.Unknown = json.Unknown.
 
 pub fn Inventory.count(self, item: Str) -> Count { @items.get(item) else 0 }
 
+// Every claim counts an item with this, so that a slip in `count` can't change the claims too.
+pub spec fn count_in(inventory: Inventory, item: Text) -> Int { inventory.items.get(item) else 0 }
+
 // A flag is something that has happened in the world, such as an unlocked area or an opened chest.
 pub data World { flags: Set<Text>, rest: json.Unknown = json.Unknown.empty() }
 

@@ -1,9 +1,8 @@
 // Raises a rebuilt save's counts to the rules' minimums, so that the player has enough to play on.
 import ./generation { Generation }
-import ./payments { count_in }
 import ./rebuild { keeps_rules }
 import ./rules { Minimum, Rules, has_fair_minimums }
-import ./save { Inventory, Ledger }
+import ./save { Inventory, Ledger, count_in }
 
 spec fn minimum_in(minimums: Map<Text, Minimum>, item: Text) -> Int { minimums.get(item) else 0 }
 
