@@ -1,11 +1,46 @@
-// Rules 1 and 9 for the very save that `load` returns, top-up and all. They're about
-// any reward that isn't common, since a top-up may give more of the others.
+// Rule 1: the player is paid each reward just once.
+//
+// That's proved in two ways. "Every reward" goes by what the game really pays, and so covers random
+// loot and quests that the rules leave out, but not a repair. "Every payment" goes by the rules'
+// `pays`, and covers a repair too.
 part of loader
 
-// The rules list it as a unique reward. Or it has no minimum, which covers the reward of a quest
-// that they leave out.
-spec fn is_never_free(rules: Rules, item: Text) -> Bool {
-  is_unique_reward(rules, item) or not rules.at_least.has(item)
+// Suppose that the game paid correctly. Then a player who finishes everything after a recovery with
+// no repair has been paid just what they would have been with no damage: nothing twice, and nothing
+// missed.
+pub proof fn every_reward_is_paid_once(
+  rules: Rules,
+  history: [Remains],
+  choice: Choice,
+  recovered: Generation,
+  payouts: [Payout],
+  income: fn(Inventory) -> Int,
+) {
+  require has_newest_progress(rules, history, false, choice, recovered)
+  require every payout in payouts { is_possible(rules, payout) }
+  require every remains in history {
+    if remains.ledger is some(ledger) { is_paid_up(payouts, income, ledger.contents) }
+  }
+
+  claim income(recovered.ledger.contents.inventory) + still_on_offer(payouts, recovered)
+    == payouts.sum(payout => payout.amount)
+
+  // So the same holds if this save is later recovered from in turn.
+  claim if generation.has_own_receipts(recovered) {
+    is_paid_up(payouts, income, recovered.ledger.contents)
+  }
+
+  spec (done, flags) = (recovered.quests.contents.done, recovered.world.contents.flags)
+  prove any remains in history {
+    remains.ledger is some(ledger)
+      and identical(ledger.contents.inventory, recovered.ledger.contents.inventory)
+      and every payout in payouts {
+        is_due(payout, done, flags)
+          == is_due(payout, ledger.contents.settled_quests, ledger.contents.settled_flags)
+      }
+  }
+
+  prove income(recovered.ledger.contents.inventory) == earned(payouts, done, flags)
 }
 
 // Suppose that the game paid the chosen inventory correctly, and that the player had `spent` some
@@ -27,7 +62,7 @@ pub proof fn every_unique_reward_is_paid_once(
   require has_newest_progress(rules, history, false, choice, found)
   require history.get(choice.ledger)?.ledger is some(ledger) and identical(ledger.contents, chosen)
   require is_never_free(rules, item)
-  require every payout in payouts { rebuild.is_possible(rules, payout) }
+  require every payout in payouts { is_possible(rules, payout) }
   require count_in(chosen.inventory, item) + spent
     == earned(payouts, chosen.settled_quests, chosen.settled_flags)
 
@@ -35,25 +70,63 @@ pub proof fn every_unique_reward_is_paid_once(
 
   claim count_in(returned.ledger.contents.inventory, item)
       + spent
-      + rebuild.still_on_offer(payouts, returned)
+      + still_on_offer(payouts, returned)
     == payouts.sum(payout => payout.amount)
 
   // Its receipts are its own quests and flags, so the same holds if it's recovered from in turn.
   claim count_in(returned.ledger.contents.inventory, item) + spent == earned(payouts, done, flags)
 
   prove count_in(returned.ledger.contents.inventory, item) == count_in(chosen.inventory, item)
-  if stand_ins.world_at(history, choice.world, false) is some(world) {
+  if world_at(history, choice.world, false) is some(world) {
     rebuild.any_grant_will_do(
       rules, false, found.quests.contents, chosen, world.contents, found.world.contents,
     )
   }
 
   prove every payout in payouts {
-    rebuild.is_due(payout, done, flags)
-      == rebuild.is_due(payout, chosen.settled_quests, chosen.settled_flags)
+    is_due(payout, done, flags) == is_due(payout, chosen.settled_quests, chosen.settled_flags)
   }
 
   prove earned(payouts, done, flags) == earned(payouts, chosen.settled_quests, chosen.settled_flags)
+}
+
+// With or without a repair, the player has the stated pay for just the quests and flags that they
+// now have, and otherwise what they had in the chosen inventory. Any other event has happened if
+// and only if the game itself paid that inventory for it. A rebuilt save has its own receipts, so
+// this carries through any number of rebuilds.
+pub proof fn every_payment_is_made_once(
+  rules: Rules,
+  history: [Remains],
+  may_repair: Bool,
+  choice: Choice,
+  recovered: Generation,
+  chosen: Ledger,
+  item: Text,
+) {
+  require has_newest_progress(rules, history, may_repair, choice, recovered)
+  require history.get(choice.ledger)?.ledger is some(ledger) and identical(ledger.contents, chosen)
+
+  spec (done, flags) = (recovered.quests.contents.done, recovered.world.contents.flags)
+
+  claim own_doing(rules, recovered.ledger.contents.inventory, done, flags, item)
+    == own_doing(rules, chosen.inventory, chosen.settled_quests, chosen.settled_flags, item)
+  claim every id: Text {
+    (if is_unstated(rules.quests, id) { done.has(id) == chosen.settled_quests.has(id) })
+      and if is_unstated(rules.flags, id) { flags.has(id) == chosen.settled_flags.has(id) }
+  }
+
+  if world_at(history, choice.world, may_repair) is some(found) {
+    rebuild.any_grant_will_do(
+      rules, may_repair, recovered.quests.contents, chosen, found.contents,
+      recovered.world.contents,
+    )
+  }
+
+  prove rebuild.agrees(
+    rules, may_repair, recovered.quests.contents, chosen, recovered.world.contents,
+  )
+  pay_adds_up(rules.quests, done, chosen.settled_quests, item)
+  pay_adds_up(rules.flags, flags, chosen.settled_flags, item)
 }
 
 // With or without a repair, the player has the stated pay for just the quests and flags that they
@@ -80,31 +153,7 @@ pub proof fn every_unique_payment_is_made_once(
   claim own_doing(rules, returned.ledger.contents.inventory, done, flags, item)
     == own_doing(rules, chosen.inventory, chosen.settled_quests, chosen.settled_flags, item)
 
-  rebuild.every_payment_is_made_once(rules, history, may_repair, choice, found, chosen, item)
-}
-
-// While the rules are the same and the newest inventory is intact, a repair returns just the
-// quests, flags and rewards that were written.
-pub proof fn intact_inventory_keeps_its_rewards(
-  rules: Rules,
-  history: [Remains],
-  may_start_over: Bool,
-  written: Generation,
-  found: Generation,
-  returned: Generation,
-  item: Text,
-) {
-  require rebuild.keeps_rules(rules, written) and generation.has_own_receipts(written)
-  require history.size > 0 and rebuild.is_left_of(history[0], written)
-  require is_recovery(rules, history, true, may_start_over, found, returned)
-  claim returned.quests.contents.done == written.quests.contents.done
-    and returned.world.contents.flags == written.world.contents.flags
-  claim if is_never_free(rules, item) {
-    count_in(returned.ledger.contents.inventory, item)
-      == count_in(written.ledger.contents.inventory, item)
-  }
-
-  rebuild.intact_inventory_loses_nothing(rules, history, written)
+  every_payment_is_made_once(rules, history, may_repair, choice, found, chosen, item)
 }
 
 // A player who starts over has every reward still to earn, and holds none.
@@ -120,4 +169,72 @@ pub proof fn starting_over_gives_no_reward(
   require is_recovery(rules, history, may_repair, true, found, returned)
   require is_never_free(rules, item)
   claim count_in(returned.ledger.contents.inventory, item) == 0
+}
+
+// What a quest or a flag really pays, in gold or any other item. A cost is negative.
+pub spec data Payout { kind: EventKind, id: Text, amount: Int }
+
+// The studio hasn't listed the event as one that gives and takes nothing. It may have left it out.
+spec fn is_possible(rules: Rules, payout: Payout) -> Bool {
+  events = if payout.kind is :quest { rules.quests } else { rules.flags }
+  not (events.get(payout.id) is some(event) and event.gives.size + event.takes.size == 0)
+}
+
+spec fn is_due(payout: Payout, done: Set<Text>, flags: Set<Text>) -> Bool {
+  if payout.kind is :quest { done.has(payout.id) } else { flags.has(payout.id) }
+}
+
+spec fn earned(payouts: [Payout], done: Set<Text>, flags: Set<Text>) -> Int {
+  payouts.sum(payout => if is_due(payout, done, flags) { payout.amount } else { 0 })
+}
+
+spec fn still_on_offer(payouts: [Payout], whole: Generation) -> Int {
+  payouts.sum(payout => {
+    if is_due(payout, whole.quests.contents.done, whole.world.contents.flags) {
+      0
+    } else {
+      payout.amount
+    }
+  })
+}
+
+// `income` is all that an inventory has been paid, whether it's still there or has been spent.
+spec fn is_paid_up(payouts: [Payout], income: fn(Inventory) -> Int, ledger: Ledger) -> Bool {
+  income(ledger.inventory) == earned(payouts, ledger.settled_quests, ledger.settled_flags)
+}
+
+// What the rules say that these events pay of an item.
+spec fn stated_pay(events: Events, ids: Set<Text>, item: Text) -> Int {
+  events.entry_list().sum(entry => {
+    if ids.has(entry.key) and not is_itemless(events, entry.key) {
+      amount_of(entry.value, item)
+    } else {
+      0
+    }
+  })
+}
+
+// What the player has found, bought or spent, apart from the stated pay for these quests and flags.
+// To pay one twice would raise this, and to miss one would lower it.
+spec fn own_doing(
+  rules: Rules,
+  inventory: Inventory,
+  done: Set<Text>,
+  flags: Set<Text>,
+  item: Text,
+) -> Int {
+  count_in(inventory, item)
+    - stated_pay(rules.quests, done, item)
+    - stated_pay(rules.flags, flags, item)
+}
+
+// The event may move items, and the rules don't say how many.
+spec fn is_unstated(events: Events, id: Text) -> Bool {
+  not is_itemless(events, id) and events.get(id)?.pays is none
+}
+
+proof fn pay_adds_up(events: Events, happened: Set<Text>, settled: Set<Text>, item: Text) {
+  require every id in settled { happened.has(id) or is_itemless(events, id) }
+  claim stated_pay(events, happened, item)
+    == stated_pay(events, settled, item) + amount_owed(events, happened, settled, item)
 }

@@ -1,4 +1,4 @@
-// Rules 10 and 11 from the player's side, as proofs about any recovery that `load` can return.
+// Rules 10 and 11: a top-up only raises counts to their minimums, and changes no progress.
 part of loader
 
 // A count only changes by going up, and then ends no higher than its minimum.
@@ -54,4 +54,10 @@ pub proof fn minimums_change_no_progress(
       found.world.contents.flags.has(flag) == other_found.world.contents.flags.has(flag)
     }
   }
+}
+
+// The rules list it as a unique reward. Or it has no minimum, which covers the reward of a quest
+// that they leave out.
+spec fn is_never_free(rules: Rules, item: Text) -> Bool {
+  is_unique_reward(rules, item) or not rules.at_least.has(item)
 }

@@ -1,17 +1,31 @@
 // Loads the newest save, and rebuilds it first if it's damaged.
-part fair_rewards, fair_top_ups
+//
+// `load` claims that a rebuilt save meets `is_recovery`. The parts prove, from the player's side,
+// that any such save keeps these rules of NOTES.md:
+//
+//     fair_rewards   1       Each reward is paid just once.
+//     fair_progress  2, 8    Unlocks are kept, and no progress is made up.
+//     fair_repairs   9       While the newest inventory is intact, a repair loses nothing.
+//     fair_top_ups   10, 11  A top-up only raises counts to their minimums.
+//
+// What they promise is worded without the consistency check, so they'd fail if that let something
+// unfair pass. A rule about items has two proofs. The one before the top-up covers every item, and
+// the one after it covers the items that a top-up can't give.
+part fair_rewards, fair_progress, fair_repairs, fair_top_ups
 
+import ./consistency { is_consistent }
 import ./generation { Generation, Number, Remains, is_damaged, is_read_as }
 import ./losses { Origin, Outcome }
+import ./payments { amount_of, amount_owed, is_paid }
 import ./rebuild {
-  Choice, Payout, earned, has_newest_preferences, has_newest_progress, has_no_progress,
-  is_recoverable, own_doing,
+  Choice, has_newest_preferences, has_newest_progress, has_no_progress, is_recoverable,
 }
-import ./rules { Rules, has_fair_minimums, is_unique_reward }
-import ./save { Ledger, count_in }
-import ./stand_ins
+import ./rules { Events, Rules, has_fair_minimums, is_itemless, is_unique_reward }
+import ./save { EventKind, Inventory, Ledger, Quests, World, count_in }
+import ./stand_ins { quests_at, world_at }
 import ./store { Store }
 import ./top_ups { is_topped_up }
+import ./unlocks { covers, is_granted }
 
 pub type LoadError = no_save | unrecoverable
 

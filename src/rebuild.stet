@@ -1,13 +1,13 @@
 // Builds a whole generation from what's left of several. Each `history` is newest first.
-part rebuild_rules, fairness, fair_repairs
+part rebuild_rules
 
 import ./consistency { is_consistent }
 import ./generation { Dated, Generation, Remains }
-import ./payments { amount_of, amount_owed, has_net_pay, is_paid }
-import ./rules { Events, Rules, is_itemless }
-import ./save { EventKind, Inventory, Ledger, Preferences, Quests, Save, World, count_in }
+import ./payments { has_net_pay, is_paid }
+import ./rules { Rules }
+import ./save { Inventory, Ledger, Preferences, Quests, Save, World }
 import ./stand_ins { quests_at, world_at }
-import ./unlocks { covers, is_granted }
+import ./unlocks { is_granted }
 
 // The positions in a history that the progress sections come from.
 pub data Choice { quests: Size, ledger: Size, world: Size }

@@ -2,7 +2,7 @@
 part of rebuild
 
 // The sections keep the rules together. In a repair, the inventory is first paid what it's owed.
-spec fn agrees(
+pub spec fn agrees(
   rules: Rules,
   may_repair: Bool,
   quests: Quests,
@@ -26,7 +26,14 @@ spec fn fits(rules: Rules, may_repair: Bool, quests: Quests, ledger: Ledger, wor
 }
 
 // The sections at these positions are intact or have stand-ins, and fit.
-spec fn passes(rules: Rules, history: [Remains], may_repair: Bool, q: Int, l: Int, w: Int) -> Bool {
+pub spec fn passes(
+  rules: Rules,
+  history: [Remains],
+  may_repair: Bool,
+  q: Int,
+  l: Int,
+  w: Int,
+) -> Bool {
   0 <= q < history.size
     and 0 <= l < history.size
     and 0 <= w < history.size
