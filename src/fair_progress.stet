@@ -8,26 +8,18 @@ pub proof fn every_unlock_is_open(
   history: [Remains],
   may_repair: Bool,
   choice: Choice,
-  recovered: Generation,
+  found: Generation,
   quest: Text,
   chain: [Text],
 ) {
-  require has_newest_progress(rules, history, may_repair, choice, recovered)
-  require recovered.quests.contents.done.has(quest)
+  require has_newest_progress(rules, history, may_repair, choice, found)
+  require found.quests.contents.done.has(quest)
   require chain.size > 0 and unlocks(rules.quests, quest, chain[0])
   require every i in 1..chain.size { unlocks(rules.flags, chain[i - 1], chain[i]) }
-  claim recovered.world.contents.flags.has(chain[chain.size - 1])
+  claim found.world.contents.flags.has(chain[chain.size - 1])
 
   if chain.size > 1 {
-    every_unlock_is_open(
-      rules,
-      history,
-      may_repair,
-      choice,
-      recovered,
-      quest,
-      chain[..chain.size - 1],
-    )
+    every_unlock_is_open(rules, history, may_repair, choice, found, quest, chain[..chain.size - 1])
   }
 }
 
@@ -37,10 +29,10 @@ pub proof fn nothing_is_made_up(
   rules: Rules,
   history: [Remains],
   choice: Choice,
-  repaired: Generation,
+  found: Generation,
 ) {
-  require has_newest_progress(rules, history, true, choice, repaired)
-  claim every id in repaired.quests.contents.done {
+  require has_newest_progress(rules, history, true, choice, found)
+  claim every id in found.quests.contents.done {
     (history[choice.quests].quests is some(log) and log.contents.done.has(id))
       or (history[choice.quests].ledger is some(ledger) and ledger.contents.settled_quests.has(id))
   }
@@ -59,15 +51,15 @@ pub proof fn nothing_else_is_opened(
   history: [Remains],
   may_repair: Bool,
   choice: Choice,
-  recovered: Generation,
+  found: Generation,
   explained: Set<Text>,
 ) {
-  require has_newest_progress(rules, history, may_repair, choice, recovered)
+  require has_newest_progress(rules, history, may_repair, choice, found)
   require if world_at(history, choice.world, may_repair) is some(chosen) {
     every flag in chosen.contents.flags { explained.has(flag) }
   }
 
-  require every id in recovered.quests.contents.done {
+  require every id in found.quests.contents.done {
     every flag: Text {
       if unlocks(rules.quests, id, flag) { explained.has(flag) }
     }
@@ -79,12 +71,12 @@ pub proof fn nothing_else_is_opened(
     }
   }
 
-  claim every flag in recovered.world.contents.flags { explained.has(flag) }
+  claim every flag in found.world.contents.flags { explained.has(flag) }
 
   // The rules on unlocks can be met with just those flags.
-  spec enough = World { ..recovered.world.contents, flags: explained }
+  spec enough = World { ..found.world.contents, flags: explained }
   prove if world_at(history, choice.world, may_repair) is some(chosen) {
-    covers(rules, recovered.quests.contents, chosen.contents, enough)
+    covers(rules, found.quests.contents, chosen.contents, enough)
   }
 }
 

@@ -3,17 +3,21 @@ part of loader
 
 // All that's written keeps the rules and has its own receipts. So while the rules are the same and
 // the newest inventory is intact, a repair is found, and it has just the progress that was written.
-pub proof fn intact_inventory_loses_nothing(rules: Rules, history: [Remains], written: Generation) {
+pub proof fn intact_inventory_loses_nothing_before_top_up(
+  rules: Rules,
+  history: [Remains],
+  written: Generation,
+) {
   require rebuild.keeps_rules(rules, written) and generation.has_own_receipts(written)
   require history.size > 0 and is_left_of(history[0], written)
   claim is_recoverable(rules, history, true)
   claim every choice: Choice {
-    every repaired: Generation {
-      if has_newest_progress(rules, history, true, choice, repaired) {
-        repaired.quests.contents.done == written.quests.contents.done
-          and repaired.world.contents.flags == written.world.contents.flags
+    every found: Generation {
+      if has_newest_progress(rules, history, true, choice, found) {
+        found.quests.contents.done == written.quests.contents.done
+          and found.world.contents.flags == written.world.contents.flags
           and every item: Text {
-            count_in(repaired.ledger.contents.inventory, item)
+            count_in(found.ledger.contents.inventory, item)
               == count_in(written.ledger.contents.inventory, item)
           }
       }
@@ -29,45 +33,45 @@ pub proof fn intact_inventory_loses_nothing(rules: Rules, history: [Remains], wr
     nothing_is_owed(rules, quests.contents, ledger, world.contents)
     prove rebuild.passes(rules, history, true, 0, 0, 0)
     prove every choice: Choice {
-      every repaired: Generation {
-        if has_newest_progress(rules, history, true, choice, repaired) {
-          repaired.quests.contents.done == written.quests.contents.done
-            and repaired.world.contents.flags == written.world.contents.flags
+      every found: Generation {
+        if has_newest_progress(rules, history, true, choice, found) {
+          found.quests.contents.done == written.quests.contents.done
+            and found.world.contents.flags == written.world.contents.flags
             and every item: Text {
-              count_in(repaired.ledger.contents.inventory, item) == count_in(ledger.inventory, item)
+              count_in(found.ledger.contents.inventory, item) == count_in(ledger.inventory, item)
             }
         }
       }
     } by {
       prove choice.quests == 0 and choice.ledger == 0 and choice.world == 0
-      prove repaired.world.contents.flags == world.contents.flags
-      nothing_is_owed(rules, repaired.quests.contents, ledger, repaired.world.contents)
+      prove found.world.contents.flags == world.contents.flags
+      nothing_is_owed(rules, found.quests.contents, ledger, found.world.contents)
     }
   }
 }
 
 // While the rules are the same and the newest inventory is intact, a repair returns just the
 // quests, flags and rewards that were written.
-pub proof fn intact_inventory_keeps_its_rewards(
+pub proof fn intact_inventory_loses_nothing_after_top_up(
   rules: Rules,
   history: [Remains],
   may_start_over: Bool,
   written: Generation,
   found: Generation,
-  returned: Generation,
+  rebuilt: Generation,
   item: Text,
 ) {
   require rebuild.keeps_rules(rules, written) and generation.has_own_receipts(written)
   require history.size > 0 and is_left_of(history[0], written)
-  require is_recovery(rules, history, true, may_start_over, found, returned)
-  claim returned.quests.contents.done == written.quests.contents.done
-    and returned.world.contents.flags == written.world.contents.flags
-  claim if is_never_free(rules, item) {
-    count_in(returned.ledger.contents.inventory, item)
+  require is_recovery(rules, history, true, may_start_over, found, rebuilt)
+  claim rebuilt.quests.contents.done == written.quests.contents.done
+    and rebuilt.world.contents.flags == written.world.contents.flags
+  claim if is_never_topped_up(rules, item) {
+    count_in(rebuilt.ledger.contents.inventory, item)
       == count_in(written.ledger.contents.inventory, item)
   }
 
-  intact_inventory_loses_nothing(rules, history, written)
+  intact_inventory_loses_nothing_before_top_up(rules, history, written)
 }
 
 // Each section that's left is as it was written.

@@ -8,75 +8,71 @@ part of loader
 // Suppose that the game paid correctly. Then a player who finishes everything after a recovery with
 // no repair has been paid just what they would have been with no damage: nothing twice, and nothing
 // missed.
-pub proof fn every_reward_is_paid_once(
+pub proof fn every_reward_is_paid_once_before_top_up(
   rules: Rules,
   history: [Remains],
   choice: Choice,
-  recovered: Generation,
+  found: Generation,
   payouts: [Payout],
   income: fn(Inventory) -> Int,
 ) {
-  require has_newest_progress(rules, history, false, choice, recovered)
+  require has_newest_progress(rules, history, false, choice, found)
   require every payout in payouts { is_possible(rules, payout) }
   require every remains in history {
     if remains.ledger is some(ledger) { is_paid_up(payouts, income, ledger.contents) }
   }
 
-  claim income(recovered.ledger.contents.inventory) + still_on_offer(payouts, recovered)
+  claim income(found.ledger.contents.inventory) + still_on_offer(payouts, found)
     == payouts.sum(payout => payout.amount)
 
   // So the same holds if this save is later recovered from in turn.
-  claim if generation.has_own_receipts(recovered) {
-    is_paid_up(payouts, income, recovered.ledger.contents)
-  }
+  claim if generation.has_own_receipts(found) { is_paid_up(payouts, income, found.ledger.contents) }
 
-  spec (done, flags) = (recovered.quests.contents.done, recovered.world.contents.flags)
+  spec (done, flags) = (found.quests.contents.done, found.world.contents.flags)
   prove any remains in history {
     remains.ledger is some(ledger)
-      and identical(ledger.contents.inventory, recovered.ledger.contents.inventory)
+      and identical(ledger.contents.inventory, found.ledger.contents.inventory)
       and every payout in payouts {
         is_due(payout, done, flags)
           == is_due(payout, ledger.contents.settled_quests, ledger.contents.settled_flags)
       }
   }
 
-  prove income(recovered.ledger.contents.inventory) == earned(payouts, done, flags)
+  prove income(found.ledger.contents.inventory) == earned(payouts, done, flags)
 }
 
 // Suppose that the game paid the chosen inventory correctly, and that the player had `spent` some
 // of that. Then one who finishes everything after a recovery with no repair has been paid just what
 // they would have been with no damage: nothing twice, and nothing missed.
-pub proof fn every_unique_reward_is_paid_once(
+pub proof fn every_reward_is_paid_once_after_top_up(
   rules: Rules,
   history: [Remains],
   may_start_over: Bool,
   choice: Choice,
   found: Generation,
-  returned: Generation,
+  rebuilt: Generation,
   chosen: Ledger,
   item: Text,
   payouts: [Payout],
   spent: Int,
 ) {
-  require is_recovery(rules, history, false, may_start_over, found, returned)
+  require is_recovery(rules, history, false, may_start_over, found, rebuilt)
   require has_newest_progress(rules, history, false, choice, found)
   require history.get(choice.ledger)?.ledger is some(ledger) and identical(ledger.contents, chosen)
-  require is_never_free(rules, item)
+  require is_never_topped_up(rules, item)
   require every payout in payouts { is_possible(rules, payout) }
   require count_in(chosen.inventory, item) + spent
     == earned(payouts, chosen.settled_quests, chosen.settled_flags)
 
-  spec (done, flags) = (returned.quests.contents.done, returned.world.contents.flags)
+  spec (done, flags) = (rebuilt.quests.contents.done, rebuilt.world.contents.flags)
 
-  claim count_in(returned.ledger.contents.inventory, item)
-      + spent
-      + still_on_offer(payouts, returned)
+  claim count_in(rebuilt.ledger.contents.inventory, item) + spent + still_on_offer(payouts, rebuilt)
     == payouts.sum(payout => payout.amount)
 
   // Its receipts are its own quests and flags, so the same holds if it's recovered from in turn.
-  claim count_in(returned.ledger.contents.inventory, item) + spent == earned(payouts, done, flags)
+  claim count_in(rebuilt.ledger.contents.inventory, item) + spent == earned(payouts, done, flags)
 
-  prove count_in(returned.ledger.contents.inventory, item) == count_in(chosen.inventory, item)
+  prove count_in(rebuilt.ledger.contents.inventory, item) == count_in(chosen.inventory, item)
   if world_at(history, choice.world, false) is some(world) {
     rebuild.any_grant_will_do(
       rules, false, found.quests.contents, chosen, world.contents, found.world.contents,
@@ -94,37 +90,34 @@ pub proof fn every_unique_reward_is_paid_once(
 // now have, and otherwise what they had in the chosen inventory. Any other event has happened if
 // and only if the game itself paid that inventory for it. A rebuilt save has its own receipts, so
 // this carries through any number of rebuilds.
-pub proof fn every_payment_is_made_once(
+pub proof fn every_payment_is_made_once_before_top_up(
   rules: Rules,
   history: [Remains],
   may_repair: Bool,
   choice: Choice,
-  recovered: Generation,
+  found: Generation,
   chosen: Ledger,
   item: Text,
 ) {
-  require has_newest_progress(rules, history, may_repair, choice, recovered)
+  require has_newest_progress(rules, history, may_repair, choice, found)
   require history.get(choice.ledger)?.ledger is some(ledger) and identical(ledger.contents, chosen)
 
-  spec (done, flags) = (recovered.quests.contents.done, recovered.world.contents.flags)
+  spec (done, flags) = (found.quests.contents.done, found.world.contents.flags)
 
-  claim own_doing(rules, recovered.ledger.contents.inventory, done, flags, item)
+  claim own_doing(rules, found.ledger.contents.inventory, done, flags, item)
     == own_doing(rules, chosen.inventory, chosen.settled_quests, chosen.settled_flags, item)
   claim every id: Text {
     (if is_unstated(rules.quests, id) { done.has(id) == chosen.settled_quests.has(id) })
       and if is_unstated(rules.flags, id) { flags.has(id) == chosen.settled_flags.has(id) }
   }
 
-  if world_at(history, choice.world, may_repair) is some(found) {
+  if world_at(history, choice.world, may_repair) is some(world) {
     rebuild.any_grant_will_do(
-      rules, may_repair, recovered.quests.contents, chosen, found.contents,
-      recovered.world.contents,
+      rules, may_repair, found.quests.contents, chosen, world.contents, found.world.contents,
     )
   }
 
-  prove rebuild.agrees(
-    rules, may_repair, recovered.quests.contents, chosen, recovered.world.contents,
-  )
+  prove rebuild.agrees(rules, may_repair, found.quests.contents, chosen, found.world.contents)
   pay_adds_up(rules.quests, done, chosen.settled_quests, item)
   pay_adds_up(rules.flags, flags, chosen.settled_flags, item)
 }
@@ -132,28 +125,28 @@ pub proof fn every_payment_is_made_once(
 // With or without a repair, the player has the stated pay for just the quests and flags that they
 // now have, and otherwise what they had in the chosen inventory. So what they'd spent stays spent,
 // through any number of rebuilds.
-pub proof fn every_unique_payment_is_made_once(
+pub proof fn every_payment_is_made_once_after_top_up(
   rules: Rules,
   history: [Remains],
   may_repair: Bool,
   may_start_over: Bool,
   choice: Choice,
   found: Generation,
-  returned: Generation,
+  rebuilt: Generation,
   chosen: Ledger,
   item: Text,
 ) {
-  require is_recovery(rules, history, may_repair, may_start_over, found, returned)
+  require is_recovery(rules, history, may_repair, may_start_over, found, rebuilt)
   require has_newest_progress(rules, history, may_repair, choice, found)
   require history.get(choice.ledger)?.ledger is some(ledger) and identical(ledger.contents, chosen)
-  require is_never_free(rules, item)
+  require is_never_topped_up(rules, item)
 
-  spec (done, flags) = (returned.quests.contents.done, returned.world.contents.flags)
+  spec (done, flags) = (rebuilt.quests.contents.done, rebuilt.world.contents.flags)
 
-  claim own_doing(rules, returned.ledger.contents.inventory, done, flags, item)
+  claim own_doing(rules, rebuilt.ledger.contents.inventory, done, flags, item)
     == own_doing(rules, chosen.inventory, chosen.settled_quests, chosen.settled_flags, item)
 
-  every_payment_is_made_once(rules, history, may_repair, choice, found, chosen, item)
+  every_payment_is_made_once_before_top_up(rules, history, may_repair, choice, found, chosen, item)
 }
 
 // A player who starts over has every reward still to earn, and holds none.
@@ -162,13 +155,13 @@ pub proof fn starting_over_gives_no_reward(
   history: [Remains],
   may_repair: Bool,
   found: Generation,
-  returned: Generation,
+  rebuilt: Generation,
   item: Text,
 ) {
   require history.size > 0 and not is_recoverable(rules, history, may_repair)
-  require is_recovery(rules, history, may_repair, true, found, returned)
-  require is_never_free(rules, item)
-  claim count_in(returned.ledger.contents.inventory, item) == 0
+  require is_recovery(rules, history, may_repair, true, found, rebuilt)
+  require is_never_topped_up(rules, item)
+  claim count_in(rebuilt.ledger.contents.inventory, item) == 0
 }
 
 // What a quest or a flag really pays, in gold or any other item. A cost is negative.

@@ -58,6 +58,6 @@ pub proof fn minimums_change_no_progress(
 
 // The rules list it as a unique reward. Or it has no minimum, which covers the reward of a quest
 // that they leave out.
-spec fn is_never_free(rules: Rules, item: Text) -> Bool {
+spec fn is_never_topped_up(rules: Rules, item: Text) -> Bool {
   is_unique_reward(rules, item) or not rules.at_least.has(item)
 }

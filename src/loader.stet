@@ -10,7 +10,8 @@
 //
 // What they promise is worded without the consistency check, so they'd fail if that let something
 // unfair pass. A rule about items has two proofs. The one before the top-up covers every item, and
-// the one after it covers the items that a top-up can't give.
+// the one after it covers the items that a top-up can't give. In all of them, `found` is the save
+// before its top-up, and `rebuilt` is the one that `load` returns.
 part fair_rewards, fair_progress, fair_repairs, fair_top_ups
 
 import ./consistency { is_consistent }
