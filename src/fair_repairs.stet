@@ -50,8 +50,7 @@ pub proof fn intact_inventory_loses_nothing_before_top_up(
   }
 }
 
-// While the rules are the same and the newest inventory is intact, a repair returns just the
-// quests, flags and rewards that were written.
+// So has the save that `load` returns, apart from the items that a top-up may add to.
 pub proof fn intact_inventory_loses_nothing_after_top_up(
   rules: Rules,
   history: [Remains],

@@ -5,45 +5,47 @@
 // `pays`, and covers a repair too.
 part of loader
 
-// Suppose that the game paid correctly. Then a player who finishes everything after a recovery with
-// no repair has been paid just what they would have been with no damage: nothing twice, and nothing
-// missed.
+// Suppose that the game paid the chosen inventory correctly. Then a player who finishes everything
+// after a recovery with no repair has been paid just what they would have been with no damage:
+// nothing twice, and nothing missed.
 pub proof fn every_reward_is_paid_once_before_top_up(
   rules: Rules,
   history: [Remains],
   choice: Choice,
   found: Generation,
+  chosen: Ledger,
   payouts: [Payout],
   income: fn(Inventory) -> Int,
 ) {
   require has_newest_progress(rules, history, false, choice, found)
+  require is_chosen(history, choice, chosen)
   require every payout in payouts { is_possible(rules, payout) }
-  require every remains in history {
-    if remains.ledger is some(ledger) { is_paid_up(payouts, income, ledger.contents) }
-  }
+  require is_paid_up(payouts, income, chosen)
 
+  spec (done, flags) = (found.quests.contents.done, found.world.contents.flags)
+
+  claim income(found.ledger.contents.inventory) == earned(payouts, done, flags)
   claim income(found.ledger.contents.inventory) + still_on_offer(payouts, found)
     == payouts.sum(payout => payout.amount)
 
   // So the same holds if this save is later recovered from in turn.
   claim if generation.has_own_receipts(found) { is_paid_up(payouts, income, found.ledger.contents) }
 
-  spec (done, flags) = (found.quests.contents.done, found.world.contents.flags)
-  prove any remains in history {
-    remains.ledger is some(ledger)
-      and identical(ledger.contents.inventory, found.ledger.contents.inventory)
-      and every payout in payouts {
-        is_due(payout, done, flags)
-          == is_due(payout, ledger.contents.settled_quests, ledger.contents.settled_flags)
-      }
+  if world_at(history, choice.world, false) is some(world) {
+    rebuild.any_grant_will_do(
+      rules, false, found.quests.contents, chosen, world.contents, found.world.contents,
+    )
   }
 
-  prove income(found.ledger.contents.inventory) == earned(payouts, done, flags)
+  prove every payout in payouts {
+    is_due(payout, done, flags) == is_due(payout, chosen.settled_quests, chosen.settled_flags)
+  }
+
+  prove earned(payouts, done, flags) == earned(payouts, chosen.settled_quests, chosen.settled_flags)
 }
 
-// Suppose that the game paid the chosen inventory correctly, and that the player had `spent` some
-// of that. Then one who finishes everything after a recovery with no repair has been paid just what
-// they would have been with no damage: nothing twice, and nothing missed.
+// The same holds of the final count of an item that's never topped up, whatever the player had
+// `spent` of it.
 pub proof fn every_reward_is_paid_once_after_top_up(
   rules: Rules,
   history: [Remains],
@@ -58,7 +60,7 @@ pub proof fn every_reward_is_paid_once_after_top_up(
 ) {
   require is_recovery(rules, history, false, may_start_over, found, rebuilt)
   require has_newest_progress(rules, history, false, choice, found)
-  require history.get(choice.ledger)?.ledger is some(ledger) and identical(ledger.contents, chosen)
+  require is_chosen(history, choice, chosen)
   require is_never_topped_up(rules, item)
   require every payout in payouts { is_possible(rules, payout) }
   require count_in(chosen.inventory, item) + spent
@@ -72,18 +74,15 @@ pub proof fn every_reward_is_paid_once_after_top_up(
   // Its receipts are its own quests and flags, so the same holds if it's recovered from in turn.
   claim count_in(rebuilt.ledger.contents.inventory, item) + spent == earned(payouts, done, flags)
 
-  prove count_in(rebuilt.ledger.contents.inventory, item) == count_in(chosen.inventory, item)
-  if world_at(history, choice.world, false) is some(world) {
-    rebuild.any_grant_will_do(
-      rules, false, found.quests.contents, chosen, world.contents, found.world.contents,
-    )
-  }
-
-  prove every payout in payouts {
-    is_due(payout, done, flags) == is_due(payout, chosen.settled_quests, chosen.settled_flags)
-  }
-
-  prove earned(payouts, done, flags) == earned(payouts, chosen.settled_quests, chosen.settled_flags)
+  every_reward_is_paid_once_before_top_up(
+    rules,
+    history,
+    choice,
+    found,
+    chosen,
+    payouts,
+    inventory => count_in(inventory, item) + spent,
+  )
 }
 
 // With or without a repair, the player has the stated pay for just the quests and flags that they
@@ -100,7 +99,7 @@ pub proof fn every_payment_is_made_once_before_top_up(
   item: Text,
 ) {
   require has_newest_progress(rules, history, may_repair, choice, found)
-  require history.get(choice.ledger)?.ledger is some(ledger) and identical(ledger.contents, chosen)
+  require is_chosen(history, choice, chosen)
 
   spec (done, flags) = (found.quests.contents.done, found.world.contents.flags)
 
@@ -122,9 +121,8 @@ pub proof fn every_payment_is_made_once_before_top_up(
   pay_adds_up(rules.flags, flags, chosen.settled_flags, item)
 }
 
-// With or without a repair, the player has the stated pay for just the quests and flags that they
-// now have, and otherwise what they had in the chosen inventory. So what they'd spent stays spent,
-// through any number of rebuilds.
+// The same holds of the final count of an item that's never topped up. So what the player had spent
+// of it stays spent, through any number of rebuilds.
 pub proof fn every_payment_is_made_once_after_top_up(
   rules: Rules,
   history: [Remains],
@@ -138,7 +136,7 @@ pub proof fn every_payment_is_made_once_after_top_up(
 ) {
   require is_recovery(rules, history, may_repair, may_start_over, found, rebuilt)
   require has_newest_progress(rules, history, may_repair, choice, found)
-  require history.get(choice.ledger)?.ledger is some(ledger) and identical(ledger.contents, chosen)
+  require is_chosen(history, choice, chosen)
   require is_never_topped_up(rules, item)
 
   spec (done, flags) = (rebuilt.quests.contents.done, rebuilt.world.contents.flags)
@@ -162,6 +160,10 @@ pub proof fn starting_over_gives_no_reward(
   require is_recovery(rules, history, may_repair, true, found, rebuilt)
   require is_never_topped_up(rules, item)
   claim count_in(rebuilt.ledger.contents.inventory, item) == 0
+}
+
+spec fn is_chosen(history: [Remains], choice: Choice, chosen: Ledger) -> Bool {
+  history.get(choice.ledger)?.ledger is some(ledger) and identical(ledger.contents, chosen)
 }
 
 // What a quest or a flag really pays, in gold or any other item. A cost is negative.
