@@ -65,7 +65,7 @@ fn newest_combination(rules: Rules, history: [Remains], may_repair: Bool) -> Com
   for q in 0..history.size {
     candidate = stand_ins.find_quests(history, q, may_repair) else continue
     quests = candidate.section()
-    worlds = List.filled_by(
+    var worlds = List.filled_by(
       history.size,
       w => unlocked_world(rules, quests.contents, history, w, may_repair),
     )
@@ -80,7 +80,7 @@ fn newest_combination(rules: Rules, history: [Remains], may_repair: Bool) -> Com
           choice: Choice { quests: q, ledger: l, world: w },
           quests: copy quests,
           inventory: Dated { saved_at: ledger.saved_at, contents: inventory },
-          world,
+          world: try worlds[w].take(),  // This saves a copy of a large world.
         }
       }
     }
