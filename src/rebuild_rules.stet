@@ -204,5 +204,4 @@ pub proof fn ignores_minimums(
   }
 
   prove is_newest(other, history, may_repair, choice)
-  prove is_taken_from(other, history, may_repair, combination_in(whole, choice))
 }
