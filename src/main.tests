@@ -5,7 +5,7 @@ import ./end_to_end/slots { damage, slot_files }
 import ./frames { Frame }
 import ./samples { rules_json, save_of }
 
-test "each other reason to stop has its exit code" with scenarios {
+test "wrong arguments, no save and a newer format each have their exit code" with scenarios {
   with_tool(() => {
     expect run_command("load slot").exit_code == 2
     expect run_command("load slot --rules x")
